@@ -1,0 +1,31 @@
+// The handles that address a form's parts. A handle stays with its part for life, and a form never
+// gives the same one out twice.
+
+// Holds one value.
+pub type Field { id: Int }
+
+// Holds named parts.
+pub type Group { id: Int }
+
+pub type Part = field(Field) | group(Group)
+
+// The group that every form starts with.
+pub const root = Group { id: 0 }
+
+pub fn field_handle(id: Int) -> Field { Field { id } }
+pub fn group_handle(id: Int) -> Group { Group { id } }
+
+// Lets a call take any kind of handle.
+pub trait Handle { part(self) -> Part uses nothing }
+
+pub Field is Handle {
+  fn part(self) -> Part { :field(self) }
+}
+
+pub Group is Handle {
+  fn part(self) -> Part { :group(self) }
+}
+
+pub Part is Handle {
+  fn part(self) -> Part { self }
+}
