@@ -8,6 +8,7 @@ import ./tree { Tree }
 
 pub type Field = parts.Field
 pub type Group = parts.Group
+pub type Rows = parts.Rows
 pub type Part = parts.Part
 pub trait Handle = parts.Handle
 pub type Refusal = refusal.Refusal
@@ -30,6 +31,20 @@ pub fn Form.add_group(edit self, parent: Group, name: Str) -> Group fails Refusa
   @tree.add_group(parent, name)
 }
 
+// Adds a list of rows, which starts empty.
+pub fn Form.add_rows(edit self, parent: Group, name: Str) -> Rows fails Refusal {
+  @tree.add_rows(parent, name)
+}
+
+// Adds an empty row at the end. Fill it as you would any group.
+pub fn Form.add_row(edit self, rows: Rows) -> Group fails Refusal { @tree.add_row(rows) }
+
+// Puts a row at a position, counted from 0. The other rows keep their order.
+pub fn Form.move_row(edit self, row: Group, to: Int) fails Refusal { @tree.move_row(row, to) }
+
+// Removes a row or any other part, with all that's in it. Their handles never find anything again.
+pub fn Form.remove(edit self, handle: any Handle) fails Refusal { _ = @tree.remove(handle.part()) }
+
 // Finding parts
 
 pub fn Form.has(self, handle: any Handle) -> Bool { @tree.has(handle.part()) }
@@ -42,10 +57,19 @@ pub fn Form.find_group(self, parent: Group, name: Str) -> Group? {
   if @tree.child(parent, name) is some(:group(group)) { group } else { none }
 }
 
+pub fn Form.find_rows(self, parent: Group, name: Str) -> Rows? {
+  if @tree.child(parent, name) is some(:rows(rows)) { rows } else { none }
+}
+
+// Returns a list's rows in order, or no rows if the list has been removed.
+pub fn Form.rows(self, rows: Rows) -> [Group] { @tree.rows(rows) }
+
+pub fn Form.parent(self, handle: any Handle) -> Part? { @tree.parent(handle.part()) }
+
 // Returns the parts that are directly inside this one, in order.
 pub fn Form.children(self, handle: any Handle) -> List<Part> { @tree.children(handle.part()) }
 
-// Says where a part is now, for people to read, as in "shipping.city".
+// Says where a part is now, for people to read, as in "items[2].quantity".
 pub fn Form.path(self, handle: any Handle) -> Text? { @tree.path(handle.part()) }
 
 // Values

@@ -7,13 +7,17 @@ pub type Field { id: Int }
 // Holds named parts.
 pub type Group { id: Int }
 
-pub type Part = field(Field) | group(Group)
+// Holds rows that can be added, moved and removed. Each row is a Group.
+pub type Rows { id: Int }
+
+pub type Part = field(Field) | group(Group) | rows(Rows)
 
 // The group that every form starts with.
 pub const root = Group { id: 0 }
 
 pub fn field_handle(id: Int) -> Field { Field { id } }
 pub fn group_handle(id: Int) -> Group { Group { id } }
+pub fn rows_handle(id: Int) -> Rows { Rows { id } }
 
 // Lets a call take any kind of handle.
 pub trait Handle { part(self) -> Part uses nothing }
@@ -24,6 +28,10 @@ pub Field is Handle {
 
 pub Group is Handle {
   fn part(self) -> Part { :group(self) }
+}
+
+pub Rows is Handle {
+  fn part(self) -> Part { :rows(self) }
 }
 
 pub Part is Handle {

@@ -1,6 +1,6 @@
 // A form's parts and their values. It knows nothing of checks.
 
-import ./parts { Field, Group, Part, root }
+import ./parts { Field, Group, Part, Rows, root }
 import ./refusal { Refusal }
 
 pub type Tree<Value: Owned + Copy + Equal> {
@@ -12,11 +12,14 @@ pub type Tree<Value: Owned + Copy + Equal> {
 type Node<Value: Owned + Copy + Equal> {
   // The parts that lead from the root to this one, including both.
   lineage: List<Part>,
-  name: Text,
+  name: Text,  // Empty for the root and for a row.
   content: Content<Value>,
 }
 
-type Content<Value: Owned + Copy + Equal> = field(Value) | group(Map<Text, Part>)
+type Content<Value: Owned + Copy + Equal> =
+  | field(Value)
+  | group(Map<Text, Part>)
+  | rows(List<Group>)
 
 pub fn Tree.new() -> Tree<Value> {
   top = Node<Value> { lineage: [:group(root)], name: "", content: :group(Map()) }
@@ -40,17 +43,46 @@ pub fn Tree.children(self, part: Part) -> List<Part> {
   match node.content {
     :field(_) => []
     :group(members) => members.values()
+    :rows(order) => order.map(Part.group)
   }
+}
+
+pub fn Tree.rows(self, rows: Rows) -> [Group] {
+  if @nodes.get(:rows(rows)) is some(node) and node.content is :rows(order) { order } else { [] }
+}
+
+pub fn Tree.parent(self, part: Part) -> Part? {
+  lineage = (try @nodes.get(part)).lineage
+  try lineage.get(lineage.size - 2)
+}
+
+// Returns a part and everything inside it, in the form's order.
+pub fn Tree.subtree(self, top: Part) -> List<Part> {
+  var found = List<Part>(), waiting: List<Part> = if @has(top) { [top] } else { [] }
+  while waiting.pop() is some(part) {
+    found.push(part)
+    waiting.append(@children(part).reversed())
+  }
+
+  found
 }
 
 pub fn Tree.path(self, part: Part) -> Text? {
   var path = ""
   for step in (try @nodes.get(part)).lineage[1..] {
-    if not path.is_empty() { path.add(".") }
-    path.add(@nodes[step].name)
+    if @parent(step) is some(:rows(rows)) and step is :group(row) {
+      path.add("[{@position(rows, row)}]")
+    } else {
+      if not path.is_empty() { path.add(".") }
+      path.add(@nodes[step].name)
+    }
   }
 
   path
+}
+
+fn Tree.position(self, rows: Rows, row: Group) -> Int {
+  @rows(rows).find(row) else panic("a row is listed by its parent")
 }
 
 pub fn Tree.add_field(edit self, parent: Group, name: Str, take value: Value) -> Field
@@ -66,6 +98,12 @@ pub fn Tree.add_group(edit self, parent: Group, name: Str) -> Group fails Refusa
   group
 }
 
+pub fn Tree.add_rows(edit self, parent: Group, name: Str) -> Rows fails Refusal {
+  rows = parts.rows_handle(@clock + 1)
+  @add_member(parent, name, :rows(rows), :rows([]))
+  rows
+}
+
 fn Tree.add_member(edit self, parent: Group, name: Str, part: Part, take content: Content<Value>)
     fails Refusal {
   edit holder = @nodes.get(:group(parent)) else fail :no_such_part
@@ -76,6 +114,46 @@ fn Tree.add_member(edit self, parent: Group, name: Str, part: Part, take content
   members[name] = part
   lineage = holder.lineage + [part]
   @nodes[part] = Node { lineage, name, content }
+}
+
+pub fn Tree.add_row(edit self, rows: Rows) -> Group fails Refusal {
+  edit holder = @nodes.get(:rows(rows)) else fail :no_such_part
+  :rows(order) = edit holder.content else panic("a Rows' node holds rows")
+
+  @clock += 1
+  row = parts.group_handle(@clock)
+  order.push(row)
+  lineage = holder.lineage + [Part.group(row)]
+  @nodes[:group(row)] = Node { lineage, name: "", content: :group(Map()) }
+  row
+}
+
+pub fn Tree.move_row(edit self, row: Group, to: Int) fails Refusal {
+  if not @has(:group(row)) { fail :no_such_part }
+  some(:rows(rows)) = @parent(:group(row)) else fail :not_a_row
+  if not 0 <= to < @rows(rows).size { fail :no_such_position(to) }
+  current = @position(rows, row)
+
+  edit holder = @nodes[:rows(rows)]
+  :rows(order) = edit holder.content else panic("a Rows' node holds rows")
+  order.insert(to, order.remove(current))
+}
+
+// Returns all the parts that went with it.
+pub fn Tree.remove(edit self, part: Part) -> List<Part> fails Refusal {
+  if not @has(part) { fail :no_such_part }
+  parent = @parent(part) else fail :root_is_needed
+  removed = @subtree(part)
+
+  edit holder = @nodes[parent]
+  match edit holder.content {
+    :group(members) => members.retain((_, member) => member != part)
+    :rows(order) => order.retain(row => part != :group(row))
+    :field(_) => panic("a field is never a parent")
+  }
+
+  for gone in removed { @nodes.swap_remove(gone) }
+  removed
 }
 
 pub fn Tree.set(edit self, field: Field, take value: Value) fails Refusal {
