@@ -45,6 +45,19 @@ pub fn Form.move_row(edit self, row: Group, to: Int) fails Refusal { @tree.move_
 // Removes a row or any other part, with all that's in it. Their handles never find anything again.
 pub fn Form.remove(edit self, handle: any Handle) fails Refusal { _ = @tree.remove(handle.part()) }
 
+// Inactive sections
+
+// Switches a part on or off. Everything in a part that's off is inactive, but keeps its value.
+pub fn Form.set_enabled(edit self, handle: any Handle, is_enabled: Bool) fails Refusal {
+  @tree.set_enabled(handle.part(), is_enabled)
+}
+
+// Whether the part's own switch is on.
+pub fn Form.is_enabled(self, handle: any Handle) -> Bool { @tree.is_enabled(handle.part()) }
+
+// Whether the part is switched on, along with every part that it's inside.
+pub fn Form.is_active(self, handle: any Handle) -> Bool { @tree.is_active(handle.part()) }
+
 // Finding parts
 
 pub fn Form.has(self, handle: any Handle) -> Bool { @tree.has(handle.part()) }

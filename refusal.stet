@@ -13,7 +13,7 @@ pub Refusal is Shown {
       :name_taken(name) => "the group already has a part named {name}"
       :not_a_row => "only a row can be moved"
       :no_such_position(position) => "the rows have no position {position}"
-      :root_is_needed => "the root can't be removed"
+      :root_is_needed => "the root can't be removed or switched off"
     }
   }
 }

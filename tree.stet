@@ -14,6 +14,7 @@ type Node<Value: Owned + Copy + Equal> {
   lineage: List<Part>,
   name: Text,  // Empty for the root and for a row.
   content: Content<Value>,
+  is_enabled: Bool = true,
 }
 
 type Content<Value: Owned + Copy + Equal> =
@@ -27,6 +28,14 @@ pub fn Tree.new() -> Tree<Value> {
 }
 
 pub fn Tree.has(self, part: Part) -> Bool { @nodes.has(part) }
+
+pub fn Tree.is_enabled(self, part: Part) -> Bool {
+  @nodes.get(part) is some(node) and node.is_enabled
+}
+
+pub fn Tree.is_active(self, part: Part) -> Bool {
+  @nodes.get(part) is some(node) and node.lineage.all(step => @is_enabled(step))
+}
 
 pub fn Tree.value(self, field: Field) -> read Value? {
   :field(value) = (try @nodes.get(:field(field))).content else return none
@@ -154,6 +163,12 @@ pub fn Tree.remove(edit self, part: Part) -> List<Part> fails Refusal {
 
   for gone in removed { @nodes.swap_remove(gone) }
   removed
+}
+
+pub fn Tree.set_enabled(edit self, part: Part, is_enabled: Bool) fails Refusal {
+  if part == :group(root) { fail :root_is_needed }
+  edit node = @nodes.get(part) else fail :no_such_part
+  node.is_enabled = is_enabled
 }
 
 pub fn Tree.set(edit self, field: Field, take value: Value) fails Refusal {
