@@ -89,6 +89,33 @@ pub fn Form.path(self, handle: any Handle) -> Text? { @tree.path(handle.part()) 
 
 pub fn Form.value(self, field: Field) -> read Value? { @tree.value(field) }
 
+// Setting a field to the value that it already has changes nothing.
 pub fn Form.set(edit self, field: Field, take value: Value) fails Refusal {
   @tree.set(field, value)
+}
+
+// Edits and visits. For a group or a list, each of these is about all that's in it, active or not.
+
+// Records that the person has been in a field. Visit the root to reveal every error at once.
+pub fn Form.visit(edit self, handle: any Handle) fails Refusal { @tree.visit(handle.part()) }
+
+// Whether any field has been visited.
+pub fn Form.is_visited(self, handle: any Handle) -> Bool { @tree.is_visited(handle.part()) }
+
+// Whether any field's value has changed since it was saved, even if it has been changed back.
+pub fn Form.is_edited(self, handle: any Handle) -> Bool { @tree.is_edited(handle.part()) }
+
+// Whether any value, switch or list of rows differs from what was saved.
+pub fn Form.is_dirty(self, handle: any Handle) -> Bool { @tree.is_dirty(handle.part()) }
+
+// Takes things as they are for the saved state, so that nothing is dirty or edited. Call it after
+// saving, and after laying out a form that starts with rows or with a section switched off.
+pub fn Form.mark_saved(edit self, handle: any Handle) fails Refusal {
+  @tree.mark_saved(handle.part())
+}
+
+// Puts the saved value back in each field, and forgets its edits and visits. Rows and switches stay
+// as they are.
+pub fn Form.reset_fields(edit self, handle: any Handle) fails Refusal {
+  @tree.reset_fields(handle.part())
 }

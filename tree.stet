@@ -3,6 +3,8 @@
 import ./parts { Field, Group, Part, Rows, root }
 import ./refusal { Refusal }
 
+part tracking
+
 pub type Tree<Value: Owned + Copy + Equal> {
   nodes: Map<Part, Node<Value>>,
   // Counts the changes so far. A new part takes its id from it.
@@ -15,12 +17,22 @@ type Node<Value: Owned + Copy + Equal> {
   name: Text,  // Empty for the root and for a row.
   content: Content<Value>,
   is_enabled: Bool = true,
+  saved_is_enabled: Bool = true,
 }
 
 type Content<Value: Owned + Copy + Equal> =
-  | field(Value)
+  | field(Entry<Value>)
   | group(Map<Text, Part>)
-  | rows(List<Group>)
+  | rows(RowList)
+
+type Entry<Value: Owned + Copy + Equal> {
+  value: Value,
+  saved_value: Value,
+  is_edited: Bool = false,
+  is_visited: Bool = false,
+}
+
+type RowList { order: List<Group> = [], saved_order: List<Group> = [] }
 
 pub fn Tree.new() -> Tree<Value> {
   top = Node<Value> { lineage: [:group(root)], name: "", content: :group(Map()) }
@@ -38,8 +50,8 @@ pub fn Tree.is_active(self, part: Part) -> Bool {
 }
 
 pub fn Tree.value(self, field: Field) -> read Value? {
-  :field(value) = (try @nodes.get(:field(field))).content else return none
-  value
+  :field(entry) = (try @nodes.get(:field(field))).content else return none
+  entry.value
 }
 
 pub fn Tree.child(self, parent: Group, name: Str) -> Part? {
@@ -52,12 +64,16 @@ pub fn Tree.children(self, part: Part) -> List<Part> {
   match node.content {
     :field(_) => []
     :group(members) => members.values()
-    :rows(order) => order.map(Part.group)
+    :rows(list) => list.order.map(Part.group)
   }
 }
 
 pub fn Tree.rows(self, rows: Rows) -> [Group] {
-  if @nodes.get(:rows(rows)) is some(node) and node.content is :rows(order) { order } else { [] }
+  if @nodes.get(:rows(rows)) is some(node) and node.content is :rows(list) {
+    list.order
+  } else {
+    []
+  }
 }
 
 pub fn Tree.parent(self, part: Part) -> Part? {
@@ -97,7 +113,7 @@ fn Tree.position(self, rows: Rows, row: Group) -> Int {
 pub fn Tree.add_field(edit self, parent: Group, name: Str, take value: Value) -> Field
     fails Refusal {
   field = parts.field_handle(@clock + 1)
-  @add_member(parent, name, :field(field), :field(value))
+  @add_member(parent, name, :field(field), :field(Entry { value, saved_value: value }))
   field
 }
 
@@ -109,7 +125,7 @@ pub fn Tree.add_group(edit self, parent: Group, name: Str) -> Group fails Refusa
 
 pub fn Tree.add_rows(edit self, parent: Group, name: Str) -> Rows fails Refusal {
   rows = parts.rows_handle(@clock + 1)
-  @add_member(parent, name, :rows(rows), :rows([]))
+  @add_member(parent, name, :rows(rows), :rows(RowList {}))
   rows
 }
 
@@ -127,11 +143,11 @@ fn Tree.add_member(edit self, parent: Group, name: Str, part: Part, take content
 
 pub fn Tree.add_row(edit self, rows: Rows) -> Group fails Refusal {
   edit holder = @nodes.get(:rows(rows)) else fail :no_such_part
-  :rows(order) = edit holder.content else panic("a Rows' node holds rows")
+  :rows(list) = edit holder.content else panic("a Rows' node holds rows")
 
   @clock += 1
   row = parts.group_handle(@clock)
-  order.push(row)
+  list.order.push(row)
   lineage = holder.lineage + [Part.group(row)]
   @nodes[:group(row)] = Node { lineage, name: "", content: :group(Map()) }
   row
@@ -144,8 +160,8 @@ pub fn Tree.move_row(edit self, row: Group, to: Int) fails Refusal {
   current = @position(rows, row)
 
   edit holder = @nodes[:rows(rows)]
-  :rows(order) = edit holder.content else panic("a Rows' node holds rows")
-  order.insert(to, order.remove(current))
+  :rows(list) = edit holder.content else panic("a Rows' node holds rows")
+  list.order.insert(to, list.order.remove(current))
 }
 
 // Returns all the parts that went with it.
@@ -157,7 +173,7 @@ pub fn Tree.remove(edit self, part: Part) -> List<Part> fails Refusal {
   edit holder = @nodes[parent]
   match edit holder.content {
     :group(members) => members.retain((_, member) => member != part)
-    :rows(order) => order.retain(row => part != :group(row))
+    :rows(list) => list.order.retain(row => part != :group(row))
     :field(_) => panic("a field is never a parent")
   }
 
@@ -173,5 +189,9 @@ pub fn Tree.set_enabled(edit self, part: Part, is_enabled: Bool) fails Refusal {
 
 pub fn Tree.set(edit self, field: Field, take value: Value) fails Refusal {
   edit node = @nodes.get(:field(field)) else fail :no_such_part
-  node.content = :field(value)
+  :field(entry) = edit node.content else panic("a Field's node holds a field")
+  if entry.value == value { return }
+
+  entry.value = value
+  entry.is_edited = true
 }

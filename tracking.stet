@@ -1,0 +1,59 @@
+// What the person has visited and edited, and how that compares with what was saved.
+
+part of tree
+
+pub fn Tree.is_visited(self, top: Part) -> Bool {
+  @subtree(top).any(part => @nodes[part].content is :field(entry) and entry.is_visited)
+}
+
+pub fn Tree.is_edited(self, top: Part) -> Bool {
+  @subtree(top).any(part => @nodes[part].content is :field(entry) and entry.is_edited)
+}
+
+pub fn Tree.is_dirty(self, top: Part) -> Bool { @subtree(top).any(part => @nodes[part].is_dirty()) }
+
+fn Node.is_dirty(self) -> Bool {
+  if @is_enabled != @saved_is_enabled { return true }
+  match @content {
+    :field(entry) => entry.value != entry.saved_value
+    :group(_) => false
+    :rows(list) => list.order != list.saved_order
+  }
+}
+
+pub fn Tree.visit(edit self, top: Part) fails Refusal {
+  if not @has(top) { fail :no_such_part }
+  for part in @subtree(top) {
+    if edit @nodes[part].content is :field(entry) { entry.is_visited = true }
+  }
+}
+
+pub fn Tree.mark_saved(edit self, top: Part) fails Refusal {
+  if not @has(top) { fail :no_such_part }
+  for part in @subtree(top) { @nodes[part].mark_saved() }
+}
+
+fn Node.mark_saved(edit self) {
+  @saved_is_enabled = @is_enabled
+  match edit @content {
+    :field(entry) => {
+      entry.saved_value = entry.value
+      entry.is_edited = false
+    }
+    :group(_) => {}
+    :rows(list) => list.saved_order = list.order
+  }
+}
+
+pub fn Tree.reset_fields(edit self, top: Part) fails Refusal {
+  if not @has(top) { fail :no_such_part }
+  for part in @subtree(top) {
+    if part is :field(field) { @reset_field(field) }
+  }
+}
+
+fn Tree.reset_field(edit self, field: Field) {
+  edit node = @nodes[:field(field)]
+  :field(entry) = edit node.content else panic("a Field's node holds a field")
+  entry = Entry { value: entry.saved_value, saved_value: entry.saved_value }
+}
