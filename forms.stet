@@ -2,8 +2,10 @@
 
 pub module
 
+import ./checks { Check }
 import ./parts
 import ./refusal
+import ./sources
 import ./tree { Tree }
 
 pub type Field = parts.Field
@@ -12,19 +14,37 @@ pub type Rows = parts.Rows
 pub type Part = parts.Part
 pub trait Handle = parts.Handle
 pub type Refusal = refusal.Refusal
+pub type Source = sources.Source
+pub type Input<Value: Owned + Copy + Equal> = sources.Input<Value>
+pub type Outcome<Error: Owned + Copy> = checks.Outcome<Error>
+pub type Reason<Error: Owned + Copy> = checks.Reason<Error>
+pub type Obstacle<Rule: Owned + Copy + Equal, Error: Owned + Copy> = checks.Obstacle<Rule, Error>
 
 // The group that every form starts with.
 pub const root: Group = parts.root
 
-pub type Form<Value: Owned + Copy + Equal> { tree: Tree<Value> }
+// Fields hold a Value. A Rule says what a check is for, and a check that fails gives an Error.
+pub type Form<Value: Owned + Copy + Equal, Rule: Owned + Copy + Equal, Error: Owned + Copy> {
+  tree: Tree<Value>,
+  // The checks that were added to each part.
+  checks: Map<Part, List<Check<Rule, Error>>>,
+}
 
-pub fn Form.new() -> Form<Value> { Form { tree: Tree.new() } }
+pub fn Form.new() -> Form<Value, Rule, Error> { Form { tree: Tree.new(), checks: Map() } }
 
 // Layout
 
-pub fn Form.add_field(edit self, parent: Group, name: Str, take initial: Value) -> Field
-    fails Refusal {
-  @tree.add_field(parent, name, initial)
+// Adds a field, and for each of the rules, a check that reads just that field.
+pub fn Form.add_field(
+  edit self,
+  parent: Group,
+  name: Str,
+  take initial: Value,
+  rules: [Rule] = [],
+) -> Field fails Refusal {
+  field = @tree.add_field(parent, name, initial)
+  for rule in rules { @add_check(field, rule, [:field(field)]) }
+  field
 }
 
 pub fn Form.add_group(edit self, parent: Group, name: Str) -> Group fails Refusal {
@@ -43,7 +63,9 @@ pub fn Form.add_row(edit self, rows: Rows) -> Group fails Refusal { @tree.add_ro
 pub fn Form.move_row(edit self, row: Group, to: Int) fails Refusal { @tree.move_row(row, to) }
 
 // Removes a row or any other part, with all that's in it. Their handles never find anything again.
-pub fn Form.remove(edit self, handle: any Handle) fails Refusal { _ = @tree.remove(handle.part()) }
+pub fn Form.remove(edit self, handle: any Handle) fails Refusal {
+  for part in @tree.remove(handle.part()) { @checks.swap_remove(part) }
+}
 
 // Inactive sections
 
@@ -118,4 +140,42 @@ pub fn Form.mark_saved(edit self, handle: any Handle) fails Refusal {
 // as they are.
 pub fn Form.reset_fields(edit self, handle: any Handle) fails Refusal {
   @tree.reset_fields(handle.part())
+}
+
+// Checks
+
+// Adds a check that's given one input for each of the sources, in order. Its error shows on the
+// owner, and it counts for as long as the owner is active.
+pub fn Form.add_check(edit self, owner: any Handle, take rule: Rule, reads: [Source])
+    fails Refusal {
+  if not @has(owner) or not reads.all(source => @has(source.part())) { fail :no_such_part }
+  @checks.get_or_insert(owner.part(), []).push(Check.new(rule, reads))
+}
+
+// Runs each active check that's unchecked, in no particular order. Call it after every change.
+pub fn Form.validate(edit self, judge: fn(Rule, [Input<Value>]) -> Outcome<Error>) {
+  for owner, edit owned in @checks {
+    if not @tree.is_active(owner) { continue }
+    for edit check in owned {
+      if check.reason(@tree) is some(:unchecked) { check.run(@tree, owner, judge) }
+    }
+  }
+}
+
+// Returns the errors of the checks that were added to this very part, if it's active.
+pub fn Form.errors(self, handle: any Handle) -> List<Error> {
+  @own_obstacles(handle.part()).filter_map(obstacle => {
+    if obstacle.reason is :failed(error) { some(error) } else { none }
+  })
+}
+
+// Returns the active checks in a part, or on it, that haven't passed, in the form's order.
+pub fn Form.obstacles(self, handle: any Handle) -> List<Obstacle<Rule, Error>> {
+  @tree.subtree(handle.part()).flat_map(part => @own_obstacles(part))
+}
+
+fn Form.own_obstacles(self, part: Part) -> List<Obstacle<Rule, Error>> {
+  owned = @checks.get(part) else return []
+  if not @tree.is_active(part) { return [] }
+  owned.filter_map(check => Obstacle { part, rule: check.rule, reason: try check.reason(@tree) })
 }

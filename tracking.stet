@@ -55,5 +55,11 @@ pub fn Tree.reset_fields(edit self, top: Part) fails Refusal {
 fn Tree.reset_field(edit self, field: Field) {
   edit node = @nodes[:field(field)]
   :field(entry) = edit node.content else panic("a Field's node holds a field")
-  entry = Entry { value: entry.saved_value, saved_value: entry.saved_value }
+  entry.is_edited = false
+  entry.is_visited = false
+  if entry.value == entry.saved_value { return }
+
+  @clock += 1
+  entry.value = entry.saved_value
+  node.changed_at = @clock
 }

@@ -7,8 +7,8 @@ part tracking
 
 pub type Tree<Value: Owned + Copy + Equal> {
   nodes: Map<Part, Node<Value>>,
-  // Counts the changes so far. A new part takes its id from it.
-  clock: Int,
+  // Counts the changes so far. It gives each new part its id, and each change its time.
+  pub readonly clock: Int,
 }
 
 type Node<Value: Owned + Copy + Equal> {
@@ -18,6 +18,9 @@ type Node<Value: Owned + Copy + Equal> {
   content: Content<Value>,
   is_enabled: Bool = true,
   saved_is_enabled: Bool = true,
+  switched_at: Int = 0,
+  // When its value last changed.
+  changed_at: Int = 0,
 }
 
 type Content<Value: Owned + Copy + Equal> =
@@ -52,6 +55,22 @@ pub fn Tree.is_active(self, part: Part) -> Bool {
 pub fn Tree.value(self, field: Field) -> read Value? {
   :field(entry) = (try @nodes.get(:field(field))).content else return none
   entry.value
+}
+
+pub fn Tree.active_value(self, field: Field) -> Value? {
+  if @is_active(:field(field)) { try @value(field) } else { none }
+}
+
+// Whether the part, or one that it's inside, has been switched or removed after this time.
+pub fn Tree.was_switched_since(self, part: Part, time: Int) -> Bool {
+  node = @nodes.get(part) else return true
+  not node.lineage.all(step => @nodes.get(step) is some(outer) and outer.switched_at <= time)
+}
+
+// Whether the part has changed after this time, which includes being switched or removed.
+pub fn Tree.was_changed_since(self, part: Part, time: Int) -> Bool {
+  node = @nodes.get(part) else return true
+  node.changed_at > time or @was_switched_since(part, time)
 }
 
 pub fn Tree.child(self, parent: Group, name: Str) -> Part? {
@@ -184,7 +203,11 @@ pub fn Tree.remove(edit self, part: Part) -> List<Part> fails Refusal {
 pub fn Tree.set_enabled(edit self, part: Part, is_enabled: Bool) fails Refusal {
   if part == :group(root) { fail :root_is_needed }
   edit node = @nodes.get(part) else fail :no_such_part
+  if node.is_enabled == is_enabled { return }
+
+  @clock += 1
   node.is_enabled = is_enabled
+  node.switched_at = @clock
 }
 
 pub fn Tree.set(edit self, field: Field, take value: Value) fails Refusal {
@@ -192,6 +215,8 @@ pub fn Tree.set(edit self, field: Field, take value: Value) fails Refusal {
   :field(entry) = edit node.content else panic("a Field's node holds a field")
   if entry.value == value { return }
 
+  @clock += 1
   entry.value = value
   entry.is_edited = true
+  node.changed_at = @clock
 }

@@ -1,7 +1,8 @@
-import forms { Form, root }
+import forms { root }
+import ./sample { TextForm }
 
 test "a field holds what it was last given" {
-  var form = Form<Text>.new()
+  var form = TextForm.new()
   name = form.add_field(root, "name", "Ann")
   city = form.add_field(root, "city", "")
   form.set(city, "Oslo")
@@ -9,7 +10,7 @@ test "a field holds what it was last given" {
 }
 
 test "groups nest, and each has its own names" {
-  var form = Form<Text>.new()
+  var form = TextForm.new()
   shipping = form.add_group(root, "shipping")
   billing = form.add_group(root, "billing")
   ship_city = form.add_field(shipping, "city", "")
@@ -24,7 +25,7 @@ test "groups nest, and each has its own names" {
 }
 
 test "a name can't be used twice in a group" {
-  var form = Form<Text>.new()
+  var form = TextForm.new()
   city = form.add_field(root, "city", "Oslo")
   expect form.add_field(root, "city", "Rome") fails :name_taken("city")
   expect form.add_group(root, "city") fails :name_taken("city")

@@ -1,7 +1,8 @@
-import forms { Form, root }
+import forms { root }
+import ./sample { TextForm }
 
 test "a row's handle and values follow it when it moves" {
-  var form = Form<Text>.new()
+  var form = TextForm.new()
   items = form.add_rows(root, "items")
   tea = form.add_row(items)
   jam = form.add_row(items)
@@ -18,7 +19,7 @@ test "a row's handle and values follow it when it moves" {
 }
 
 test "only a row can move, and only to a position that its list has" {
-  var form = Form<Text>.new()
+  var form = TextForm.new()
   row = form.add_row(form.add_rows(root, "items"))
   group = form.add_group(root, "address")
   position = each(-1, 1, Int.max_value(), Int.min_value())
@@ -28,7 +29,7 @@ test "only a row can move, and only to a position that its list has" {
 }
 
 test "removing a row removes all that's in it, and its handles find nothing afterward" {
-  var form = Form<Text>.new()
+  var form = TextForm.new()
   sweeps = form.add_rows(root, "sweeps")
   sweep = form.add_row(sweeps)
   steps = form.add_rows(sweep, "steps")
@@ -48,7 +49,7 @@ test "removing a row removes all that's in it, and its handles find nothing afte
 }
 
 test "a removed field's name can be used again, by a new field" {
-  var form = Form<Text>.new()
+  var form = TextForm.new()
   first = form.add_field(root, "code", "A")
   form.remove(first)
   second = form.add_field(root, "code", "B")

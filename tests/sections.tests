@@ -1,7 +1,8 @@
-import forms { Form, root }
+import forms { root }
+import ./sample { TextForm }
 
 test "a section that's switched off is inactive throughout, and keeps its values" {
-  var form = Form<Text>.new()
+  var form = TextForm.new()
   email = form.add_field(root, "email", "")
   billing = form.add_group(root, "billing")
   city = form.add_field(billing, "city", "Oslo")
@@ -17,7 +18,7 @@ test "a section that's switched off is inactive throughout, and keeps its values
 }
 
 test "switching a section on leaves the switches inside it alone" {
-  var form = Form<Text>.new()
+  var form = TextForm.new()
   billing = form.add_group(root, "billing")
   vat = form.add_field(billing, "vat", "")
   form.set_enabled(vat, false)
@@ -27,7 +28,7 @@ test "switching a section on leaves the switches inside it alone" {
 }
 
 test "the root and a removed part have no switch" {
-  var form = Form<Text>.new()
+  var form = TextForm.new()
   note = form.add_field(root, "note", "")
   form.remove(note)
   expect not form.is_active(note)

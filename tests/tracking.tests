@@ -1,7 +1,8 @@
-import forms { Form, root }
+import forms { root }
+import ./sample { TextForm }
 
 test "a field that's changed back is edited, but not dirty" {
-  var form = Form<Text>.new()
+  var form = TextForm.new()
   name = form.add_field(root, "name", "Ann")
   city = form.add_field(root, "city", "")
   form.set(name, "Ann")
@@ -16,7 +17,7 @@ test "a field that's changed back is edited, but not dirty" {
 }
 
 test "a visit shows on the field and on what it's inside, and a group's reaches all its fields" {
-  var form = Form<Text>.new()
+  var form = TextForm.new()
   address = form.add_group(root, "address")
   street = form.add_field(address, "street", "")
   city = form.add_field(address, "city", "")
@@ -29,7 +30,7 @@ test "a visit shows on the field and on what it's inside, and a group's reaches 
 }
 
 test "rows and switches make a form dirty until it's saved" {
-  var form = Form<Text>.new()
+  var form = TextForm.new()
   items = form.add_rows(root, "items")
   first = form.add_row(items)
   second = form.add_row(items)
@@ -52,7 +53,7 @@ test "rows and switches make a form dirty until it's saved" {
 }
 
 test "a reset goes back to the values that were last saved" {
-  var form = Form<Text>.new()
+  var form = TextForm.new()
   address = form.add_group(root, "address")
   city = form.add_field(address, "city", "")
   email = form.add_field(root, "email", "")
@@ -69,7 +70,7 @@ test "a reset goes back to the values that were last saved" {
 }
 
 test "a removed part has nothing to track" {
-  var form = Form<Text>.new()
+  var form = TextForm.new()
   note = form.add_field(root, "note", "")
   form.set(note, "hello")
   form.visit(note)

@@ -1,0 +1,21 @@
+// The rules that the tests' forms use.
+
+import forms { Form, Input, Outcome }
+
+pub type Rule = required | min_size(Int) | equal | one_given
+pub type TextForm = Form<Text, Rule, Text>
+
+pub fn judge(rule: Rule, inputs: [Input<Text>]) -> Outcome<Text> {
+  match rule {
+    :required => unless(is_given(inputs[0]), "required")
+    :min_size(size) => unless((inputs[0].value() else "").size >= size, "too short")
+    :equal => unless(inputs[0] == inputs[1], "not equal")
+    :one_given => unless(inputs.any(is_given), "give one")
+  }
+}
+
+fn is_given(input: Input<Text>) -> Bool { input.value() is some(text) and not text.is_empty() }
+
+fn unless(is_fine: Bool, error: Str) -> Outcome<Text> {
+  if is_fine { :passed } else { :failed(error) }
+}
