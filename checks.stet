@@ -4,11 +4,35 @@ import ./parts { Part }
 import ./sources { Basis, Input, Source }
 import ./tree { Tree }
 
-// What a validation function says of a check.
-pub type Outcome<Error: Owned + Copy> = passed | failed(Error)
+// What a validation function says of a check. To answer later, it says `deferred`.
+pub type Outcome<Error: Owned + Copy> = passed | failed(Error) | deferred
+
+// The answer to a deferred check.
+pub type Verdict<Error: Owned + Copy> = passed | failed(Error)
+
+// Stands for one run of a deferred check, and holds all that's needed to answer it.
+pub type Ticket<Value: Owned + Copy + Equal, Rule: Owned + Copy + Equal> {
+  // No two of a form's tickets have the same number.
+  pub readonly number: Int,
+  // The part that the check was added to.
+  pub readonly part: Part,
+  pub readonly rule: Rule,
+  pub readonly inputs: List<Input<Value>>,
+  // The check's position among the part's checks.
+  internal index: Size,
+}
+
+Ticket is Equal
+
+// A number isn't enough, since a form that replaces another starts its numbers again, and mustn't
+// take the old one's answers about other values.
+fn Ticket.is_same_as(self, other: Ticket<Value, Rule>) -> Bool {
+  // A ticket that holds a NaN doesn't equal itself, and still has to be answered.
+  self == other or (@number == other.number and self != self and other != other)
+}
 
 // Why a check hasn't passed. It's unchecked if it hasn't run on the values as they are now.
-pub type Reason<Error: Owned + Copy> = unchecked | failed(Error)
+pub type Reason<Error: Owned + Copy> = unchecked | pending | failed(Error)
 
 // An active check that hasn't passed, and the part that it was added to.
 pub data Obstacle<Rule: Owned + Copy + Equal, Error: Owned + Copy> {
@@ -17,43 +41,70 @@ pub data Obstacle<Rule: Owned + Copy + Equal, Error: Owned + Copy> {
   reason: Reason<Error>,
 }
 
-pub type Check<Rule: Owned + Copy + Equal, Error: Owned + Copy> {
+pub type Check<Value: Owned + Copy + Equal, Rule: Owned + Copy + Equal, Error: Owned + Copy> {
   pub readonly rule: Rule,
   pub readonly sources: List<Source>,
-  last_run: Run<Error>? = none,
+  last_run: Run<Value, Rule, Error>? = none,
 }
 
-type Run<Error: Owned + Copy> { basis: Basis, state: State<Error> }
-type State<Error: Owned + Copy> = passed | failed(Error)
+type Run<Value: Owned + Copy + Equal, Rule: Owned + Copy + Equal, Error: Owned + Copy> {
+  basis: Basis,
+  state: State<Value, Rule, Error>,
+}
 
-pub fn Check.new(take rule: Rule, take sources: List<Source>) -> Check<Rule, Error> {
+type State<Value: Owned + Copy + Equal, Rule: Owned + Copy + Equal, Error: Owned + Copy> =
+  | passed
+  | failed(Error)
+  | pending(Ticket<Value, Rule>)
+
+pub fn Check.new(take rule: Rule, take sources: List<Source>) -> Check<Value, Rule, Error> {
   Check { rule, sources }
 }
 
 // Returns none if the check has passed.
-pub fn Check.reason<Rule, Error, Value: Owned + Copy + Equal>(
-  self,
-  tree: Tree<Value>,
-) -> Reason<Error>? {
+pub fn Check.reason(self, tree: Tree<Value>) -> Reason<Error>? {
   run = @last_run else return :unchecked
   if not run.basis.holds(tree) { return :unchecked }
   match run.state {
     :passed => none
     :failed(error) => :failed(error)
+    :pending(_) => :pending
   }
 }
 
-pub fn Check.run<Rule, Error, Value: Owned + Copy + Equal>(
+// Returns a ticket, with the given number, if the judge defers.
+pub fn Check.run(
   edit self,
   tree: Tree<Value>,
   owner: Part,
+  index: Size,
+  number: Int,
   judge: fn(Rule, [Input<Value>]) -> Outcome<Error>,
-) {
+) -> Ticket<Value, Rule>? {
   (inputs, basis) = sources.gather(tree, owner, @sources)
-  state: State<Error> = match judge(@rule, inputs) {
+  state: State<Value, Rule, Error> = match judge(@rule, inputs) {
     :passed => :passed
     :failed(error) => :failed(error)
+    :deferred => :pending(Ticket { number, part: owner, rule: @rule, inputs, index })
   }
 
   @last_run = Run { basis, state }
+  if state is :pending(ticket) { ticket } else { none }
 }
+
+pub fn Check.is_waiting_for(self, tree: Tree<Value>, ticket: Ticket<Value, Rule>) -> Bool {
+  @last_run is some(run)
+    and run.state is :pending(issued)
+    and issued.is_same_as(ticket)
+    and run.basis.holds(tree)
+}
+
+pub fn Check.settle(edit self, take verdict: Verdict<Error>) {
+  edit run = @last_run else panic("only a check that has run is settled")
+  run.state = match verdict {
+    :passed => :passed
+    :failed(error) => :failed(error)
+  }
+}
+
+pub fn Check.forget(edit self) { @last_run = none }

@@ -17,6 +17,11 @@ pub type Refusal = refusal.Refusal
 pub type Source = sources.Source
 pub type Input<Value: Owned + Copy + Equal> = sources.Input<Value>
 pub type Outcome<Error: Owned + Copy> = checks.Outcome<Error>
+pub type Verdict<Error: Owned + Copy> = checks.Verdict<Error>
+
+pub type Ticket<Value: Owned + Copy + Equal, Rule: Owned + Copy + Equal> =
+  checks.Ticket<Value, Rule>
+
 pub type Reason<Error: Owned + Copy> = checks.Reason<Error>
 pub type Obstacle<Rule: Owned + Copy + Equal, Error: Owned + Copy> = checks.Obstacle<Rule, Error>
 
@@ -27,7 +32,8 @@ pub const root: Group = parts.root
 pub type Form<Value: Owned + Copy + Equal, Rule: Owned + Copy + Equal, Error: Owned + Copy> {
   tree: Tree<Value>,
   // The checks that were added to each part.
-  checks: Map<Part, List<Check<Rule, Error>>>,
+  checks: Map<Part, List<Check<Value, Rule, Error>>>,
+  tickets_issued: Int = 0,
 }
 
 pub fn Form.new() -> Form<Value, Rule, Error> { Form { tree: Tree.new(), checks: Map() } }
@@ -153,12 +159,32 @@ pub fn Form.add_check(edit self, owner: any Handle, take rule: Rule, reads: [Sou
 }
 
 // Runs each active check that's unchecked, in no particular order. Call it after every change.
-pub fn Form.validate(edit self, judge: fn(Rule, [Input<Value>]) -> Outcome<Error>) {
+// It returns a ticket for each check that the judge defers.
+pub fn Form.validate(
+  edit self,
+  judge: fn(Rule, [Input<Value>]) -> Outcome<Error>,
+) -> List<Ticket<Value, Rule>> {
+  var tickets = List<Ticket<Value, Rule>>()
   for owner, edit owned in @checks {
     if not @tree.is_active(owner) { continue }
-    for edit check in owned {
-      if check.reason(@tree) is some(:unchecked) { check.run(@tree, owner, judge) }
+    for index, edit check in owned {
+      if check.reason(@tree) is not some(:unchecked) { continue }
+      ticket = check.run(@tree, owner, index, @tickets_issued + 1, judge) else continue
+      @tickets_issued += 1
+      tickets.push(ticket)
     }
+  }
+
+  tickets
+}
+
+// Makes every check in a part, or on it, unchecked, and voids their tickets. It's for when
+// something outside the form has changed, such as what's in stock.
+pub fn Form.recheck(edit self, handle: any Handle) fails Refusal {
+  if not @has(handle) { fail :no_such_part }
+  for part in @tree.subtree(handle.part()) {
+    edit owned = @checks.get(part) else continue
+    for edit check in owned { check.forget() }
   }
 }
 
@@ -167,6 +193,11 @@ pub fn Form.errors(self, handle: any Handle) -> List<Error> {
   @own_obstacles(handle.part()).filter_map(obstacle => {
     if obstacle.reason is :failed(error) { some(error) } else { none }
   })
+}
+
+// Whether any active check in a part, or on it, is waiting for a verdict.
+pub fn Form.is_pending(self, handle: any Handle) -> Bool {
+  @obstacles(handle).any(obstacle => obstacle.reason is :pending)
 }
 
 // Returns the active checks in a part, or on it, that haven't passed, in the form's order.
@@ -178,4 +209,33 @@ fn Form.own_obstacles(self, part: Part) -> List<Obstacle<Rule, Error>> {
   owned = @checks.get(part) else return []
   if not @tree.is_active(part) { return [] }
   owned.filter_map(check => Obstacle { part, rule: check.rule, reason: try check.reason(@tree) })
+}
+
+// Tickets
+
+// Whether a verdict for this ticket would count. If not, any work on it can be dropped.
+pub fn Form.is_waiting_for(self, ticket: Ticket<Value, Rule>) -> Bool {
+  @checks.get(ticket.part) is some(owned)
+    and owned.get(ticket.index) is some(check)
+    and check.is_waiting_for(@tree, ticket)
+}
+
+// Gives a deferred check its verdict. If the form is no longer waiting for the ticket, this changes
+// nothing and returns false.
+pub fn Form.settle(
+  edit self,
+  ticket: Ticket<Value, Rule>,
+  take verdict: Verdict<Error>,
+) -> ignorable Bool {
+  if not @is_waiting_for(ticket) { return false }
+  @checks[ticket.part][ticket.index].settle(verdict)
+  true
+}
+
+// Gives up on a ticket, as after a timeout, so that the next `validate` runs its check again. If
+// the form is no longer waiting for the ticket, this changes nothing and returns false.
+pub fn Form.cancel(edit self, ticket: Ticket<Value, Rule>) -> ignorable Bool {
+  if not @is_waiting_for(ticket) { return false }
+  @checks[ticket.part][ticket.index].forget()
+  true
 }

@@ -3,12 +3,15 @@
 
 // Holds one value.
 pub type Field { id: Int }
+Field is Equal
 
 // Holds named parts.
 pub type Group { id: Int }
+Group is Equal
 
 // Holds rows that can be added, moved and removed. Each row is a Group.
 pub type Rows { id: Int }
+Rows is Equal
 
 pub type Part = field(Field) | group(Group) | rows(Rows)
 

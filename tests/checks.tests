@@ -4,7 +4,7 @@ import ./sample { Rule, TextForm, judge }
 // Validates the form, and returns the rules that were run.
 fn rules_run(edit form: TextForm) -> List<Rule> {
   var rules = List<Rule>()
-  form.validate((rule, inputs) => {
+  _ = form.validate((rule, inputs) => {
     rules.push(rule)
     judge(rule, inputs)
   })
@@ -16,17 +16,17 @@ test "an error lasts until its field changes, and then the field is unchecked" {
   var form = TextForm.new()
   name = form.add_field(root, "name", "", [:required, :min_size(2)])
   expect form.obstacles(root).map(obstacle => obstacle.reason) == [:unchecked, :unchecked]
-  form.validate(judge)
+  _ = form.validate(judge)
   expect form.errors(name) == ["required", "too short"]
 
   form.set(name, "A")
   expect form.errors(name).is_empty() and form.obstacles(root).size == 2
-  form.validate(judge)
+  _ = form.validate(judge)
   expect form.obstacles(root)
     == [Obstacle { part: :field(name), rule: :min_size(2), reason: :failed("too short") }]
 
   form.reset_fields(root)
-  form.validate(judge)
+  _ = form.validate(judge)
   expect form.errors(name) == ["required", "too short"]
 }
 
@@ -35,11 +35,11 @@ test "a check across fields runs again when any of them changes, and shows on it
   password = form.add_field(root, "password", "abc")
   again = form.add_field(root, "again", "abc")
   form.add_check(again, :equal, [:field(password), :field(again)])
-  form.validate(judge)
+  _ = form.validate(judge)
   expect form.obstacles(root).is_empty()
 
   form.set(each(password, again), "abd")
-  form.validate(judge)
+  _ = form.validate(judge)
   expect form.errors(again) == ["not equal"]
   expect form.errors(password).is_empty() and form.errors(root).is_empty()
 }
@@ -65,13 +65,13 @@ test "an inactive section's checks neither run nor count" {
   var form = TextForm.new()
   billing = form.add_group(root, "billing")
   city = form.add_field(billing, "city", "", [:required])
-  form.validate(judge)
+  _ = form.validate(judge)
   form.set_enabled(billing, false)
   expect rules_run(edit form).is_empty()
   expect form.errors(city).is_empty() and form.obstacles(root).is_empty()
 
   form.set_enabled(billing, true)
-  form.validate(judge)
+  _ = form.validate(judge)
   expect form.errors(city) == ["required"]
 }
 
@@ -81,7 +81,7 @@ test "a check sees an inactive or removed field as absent, and still counts" {
   online = form.add_group(root, "online")
   email = form.add_field(online, "email", "ann@example.com")
   form.add_check(root, :one_given, [:field(phone), :field(email)])
-  form.validate(judge)
+  _ = form.validate(judge)
   expect form.obstacles(root).is_empty()
 
   if each(true, false) { form.remove(online) } else { form.set_enabled(online, false) }
@@ -96,7 +96,7 @@ test "errors move with their rows, and go when their row does" {
   second = form.add_row(items)
   blank = form.add_field(first, "name", "", [:required])
   short = form.add_field(second, "name", "x", [:min_size(2)])
-  form.validate(judge)
+  _ = form.validate(judge)
 
   form.move_row(second, 0)
   expect rules_run(edit form).is_empty()

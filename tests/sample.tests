@@ -1,8 +1,8 @@
 // The rules that the tests' forms use.
 
-import forms { Form, Input, Outcome }
+import forms { Form, Input, Outcome, Ticket }
 
-pub type Rule = required | min_size(Int) | equal | one_given
+pub type Rule = required | min_size(Int) | equal | one_given | ask_server
 pub type TextForm = Form<Text, Rule, Text>
 
 pub fn judge(rule: Rule, inputs: [Input<Text>]) -> Outcome<Text> {
@@ -11,7 +11,14 @@ pub fn judge(rule: Rule, inputs: [Input<Text>]) -> Outcome<Text> {
     :min_size(size) => unless((inputs[0].value() else "").size >= size, "too short")
     :equal => unless(inputs[0] == inputs[1], "not equal")
     :one_given => unless(inputs.any(is_given), "give one")
+    :ask_server => :deferred
   }
+}
+
+// Validates a form, and expects that to issue exactly one ticket.
+pub fn only_ticket(edit form: TextForm) -> Ticket<Text, Rule> {
+  [ticket] = form.validate(judge) else panic("expected one ticket")
+  ticket
 }
 
 fn is_given(input: Input<Text>) -> Bool { input.value() is some(text) and not text.is_empty() }
