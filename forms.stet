@@ -155,6 +155,14 @@ pub fn Form.reset_fields(edit self, handle: any Handle) fails Refusal {
 pub fn Form.add_check(edit self, owner: any Handle, take rule: Rule, reads: [Source])
     fails Refusal {
   if not @has(owner) or not reads.all(source => @has(source.part())) { fail :no_such_part }
+
+  // A move would have to either wipe that row's error, or keep one that's out of date.
+  if reads.any(
+    source => source is :ordered_column(rows, _) and @tree.is_inside(owner.part(), :rows(rows))
+  ) {
+    fail :row_reads_own_order
+  }
+
   @checks.get_or_insert(owner.part(), []).push(Check.new(rule, reads))
 }
 

@@ -6,7 +6,7 @@ pub type Field { id: Int }
 Field is Equal
 
 // Holds named parts.
-pub type Group { id: Int }
+pub type Group { internal id: Int }
 Group is Equal
 
 // Holds rows that can be added, moved and removed. Each row is a Group.

@@ -5,6 +5,7 @@ pub type Refusal =
   | not_a_row
   | no_such_position(Int)
   | root_is_needed
+  | row_reads_own_order
 
 pub Refusal is Shown {
   fn text(self) -> Text {
@@ -14,6 +15,7 @@ pub Refusal is Shown {
       :not_a_row => "only a row can be moved"
       :no_such_position(position) => "the rows have no position {position}"
       :root_is_needed => "the root can't be removed or switched off"
+      :row_reads_own_order => "a check on the order of rows can't be inside one of them"
     }
   }
 }

@@ -19,7 +19,7 @@ type Node<Value: Owned + Copy + Equal> {
   is_enabled: Bool = true,
   saved_is_enabled: Bool = true,
   switched_at: Int = 0,
-  // When its value last changed.
+  // When its value last changed, or it last gained or lost a member or a row.
   changed_at: Int = 0,
 }
 
@@ -35,7 +35,7 @@ type Entry<Value: Owned + Copy + Equal> {
   is_visited: Bool = false,
 }
 
-type RowList { order: List<Group> = [], saved_order: List<Group> = [] }
+type RowList { order: List<Group> = [], saved_order: List<Group> = [], reordered_at: Int = 0 }
 
 pub fn Tree.new() -> Tree<Value> {
   top = Node<Value> { lineage: [:group(root)], name: "", content: :group(Map()) }
@@ -73,6 +73,11 @@ pub fn Tree.was_changed_since(self, part: Part, time: Int) -> Bool {
   node.changed_at > time or @was_switched_since(part, time)
 }
 
+pub fn Tree.was_reordered_since(self, rows: Rows, time: Int) -> Bool {
+  node = @nodes.get(:rows(rows)) else return true
+  node.content is :rows(list) and list.reordered_at > time
+}
+
 pub fn Tree.child(self, parent: Group, name: Str) -> Part? {
   :group(members) = (try @nodes.get(:group(parent))).content else return none
   try members.get(name)
@@ -98,6 +103,10 @@ pub fn Tree.rows(self, rows: Rows) -> [Group] {
 pub fn Tree.parent(self, part: Part) -> Part? {
   lineage = (try @nodes.get(part)).lineage
   try lineage.get(lineage.size - 2)
+}
+
+pub fn Tree.is_inside(self, part: Part, outer: Part) -> Bool {
+  part != outer and @nodes.get(part) is some(node) and node.lineage.has(outer)
 }
 
 // Returns a part and everything inside it, in the form's order.
@@ -156,6 +165,7 @@ fn Tree.add_member(edit self, parent: Group, name: Str, part: Part, take content
 
   @clock += 1
   members[name] = part
+  holder.changed_at = @clock
   lineage = holder.lineage + [part]
   @nodes[part] = Node { lineage, name, content }
 }
@@ -167,6 +177,7 @@ pub fn Tree.add_row(edit self, rows: Rows) -> Group fails Refusal {
   @clock += 1
   row = parts.group_handle(@clock)
   list.order.push(row)
+  holder.changed_at = @clock
   lineage = holder.lineage + [Part.group(row)]
   @nodes[:group(row)] = Node { lineage, name: "", content: :group(Map()) }
   row
@@ -177,10 +188,13 @@ pub fn Tree.move_row(edit self, row: Group, to: Int) fails Refusal {
   some(:rows(rows)) = @parent(:group(row)) else fail :not_a_row
   if not 0 <= to < @rows(rows).size { fail :no_such_position(to) }
   current = @position(rows, row)
+  if current == to { return }
 
   edit holder = @nodes[:rows(rows)]
   :rows(list) = edit holder.content else panic("a Rows' node holds rows")
+  @clock += 1
   list.order.insert(to, list.order.remove(current))
+  list.reordered_at = @clock
 }
 
 // Returns all the parts that went with it.
@@ -189,7 +203,9 @@ pub fn Tree.remove(edit self, part: Part) -> List<Part> fails Refusal {
   parent = @parent(part) else fail :root_is_needed
   removed = @subtree(part)
 
+  @clock += 1
   edit holder = @nodes[parent]
+  holder.changed_at = @clock
   match edit holder.content {
     :group(members) => members.retain((_, member) => member != part)
     :rows(list) => list.order.retain(row => part != :group(row))

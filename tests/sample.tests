@@ -2,7 +2,7 @@
 
 import forms { Form, Input, Outcome, Ticket }
 
-pub type Rule = required | min_size(Int) | equal | one_given | ask_server
+pub type Rule = required | min_size(Int) | equal | one_given | unique | rising | ask_server
 pub type TextForm = Form<Text, Rule, Text>
 
 pub fn judge(rule: Rule, inputs: [Input<Text>]) -> Outcome<Text> {
@@ -11,6 +11,9 @@ pub fn judge(rule: Rule, inputs: [Input<Text>]) -> Outcome<Text> {
     :min_size(size) => unless((inputs[0].value() else "").size >= size, "too short")
     :equal => unless(inputs[0] == inputs[1], "not equal")
     :one_given => unless(inputs.any(is_given), "give one")
+    :unique =>
+      unless(inputs[1].entries().count(entry => entry == inputs[0].value()) == 1, "repeated")
+    :rising => unless(inputs[0].entries().filter_map(entry => entry).is_sorted(), "out of order")
     :ask_server => :deferred
   }
 }
