@@ -7,6 +7,7 @@ import ./parts
 import ./refusal
 import ./sources
 import ./tree { Tree }
+import ./values
 
 pub type Field = parts.Field
 pub type Group = parts.Group
@@ -24,6 +25,12 @@ pub type Ticket<Value: Owned + Copy + Equal, Rule: Owned + Copy + Equal> =
 
 pub type Reason<Error: Owned + Copy> = checks.Reason<Error>
 pub type Obstacle<Rule: Owned + Copy + Equal, Error: Owned + Copy> = checks.Obstacle<Rule, Error>
+pub type Values<Value: Owned + Copy + Equal> = values.Values<Value>
+pub type Absent = values.Absent
+
+pub type Submission<Result, Rule: Owned + Copy + Equal, Error: Owned + Copy> =
+  | ready(Result)
+  | blocked(List<Obstacle<Rule, Error>>)
 
 // The group that every form starts with.
 pub const root: Group = parts.root
@@ -90,17 +97,11 @@ pub fn Form.is_active(self, handle: any Handle) -> Bool { @tree.is_active(handle
 
 pub fn Form.has(self, handle: any Handle) -> Bool { @tree.has(handle.part()) }
 
-pub fn Form.find_field(self, parent: Group, name: Str) -> Field? {
-  if @tree.child(parent, name) is some(:field(field)) { field } else { none }
-}
+pub fn Form.find_field(self, parent: Group, name: Str) -> Field? { @tree.find_field(parent, name) }
 
-pub fn Form.find_group(self, parent: Group, name: Str) -> Group? {
-  if @tree.child(parent, name) is some(:group(group)) { group } else { none }
-}
+pub fn Form.find_group(self, parent: Group, name: Str) -> Group? { @tree.find_group(parent, name) }
 
-pub fn Form.find_rows(self, parent: Group, name: Str) -> Rows? {
-  if @tree.child(parent, name) is some(:rows(rows)) { rows } else { none }
-}
+pub fn Form.find_rows(self, parent: Group, name: Str) -> Rows? { @tree.find_rows(parent, name) }
 
 // Returns a list's rows in order, or no rows if the list has been removed.
 pub fn Form.rows(self, rows: Rows) -> [Group] { @tree.rows(rows) }
@@ -246,4 +247,23 @@ pub fn Form.cancel(edit self, ticket: Ticket<Value, Rule>) -> ignorable Bool {
   if not @is_waiting_for(ticket) { return false }
   @checks[ticket.part][ticket.index].forget()
   true
+}
+
+// Submission
+
+// Whether every active check has passed on the values as they are now.
+pub fn Form.can_submit(self) -> Bool {
+  @checks.all(
+    (owner, owned) => not @tree.is_active(owner) or owned.all(check => check.reason(@tree) is none)
+  )
+}
+
+// Builds the result if every active check has passed, and otherwise says what's in the way. It runs
+// no checks itself, so that tickets only ever come from `validate`.
+pub fn Form.submit<Value, Rule, Error, Result, E>(
+  self,
+  build: fn(Values<Value>) -> Result fails E,
+) -> Submission<Result, Rule, Error> fails E {
+  if not @can_submit() { return :blocked(@obstacles(root)) }
+  :ready(build(values.of_tree(@tree)))
 }

@@ -83,6 +83,18 @@ pub fn Tree.child(self, parent: Group, name: Str) -> Part? {
   try members.get(name)
 }
 
+pub fn Tree.find_field(self, parent: Group, name: Str) -> Field? {
+  if @child(parent, name) is some(:field(field)) { field } else { none }
+}
+
+pub fn Tree.find_group(self, parent: Group, name: Str) -> Group? {
+  if @child(parent, name) is some(:group(group)) { group } else { none }
+}
+
+pub fn Tree.find_rows(self, parent: Group, name: Str) -> Rows? {
+  if @child(parent, name) is some(:rows(rows)) { rows } else { none }
+}
+
 pub fn Tree.children(self, part: Part) -> List<Part> {
   node = @nodes.get(part) else return []
   match node.content {
