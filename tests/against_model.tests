@@ -1,0 +1,307 @@
+// Takes the same steps in a form and in the model, and compares all that can be seen after each.
+
+import forms { Form, Input, Obstacle, Outcome, Part, Reason, Source, Ticket, root }
+import random
+import ./model { Kind, Model, Read, State, Test }
+
+type Action =
+  | add_field
+  | add_group
+  | add_rows
+  | add_row
+  | add_check
+  | move
+  | remove
+  | switch
+  | set
+  | visit
+  | save
+  | reset
+  | validate
+  | settle
+  | cancel
+  | recheck
+
+// The numbers choose what the action applies to, and with what.
+data Step { action: Action, a: u8, b: u8, c: u8 }
+
+// A check's rule is its position in the model.
+type Pair {
+  form: Form<Int, Int, Int> = Form.new(),
+  model: Model = Model {},
+  handles: List<Part> = [Part.group(root)],
+  tickets: List<Ticket<Int, Int>> = [],
+}
+
+const member_names: List<Text> = ["x", "y", "z"]
+const paths: List<List<Text>> = [["x"], ["y"], [], ["x", "y"], ["y", "x"], ["z", "x"]]
+
+// Chooses among the parts that are left. tests/rows.tests tries the calls on removed ones.
+fn Pair.pick(self, choice: u8, kind: Kind? = none) -> Int? {
+  fitting = @model.within(0).filter(at => kind is none or kind == @model.items[at].kind)
+  if fitting.is_empty() { none } else { fitting[Int(choice) % fitting.size] }
+}
+
+fn Pair.add_member(edit self, kind: Kind, step: Step) {
+  parent = @pick(step.a, some(:group)) else return
+  :group(group) = @handles[parent] else panic("picked a group")
+  name = member_names[step.b % 3]
+  if @model.child(parent, name) is not none {
+    expect @form.add_group(group, name) fails :name_taken(_)
+    return
+  }
+
+  @model.add(kind, parent, name)
+  @handles.push(match kind {
+    :field => :field(@form.add_field(group, name, 0))
+    :group => :group(@form.add_group(group, name))
+    :rows => :rows(@form.add_rows(group, name))
+  })
+}
+
+fn Pair.add_check(edit self, step: Step) {
+  owner = @pick(step.a) else return
+  var reads = List<Read>(), sources = List<Source>()
+  for choice in [step.b, step.c] {
+    at = @pick(choice) else return
+    names = paths[choice / 7 % 6]
+    is_ordered = choice >= 170
+    match @handles[at] {
+      :field(field) => {
+        reads.push(:field(at))
+        sources.push(:field(field))
+      }
+      :rows(rows) if not (is_ordered and @model.within(at)[1..].has(owner)) => {
+        reads.push(:column(at, names, is_ordered))
+        sources.push(
+          if is_ordered { :ordered_column(rows, names) } else { :unordered_column(rows, names) }
+        )
+      }
+      else => {}
+    }
+  }
+
+  @form.add_check(@handles[owner], @model.checks.size, sources)
+  @model.checks.push(Test { owner, reads })
+}
+
+fn outcome(rule: Int, step: Step) -> Outcome<Int> {
+  match (rule + step.a) % 5 {
+    0 => :failed(step.b)
+    1 | 2 => :deferred
+    else => :passed
+  }
+}
+
+fn Pair.validate(edit self, step: Step) {
+  var seen = Map<Int, List<Input<Int>>>(), expected = Map<Int, List<Input<Int>>>()
+  tickets = @form.validate((rule, inputs) => {
+    expect not seen.has(rule)
+    seen[rule] = inputs
+    outcome(rule, step)
+  })
+
+  for rule in 0..@model.checks.size {
+    check = @model.checks[rule]
+    if check.state != :unchecked or not @model.is_active(check.owner) { continue }
+    expected[rule] = check.reads.map(source => match source {
+      :field(at) => Input.field(@model.active_value(at))
+      :column(at, names, is_ordered) => Input.column(@model.column(at, names, is_ordered))
+    })
+
+    @model.checks[rule].state = match outcome(rule, step) {
+      :passed => :passed
+      :failed(error) => :failed(error)
+      :deferred => :pending(
+        @tickets.size + (tickets.find_where(ticket => ticket.rule == rule) else panic("no ticket"))
+      )
+    }
+  }
+
+  expect seen == expected
+  expect tickets.size == expected.count((rule, _) => outcome(rule, step) == :deferred)
+  expect tickets.all(ticket => ticket.inputs == expected[ticket.rule])
+  @tickets.append(tickets)
+}
+
+fn Pair.answer(edit self, step: Step) {
+  if @tickets.is_empty() { return }
+  at = @tickets.size - 1 - Int(step.a) % min(@tickets.size, 6)
+  ticket = @tickets[at]
+  is_passed = step.b % 3 > 0
+  (was_taken, state) = if step.action == :cancel {
+    (@form.cancel(ticket), State.unchecked)
+  } else if is_passed {
+    (@form.settle(ticket, :passed), State.passed)
+  } else {
+    (@form.settle(ticket, :failed(step.c)), State.failed(step.c))
+  }
+
+  expect was_taken == (@model.checks[ticket.rule].state == :pending(at))
+  if was_taken { @model.checks[ticket.rule].state = state }
+}
+
+fn Pair.move(edit self, step: Step) {
+  list = @pick(step.a, some(:rows)) else return
+  edit order = @model.items[list].children
+  if order.is_empty() { return }
+  row = order.remove(Int(step.b) % order.size)
+  to = Int(step.c) % (order.size + 1)
+  order.insert(to, row)
+  :group(handle) = @handles[row] else panic("a row is a group")
+  @form.move_row(handle, to)
+}
+
+fn Pair.apply(edit self, step: Step) {
+  at = @pick(step.a) else panic("the root is always there")
+  match step.action {
+    :add_field => @add_member(:field, step)
+    :add_group => @add_member(:group, step)
+    :add_rows => @add_member(:rows, step)
+    :add_row => if @pick(step.a, some(:rows)) is some(list) and @handles[list] is :rows(rows) {
+      @handles.push(:group(@form.add_row(rows)))
+      @model.add(:group, list, "")
+    }
+    :add_check => @add_check(step)
+    :move => @move(step)
+    :remove => if @model.items[at].parent is some(parent) {
+      @form.remove(@handles[at])
+      @model.items[at].is_removed = true
+      @model.items[parent].children.retain(child => child != at)
+    }
+    :switch => if at != 0 {
+      @form.set_enabled(@handles[at], step.b % 3 > 0)
+      @model.items[at].is_on = step.b % 3 > 0
+    }
+    :set => if @pick(step.a, some(:field)) is some(chosen) and @handles[chosen] is :field(field) {
+      @form.set(field, step.b % 3)
+      edit item = @model.items[chosen]
+      item.is_edited = item.is_edited or item.value != step.b % 3
+      item.value = step.b % 3
+    }
+    :visit => {
+      @form.visit(@handles[at])
+      for inner in @model.within(at) {
+        @model.items[inner].is_visited = @model.items[inner].kind == :field
+      }
+    }
+    :save => {
+      @form.mark_saved(@handles[at])
+      for inner in @model.within(at) {
+        edit item = @model.items[inner]
+        item.saved_value = item.value
+        item.saved_children = item.children
+        item.saved_is_on = item.is_on
+        item.is_edited = false
+      }
+    }
+    :reset => {
+      @form.reset_fields(@handles[at])
+      for inner in @model.within(at) {
+        edit item = @model.items[inner]
+        item.value = item.saved_value
+        item.is_edited = false
+        item.is_visited = false
+      }
+    }
+    :validate => @validate(step)
+    :settle | :cancel => @answer(step)
+    :recheck => {
+      @form.recheck(@handles[at])
+      inside = @model.within(at)
+      for edit check in @model.checks {
+        if inside.has(check.owner) { check.state = :unchecked }
+      }
+    }
+  }
+}
+
+fn Pair.expected_obstacles(self, top: Int) -> List<Obstacle<Int, Int>> {
+  var found = List<Obstacle<Int, Int>>()
+  for at in @model.within(top).filter(at => @model.is_active(at)) {
+    for rule, check in @model.checks {
+      if check.owner != at { continue }
+      reason: Reason<Int> = match check.state {
+        :passed => continue
+        :unchecked => :unchecked
+        :pending(_) => :pending
+        :failed(error) => :failed(error)
+      }
+
+      found.push(Obstacle { part: @handles[at], rule, reason })
+    }
+  }
+
+  found
+}
+
+fn Pair.compare(self) {
+  for at, handle in @handles {
+    inside = @model.within(at)
+    expect @form.has(handle) == @model.exists(at)
+      and @form.is_active(handle) == @model.is_active(at)
+    expect @form.is_dirty(handle) == inside.any(inner => @model.is_dirty(inner))
+    expect @form.is_edited(handle) == inside.any(inner => @model.items[inner].is_edited)
+    expect @form.is_visited(handle) == inside.any(inner => @model.items[inner].is_visited)
+    expect @form.obstacles(handle) == @expected_obstacles(at)
+    if not @model.exists(at) { continue }
+
+    expect @form.children(handle) == @model.items[at].children.map(child => @handles[child])
+    if handle is :field(field) {
+      expect @form.value(field) == @model.items[at].value
+      if @form.submit(values => values.get(field)) is :ready(value) {
+        expect value == @model.active_value(at)
+      }
+    }
+  }
+
+  for at, ticket in @tickets {
+    expect @form.is_waiting_for(ticket) == (@model.checks[ticket.rule].state == :pending(at))
+  }
+
+  obstacles = @expected_obstacles(0)
+  expect @form.submit(_ => 1) == if obstacles.is_empty() { :ready(1) } else { :blocked(obstacles) }
+}
+
+fn play(steps: [Step]) {
+  var pair = Pair {}
+  for step in steps {
+    before = pair.model.checks.map(check => pair.model.dependencies(check))
+    pair.apply(step)
+    for rule, dependencies in before {
+      if pair.model.dependencies(pair.model.checks[rule]) != dependencies {
+        pair.model.checks[rule].state = :unchecked
+      }
+    }
+
+    pair.compare()
+  }
+}
+
+test "a form agrees with the model" (steps: List<Step>) { play(steps) }
+
+// Generated lists are too short to build up rows with checks across them.
+test "a form agrees with the model through long sessions" {
+  set_time_limit(120s)
+  building: List<Action> = [
+    :add_field,
+    :add_field,
+    :add_group,
+    :add_rows,
+    :add_row,
+    :add_row,
+    :add_check,
+  ]
+  using: List<Action> =
+    Action.all.list() + [:validate, :validate, :validate, :settle, :settle, :set, :move]
+  for seed in 0..150 {
+    var rng = random.new(u64(seed))
+    play(List.filled_by(120, at => Step {
+      action: rng.choice(if at < 40 { building } else { using })
+        else panic("neither list is empty"),
+      a: u8(rng.below(256)),
+      b: u8(rng.below(256)),
+      c: u8(rng.below(256)),
+    }))
+  }
+}

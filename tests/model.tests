@@ -1,0 +1,111 @@
+// A slow, plain form to compare the real one with. It has no clock. Instead, it writes out all that
+// each check depends on before and after every step, and forgets the result if the two differ.
+//
+// Parts and checks are known by their positions in its lists, and are never taken out of them.
+
+pub type Kind = field | group | rows
+pub type State = unchecked | pending(Int) | passed | failed(Int)
+pub type Read = field(Int) | column(Int, List<Text>, Bool)  // The Bool says whether it's ordered.
+
+pub data Item {
+  kind: Kind,
+  parent: Int?,
+  name: Text,
+  children: List<Int> = [],
+  is_removed: Bool = false,
+  is_on: Bool = true,
+  value: Int = 0,
+  is_edited: Bool = false,
+  is_visited: Bool = false,
+  saved_value: Int = 0,
+  saved_children: List<Int> = [],
+  saved_is_on: Bool = true,
+}
+
+pub data Test { owner: Int, reads: List<Read>, state: State = :unchecked }
+
+pub data Model {
+  items: List<Item> = [Item { kind: :group, parent: none, name: "" }],
+  checks: List<Test> = [],
+}
+
+pub fn Model.exists(self, at: Int) -> Bool {
+  if @items[at].is_removed { return false }
+  @exists(@items[at].parent else return true)
+}
+
+pub fn Model.is_active(self, at: Int) -> Bool {
+  if @items[at].is_removed or not @items[at].is_on { return false }
+  @is_active(@items[at].parent else return true)
+}
+
+// Returns an item and all that's in it, in order.
+pub fn Model.within(self, at: Int) -> List<Int> {
+  if not @exists(at) { return [] }
+  [at] + @items[at].children.flat_map(child => @within(child))
+}
+
+pub fn Model.child(self, at: Int, name: Str) -> Int? {
+  try @items[at].children.first_where(child => @items[child].name == name)
+}
+
+pub fn Model.add(edit self, kind: Kind, parent: Int, name: Str) {
+  @items[parent].children.push(@items.size)
+  @items.push(Item { kind, parent, name })
+}
+
+pub fn Model.is_dirty(self, at: Int) -> Bool {
+  item = @items[at]
+  item.value != item.saved_value
+    or item.is_on != item.saved_is_on
+    or (item.kind == :rows and item.children != item.saved_children)
+}
+
+pub fn Model.active_value(self, at: Int) -> Int? {
+  if @items[at].kind == :field and @is_active(at) { @items[at].value } else { none }
+}
+
+fn Model.rows(self, at: Int, is_ordered: Bool) -> List<Int> {
+  if is_ordered { @items[at].children } else { @items[at].children.sorted() }
+}
+
+pub fn Model.column(self, at: Int, names: [Text], is_ordered: Bool) -> List<Int?> {
+  if @items[at].kind == :rows {
+    active = @rows(at, is_ordered).filter(row => @is_active(row))
+    return active.flat_map(row => @column(row, names, is_ordered))
+  }
+
+  name = names.first() else return [@active_value(at)]
+  @column(@child(at, name) else return [none], names[1..], is_ordered)
+}
+
+// Writes out all that a check depends on.
+pub fn Model.dependencies(self, check: Test) -> Text {
+  reads = check.reads.map(source => match source {
+    :field(at) => @describe(at, [], false)
+    :column(at, names, is_ordered) => @describe(at, names, is_ordered)
+  })
+
+  "{@switches(check.owner)} {reads}"
+}
+
+fn Model.switches(self, at: Int) -> Text {
+  if not @exists(at) { return "gone" }
+  "{at}={@items[at].is_on} {@items[at].parent.map(parent => @switches(parent)) else ""}"
+}
+
+fn Model.describe(self, at: Int, names: [Text], is_ordered: Bool) -> Text {
+  if not @exists(at) { return "gone" }
+  item = @items[at]
+  inside = match item.kind {
+    :field => if names.is_empty() { "{item.value}" } else { "" }
+    :rows => @rows(at, is_ordered)
+      .map(row => if @is_active(row) { @describe(row, names, is_ordered) } else { @switches(row) })
+      .join(",")
+    :group if names.is_empty() => ""
+    :group => @child(at, names[0]).map(child => @describe(child, names[1..], is_ordered))
+      else "lacks it in {item.children}"
+  }
+
+  "{@switches(at)}({inside})"
+}
