@@ -27,9 +27,22 @@ Ticket is Equal
 // A number isn't enough, since a form that replaces another starts its numbers again, and mustn't
 // take the old one's answers about other values.
 fn Ticket.is_same_as(self, other: Ticket<Value, Rule>) -> Bool {
-  // A ticket that holds a NaN doesn't equal itself, and still has to be answered.
-  self == other or (@number == other.number and self != self and other != other)
+  (@number, @part, @index, @inputs.size)
+      == (other.number, other.part, other.index, other.inputs.size)
+    and is_same(@rule, other.rule)
+    and every at, input in @inputs { is_same_input(input, other.inputs[at]) }
 }
+
+fn is_same_input<Value: Owned + Copy + Equal>(a: Input<Value>, b: Input<Value>) -> Bool {
+  match (a, b) {
+    (:field(x), :field(y)) => is_same(x, y)
+    (:column(xs), :column(ys)) => xs.size == ys.size and every at, x in xs { is_same(x, ys[at]) }
+    else => false
+  }
+}
+
+// A value that holds a NaN doesn't equal itself, and its ticket still has to be answered.
+fn is_same<T: Equal>(a: T, b: T) -> Bool { a == b or (a != a and b != b) }
 
 // Why a check hasn't passed. It's unchecked if it hasn't run on the values as they are now.
 pub type Reason<Error: Owned + Copy> = unchecked | pending | failed(Error)

@@ -127,3 +127,16 @@ test "a ticket for a NaN can be answered" {
   second = form.validate((_, _) => :deferred)[0]
   expect not form.settle(first, :passed) and form.settle(second, :failed("not a number"))
 }
+
+test "a NaN doesn't make a ticket's other values count for nothing" {
+  var consoles = [Form<F64, Rule, Text>.new(), Form<F64, Rule, Text>.new()]
+  var tickets = List<Ticket<F64, Rule>>()
+  for at, edit form in consoles {
+    gain = form.add_field(root, "gain", 0.0 / 0.0)
+    volts = form.add_field(root, "volts", F64(at))
+    form.add_check(root, :ask_server, [:field(gain), :field(volts)])
+    tickets.append(form.validate((_, _) => :deferred))
+  }
+
+  expect not consoles[1].settle(tickets[0], :passed) and consoles[1].settle(tickets[1], :passed)
+}
