@@ -15,6 +15,14 @@ Rows is Equal
 
 pub type Part = field(Field) | group(Group) | rows(Rows)
 
+pub fn id_of(part: Part) -> Int {
+  match part {
+    :field(field) => field.id
+    :group(group) => group.id
+    :rows(rows) => rows.id
+  }
+}
+
 // The group that every form starts with.
 pub const root = Group { id: 0 }
 

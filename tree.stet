@@ -3,13 +3,15 @@
 import ./parts { Field, Group, Part, Rows, root }
 import ./refusal { Refusal }
 
-part tracking
+part tracking, history
 
 pub type Tree<Value: Owned + Copy + Equal> {
   nodes: Map<Part, Node<Value>>,
   // Counts the changes so far. It gives each new part its id, and each change its time.
   pub readonly clock: Int,
 }
+  claim every part, node in @nodes { parts.id_of(part) <= @clock and node.lineage.has(part) }
+  claim every pub method { @follows(old self) }
 
 type Node<Value: Owned + Copy + Equal> {
   // The parts that lead from the root to this one, including both.
@@ -18,7 +20,8 @@ type Node<Value: Owned + Copy + Equal> {
   content: Content<Value>,
   is_enabled: Bool = true,
   saved_is_enabled: Bool = true,
-  switched_at: Int = 0,
+  // When it was added, or last switched on or off.
+  switched_at: Int,
   // When its value last changed, or it last gained or lost a member or a row.
   changed_at: Int = 0,
 }
@@ -38,7 +41,7 @@ type Entry<Value: Owned + Copy + Equal> {
 type RowList { order: List<Group> = [], saved_order: List<Group> = [], reordered_at: Int = 0 }
 
 pub fn Tree.new() -> Tree<Value> {
-  top = Node<Value> { lineage: [:group(root)], name: "", content: :group(Map()) }
+  top = Node<Value> { lineage: [:group(root)], name: "", content: :group(Map()), switched_at: 0 }
   Tree { nodes: Map.of_pairs([(Part.group(root), top)]), clock: 0 }
 }
 
@@ -59,23 +62,6 @@ pub fn Tree.value(self, field: Field) -> read Value? {
 
 pub fn Tree.active_value(self, field: Field) -> Value? {
   if @is_active(:field(field)) { try @value(field) } else { none }
-}
-
-// Whether the part, or one that it's inside, has been switched or removed after this time.
-pub fn Tree.was_switched_since(self, part: Part, time: Int) -> Bool {
-  node = @nodes.get(part) else return true
-  not node.lineage.all(step => @nodes.get(step) is some(outer) and outer.switched_at <= time)
-}
-
-// Whether the part has changed after this time, which includes being switched or removed.
-pub fn Tree.was_changed_since(self, part: Part, time: Int) -> Bool {
-  node = @nodes.get(part) else return true
-  node.changed_at > time or @was_switched_since(part, time)
-}
-
-pub fn Tree.was_reordered_since(self, rows: Rows, time: Int) -> Bool {
-  node = @nodes.get(:rows(rows)) else return true
-  node.content is :rows(list) and list.reordered_at > time
 }
 
 pub fn Tree.child(self, parent: Group, name: Str) -> Part? {
@@ -171,6 +157,8 @@ pub fn Tree.add_rows(edit self, parent: Group, name: Str) -> Rows fails Refusal 
 
 fn Tree.add_member(edit self, parent: Group, name: Str, part: Part, take content: Content<Value>)
     fails Refusal {
+  proved require parts.id_of(part) == @clock + 1
+
   edit holder = @nodes.get(:group(parent)) else fail :no_such_part
   :group(members) = edit holder.content else panic("a Group's node holds a group")
   if members.has(name) { fail :name_taken(name) }
@@ -179,7 +167,7 @@ fn Tree.add_member(edit self, parent: Group, name: Str, part: Part, take content
   members[name] = part
   holder.changed_at = @clock
   lineage = holder.lineage + [part]
-  @nodes[part] = Node { lineage, name, content }
+  @nodes[part] = Node { lineage, name, content, switched_at: @clock }
 }
 
 pub fn Tree.add_row(edit self, rows: Rows) -> Group fails Refusal {
@@ -191,7 +179,7 @@ pub fn Tree.add_row(edit self, rows: Rows) -> Group fails Refusal {
   list.order.push(row)
   holder.changed_at = @clock
   lineage = holder.lineage + [Part.group(row)]
-  @nodes[:group(row)] = Node { lineage, name: "", content: :group(Map()) }
+  @nodes[:group(row)] = Node { lineage, name: "", content: :group(Map()), switched_at: @clock }
   row
 }
 

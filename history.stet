@@ -1,0 +1,87 @@
+// What has changed in a tree since a given time, and the proof that no change goes unrecorded.
+
+part of tree
+
+// Whether the part, or one that it's inside, has been added, switched or removed after this time.
+pub fn Tree.was_switched_since(self, part: Part, time: Int) -> Bool {
+  node = @nodes.get(part) else return true
+  not node.lineage.all(step => @nodes.get(step) is some(outer) and outer.switched_at <= time)
+}
+
+// Whether the part has changed after this time, which includes being switched or removed.
+pub fn Tree.was_changed_since(self, part: Part, time: Int) -> Bool {
+  node = @nodes.get(part) else return true
+  node.changed_at > time or @was_switched_since(part, time)
+}
+
+pub fn Tree.was_reordered_since(self, rows: Rows, time: Int) -> Bool {
+  node = @nodes.get(:rows(rows)) else return true
+  node.reordered_at() > time or @was_switched_since(:rows(rows), time)
+}
+
+fn Node.reordered_at(self) -> Int {
+  if @content is :rows(list) { list.reordered_at } else { 0 }
+}
+
+// Whether this tree could be a later state of the other. Whatever differs has a later time than the
+// other's clock, and a part that was gone hasn't come back.
+pub spec fn Tree.follows(self, earlier: Tree<Value>) -> Bool {
+  @clock >= earlier.clock and every part, node in @nodes {
+    if earlier.nodes.get(part) is some(was) {
+      node.follows(was, earlier.clock)
+    } else {
+      parts.id_of(part) > earlier.clock and node.switched_at > earlier.clock
+    }
+  }
+}
+
+spec fn Node.follows(self, was: Node<Value>, time: Int) -> Bool {
+  @lineage == was.lineage
+    and (@switched_at > time or (@switched_at == was.switched_at and @is_enabled == was.is_enabled))
+    and (@changed_at > time or (@changed_at == was.changed_at and @has_value_of(was)))
+    and (@reordered_at() > time or @reordered_at() == was.reordered_at())
+}
+
+spec fn Node.has_value_of(self, was: Node<Value>) -> Bool {
+  match (@content, was.content) {
+    (:field(now), :field(before)) => identical(now.value, before.value)
+    (:field(_), _) | (_, :field(_)) => false
+    else => true
+  }
+}
+
+// A change is never forgotten.
+pub proof fn changes_last<Value: Owned + Copy + Equal>(
+  earlier: Tree<Value>,
+  later: Tree<Value>,
+  time: Int,
+) {
+  require later.follows(earlier), time <= earlier.clock
+
+  claim every part: Part {
+    if earlier.was_switched_since(part, time) { later.was_switched_since(part, time) }
+  }
+
+  claim every part: Part {
+    if earlier.was_changed_since(part, time) { later.was_changed_since(part, time) }
+  }
+
+  claim every rows: Rows {
+    if earlier.was_reordered_since(rows, time) { later.was_reordered_since(rows, time) }
+  }
+}
+
+// A change is never missed.
+pub proof fn changes_show<Value: Owned + Copy + Equal>(
+  earlier: Tree<Value>,
+  later: Tree<Value>,
+  time: Int,
+) {
+  require later.follows(earlier), time <= earlier.clock
+
+  claim every field: Field {
+    if not later.was_changed_since(:field(field), time) {
+      identical(later.active_value(field), earlier.active_value(field))
+    }
+  }
+}
