@@ -63,6 +63,8 @@ pub type Check<Value: Owned + Copy + Equal, Rule: Owned + Copy + Equal, Error: O
 type Run<Value: Owned + Copy + Equal, Rule: Owned + Copy + Equal, Error: Owned + Copy> {
   basis: Basis,
   state: State<Value, Rule, Error>,
+  // What the judge was given.
+  inputs: ProofOnly<List<Input<Value>>>,
 }
 
 type State<Value: Owned + Copy + Equal, Rule: Owned + Copy + Equal, Error: Owned + Copy> =
@@ -94,14 +96,17 @@ pub fn Check.run(
   number: Int,
   judge: fn(Rule, [Input<Value>]) -> Outcome<Error>,
 ) -> Ticket<Value, Rule>? {
+  claim if (old self).is_in_step(tree) { @is_in_step(tree) }
+
   (inputs, basis) = sources.gather(tree, owner, @sources)
+  spec given = inputs
   state: State<Value, Rule, Error> = match judge(@rule, inputs) {
     :passed => :passed
     :failed(error) => :failed(error)
     :deferred => :pending(Ticket { number, part: owner, rule: @rule, inputs, index })
   }
 
-  @last_run = Run { basis, state }
+  @last_run = Run { basis, state, inputs: proof_only(given) }
   if state is :pending(ticket) { ticket } else { none }
 }
 
@@ -121,3 +126,38 @@ pub fn Check.settle(edit self, take verdict: Verdict<Error>) {
 }
 
 pub fn Check.forget(edit self) { @last_run = none }
+
+// Whether the check's result, if it still counts, is about the values that the tree has now.
+pub spec fn Check.is_in_step(self, tree: Tree<Value>) -> Bool {
+  (every source in @sources { parts.id_of(source.part()) <= tree.clock })
+    and if @last_run is some(run) {
+      run.basis.at <= tree.clock
+        and run.basis.covers(@sources, tree)
+        and (if run.state is :pending(ticket) { identical(ticket.inputs, run.inputs) })
+        and (if run.basis.holds(tree) { sources.are_current(run.inputs, @sources, tree) })
+    }
+}
+
+// Whether the check passed, and did so on the values that its fields have now.
+pub spec fn Check.has_passed(self, tree: Tree<Value>) -> Bool {
+  @last_run is some(run)
+    and run.state is :passed
+    and run.basis.holds(tree)
+    and sources.are_current(run.inputs, @sources, tree)
+}
+
+pub proof fn stays_in_step<Value: Owned + Copy + Equal, Rule: Owned + Copy + Equal, Error: Owned + Copy>(
+  check: Check<Value, Rule, Error>,
+  earlier: Tree<Value>,
+  later: Tree<Value>,
+) {
+  require later.follows(earlier), check.is_in_step(earlier)
+
+  claim check.is_in_step(later)
+  claim if check.last_run is some(run) and run.basis.holds(later) { run.basis.holds(earlier) }
+
+  if check.last_run is some(run) {
+    tree.changes_last(earlier, later, run.basis.at)
+    tree.changes_show(earlier, later, run.basis.at)
+  }
+}

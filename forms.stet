@@ -42,6 +42,8 @@ pub type Form<Value: Owned + Copy + Equal, Rule: Owned + Copy + Equal, Error: Ow
   checks: Map<Part, List<Check<Value, Rule, Error>>>,
   tickets_issued: Int = 0,
 }
+  // No result that still counts is about values that have since changed.
+  claim all_in_step(@checks, @tree)
 
 pub fn Form.new() -> Form<Value, Rule, Error> { Form { tree: Tree.new(), checks: Map() } }
 
@@ -77,7 +79,13 @@ pub fn Form.move_row(edit self, row: Group, to: Int) fails Refusal { @tree.move_
 
 // Removes a row or any other part, with all that's in it. Their handles never find anything again.
 pub fn Form.remove(edit self, handle: any Handle) fails Refusal {
-  for part in @tree.remove(handle.part()) { @checks.swap_remove(part) }
+  removed = @tree.remove(handle.part())
+  proof keep_in_step(@checks, old @tree, @tree)
+  for part in removed {
+    invariant all_in_step(@checks, @tree)
+
+    @checks.swap_remove(part)
+  }
 }
 
 // Inactive sections
@@ -175,8 +183,12 @@ pub fn Form.validate(
 ) -> List<Ticket<Value, Rule>> {
   var tickets = List<Ticket<Value, Rule>>()
   for owner, edit owned in @checks {
+    invariant all_in_step(@checks, @tree)
+
     if not @tree.is_active(owner) { continue }
     for index, edit check in owned {
+      invariant every other in owned { other.is_in_step(@tree) }
+
       if check.reason(@tree) is not some(:unchecked) { continue }
       ticket = check.run(@tree, owner, index, @tickets_issued + 1, judge) else continue
       @tickets_issued += 1
@@ -266,4 +278,31 @@ pub fn Form.submit<Value, Rule, Error, Result, E>(
 ) -> Submission<Result, Rule, Error> fails E {
   if not @can_submit() { return :blocked(@obstacles(root)) }
   :ready(build(values.of_tree(@tree)))
+}
+
+// What the claims above are written in, and their proofs
+
+spec fn all_in_step<Value: Owned + Copy + Equal, Rule: Owned + Copy + Equal, Error: Owned + Copy>(
+  all: Map<Part, List<Check<Value, Rule, Error>>>,
+  at: Tree<Value>,
+) -> Bool {
+  every _, owned in all {
+    every check in owned { check.is_in_step(at) }
+  }
+}
+
+proof fn keep_in_step<Value: Owned + Copy + Equal, Rule: Owned + Copy + Equal, Error: Owned + Copy>(
+  all: Map<Part, List<Check<Value, Rule, Error>>>,
+  earlier: Tree<Value>,
+  later: Tree<Value>,
+) {
+  require later.follows(earlier), all_in_step(all, earlier)
+
+  claim all_in_step(all, later)
+
+  prove every _, owned in all {
+    every check in owned { check.is_in_step(later) }
+  } by {
+    checks.stays_in_step(check, earlier, later)
+  }
 }

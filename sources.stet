@@ -37,7 +37,7 @@ pub fn Input.entries(self) -> [Value?] {
 
 // What one run of a check depended on. Its result counts only until one of these changes.
 pub type Basis {
-  at: Int,
+  pub readonly at: Int,
   // The parts of which it only matters whether they're active.
   switches: List<Part> = [],
   // The parts whose value or members matter too.
@@ -58,8 +58,14 @@ pub fn gather<Value: Owned + Copy + Equal>(
   owner: Part,
   sources: [Source],
 ) -> (List<Input<Value>>, Basis) {
+  claim are_current(result.0, sources, tree)
+  claim result.1.at == tree.clock and result.1.covers(sources, tree)
+
   var inputs = List<Input<Value>>(), basis = Basis { at: tree.clock, switches: [owner] }
-  for source in sources {
+  for done, source in sources {
+    invariant are_current(inputs, sources[..done], tree)
+    invariant basis.at == tree.clock and basis.covers(sources[..done], tree)
+
     inputs.push(match source {
       :field(field) => :field(basis.read_field(tree, field))
       :unordered_column(rows, names) =>
@@ -89,6 +95,8 @@ fn Basis.read_column<Value: Owned + Copy + Equal>(
   names: [Text],
   is_ordered: Bool,
 ) -> List<Value?> {
+  claim @at == old @at and every part in old @contents { @contents.has(part) }
+
   if not tree.has(:rows(rows)) { return [] }
 
   // Where the names so far lead in each row, or none if they lead nowhere.
@@ -136,4 +144,29 @@ fn Basis.read_child<Value: Owned + Copy + Equal>(
   // The group's other members don't matter, unless the one that's wanted has yet to be added.
   if found is some(child) { @switches.push(child) } else { @contents.push(:group(group)) }
   found
+}
+
+// Whether each field that's named as a source has, in the tree, the value that's in its input. This
+// says nothing about columns.
+pub spec fn are_current<Value: Owned + Copy + Equal>(
+  inputs: [Input<Value>],
+  sources: [Source],
+  tree: Tree<Value>,
+) -> Bool {
+  inputs.size == sources.size and every at, source in sources {
+    if source is :field(field) {
+      inputs[at] is :field(value) and identical(value, tree.active_value(field))
+    }
+  }
+}
+
+// Whether each field that's named as a source is watched, or is gone for good.
+pub spec fn Basis.covers<Value: Owned + Copy + Equal>(
+  self,
+  sources: [Source],
+  tree: Tree<Value>,
+) -> Bool {
+  every source in sources {
+    if source is :field(field) { @contents.has(:field(field)) or not tree.has(:field(field)) }
+  }
 }
