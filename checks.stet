@@ -97,6 +97,7 @@ pub fn Check.run(
   judge: fn(Rule, [Input<Value>]) -> Outcome<Error>,
 ) -> Ticket<Value, Rule>? {
   claim if (old self).is_in_step(tree) { @is_in_step(tree) }
+  claim if result is some(ticket) { identical(ticket.inputs, @last_inputs()) }
 
   (inputs, basis) = sources.gather(tree, owner, @sources)
   spec given = inputs
@@ -133,9 +134,16 @@ pub spec fn Check.is_in_step(self, tree: Tree<Value>) -> Bool {
     and if @last_run is some(run) {
       run.basis.at <= tree.clock
         and run.basis.covers(@sources, tree)
-        and (if run.state is :pending(ticket) { identical(ticket.inputs, run.inputs) })
         and (if run.basis.holds(tree) { sources.are_current(run.inputs, @sources, tree) })
     }
+}
+
+pub spec fn Check.last_inputs(self) -> [Input<Value>] {
+  if @last_run is some(run) { run.inputs } else { [] }
+}
+
+pub spec fn Check.counts(self, tree: Tree<Value>) -> Bool {
+  @last_run is some(run) and run.basis.holds(tree)
 }
 
 // Whether the check passed, and did so on the values that its fields have now.
@@ -154,7 +162,7 @@ pub proof fn stays_in_step<Value: Owned + Copy + Equal, Rule: Owned + Copy + Equ
   require later.follows(earlier), check.is_in_step(earlier)
 
   claim check.is_in_step(later)
-  claim if check.last_run is some(run) and run.basis.holds(later) { run.basis.holds(earlier) }
+  claim if check.counts(later) { check.counts(earlier) }
 
   if check.last_run is some(run) {
     tree.changes_last(earlier, later, run.basis.at)

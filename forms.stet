@@ -44,6 +44,8 @@ pub type Form<Value: Owned + Copy + Equal, Rule: Owned + Copy + Equal, Error: Ow
 }
   // No result that still counts is about values that have since changed.
   claim all_in_step(@checks, @tree)
+  // A ticket that has gone stale stays stale.
+  claim every pub method { @revives_no_ticket(old self) }
 
 pub fn Form.new() -> Form<Value, Rule, Error> { Form { tree: Tree.new(), checks: Map() } }
 
@@ -58,7 +60,14 @@ pub fn Form.add_field(
   rules: [Rule] = [],
 ) -> Field fails Refusal {
   field = @tree.add_field(parent, name, initial)
-  for rule in rules { @add_check(field, rule, [:field(field)]) }
+  proof keep_in_step(@checks, old @tree, @tree)
+  for rule in rules {
+    invariant all_in_step(@checks, @tree)
+    invariant @revives_no_ticket(old self)
+
+    @add_check(field, rule, [:field(field)])
+  }
+
   field
 }
 
@@ -82,7 +91,7 @@ pub fn Form.remove(edit self, handle: any Handle) fails Refusal {
   removed = @tree.remove(handle.part())
   proof keep_in_step(@checks, old @tree, @tree)
   for part in removed {
-    invariant all_in_step(@checks, @tree)
+    invariant every owner, owned in @checks { identical((old @checks).get(owner), some(owned)) }
 
     @checks.swap_remove(part)
   }
@@ -181,6 +190,8 @@ pub fn Form.validate(
   edit self,
   judge: fn(Rule, [Input<Value>]) -> Outcome<Error>,
 ) -> List<Ticket<Value, Rule>> {
+  claim every ticket in result { @has_issued(ticket) and not (old self).has_issued(ticket) }
+
   var tickets = List<Ticket<Value, Rule>>()
   for owner, edit owned in @checks {
     invariant all_in_step(@checks, @tree)
@@ -236,6 +247,10 @@ fn Form.own_obstacles(self, part: Part) -> List<Obstacle<Rule, Error>> {
 
 // Whether a verdict for this ticket would count. If not, any work on it can be dropped.
 pub fn Form.is_waiting_for(self, ticket: Ticket<Value, Rule>) -> Bool {
+  claim if result {
+    sources.are_current(@inputs_of(ticket), @sources_of(ticket), @tree)
+  }
+
   @checks.get(ticket.part) is some(owned)
     and owned.get(ticket.index) is some(check)
     and check.is_waiting_for(@tree, ticket)
@@ -248,6 +263,10 @@ pub fn Form.settle(
   ticket: Ticket<Value, Rule>,
   take verdict: Verdict<Error>,
 ) -> ignorable Bool {
+  claim result == (old self).is_waiting_for(ticket)
+  claim if not result { identical(self, old self) }
+  claim not @is_waiting_for(ticket)
+
   if not @is_waiting_for(ticket) { return false }
   @checks[ticket.part][ticket.index].settle(verdict)
   true
@@ -256,6 +275,10 @@ pub fn Form.settle(
 // Gives up on a ticket, as after a timeout, so that the next `validate` runs its check again. If
 // the form is no longer waiting for the ticket, this changes nothing and returns false.
 pub fn Form.cancel(edit self, ticket: Ticket<Value, Rule>) -> ignorable Bool {
+  claim result == (old self).is_waiting_for(ticket)
+  claim if not result { identical(self, old self) }
+  claim not @is_waiting_for(ticket)
+
   if not @is_waiting_for(ticket) { return false }
   @checks[ticket.part][ticket.index].forget()
   true
@@ -291,6 +314,39 @@ spec fn all_in_step<Value: Owned + Copy + Equal, Rule: Owned + Copy + Equal, Err
   }
 }
 
+// Whether each ticket that's awaited is new, or was awaited before by the same check.
+pub spec fn Form.revives_no_ticket(self, earlier: Form<Value, Rule, Error>) -> Bool {
+  @tickets_issued >= earlier.tickets_issued and every ticket: Ticket<Value, Rule> {
+    if @is_waiting_for(ticket) and ticket.number <= earlier.tickets_issued {
+      earlier.is_waiting_for(ticket)
+        and @sources_of(ticket) == earlier.sources_of(ticket)
+        and identical(@inputs_of(ticket), earlier.inputs_of(ticket))
+    }
+  }
+}
+
+pub spec fn Form.has_issued(self, ticket: Ticket<Value, Rule>) -> Bool {
+  ticket.number <= @tickets_issued
+}
+
+// What a ticket's check declared that it reads.
+pub spec fn Form.sources_of(self, ticket: Ticket<Value, Rule>) -> [Source] {
+  if @checks.get(ticket.part) is some(owned) and owned.get(ticket.index) is some(check) {
+    check.sources
+  } else {
+    []
+  }
+}
+
+// What a ticket's check was given when it last ran.
+spec fn Form.inputs_of(self, ticket: Ticket<Value, Rule>) -> [Input<Value>] {
+  if @checks.get(ticket.part) is some(owned) and owned.get(ticket.index) is some(check) {
+    check.last_inputs()
+  } else {
+    []
+  }
+}
+
 proof fn keep_in_step<Value: Owned + Copy + Equal, Rule: Owned + Copy + Equal, Error: Owned + Copy>(
   all: Map<Part, List<Check<Value, Rule, Error>>>,
   earlier: Tree<Value>,
@@ -299,9 +355,16 @@ proof fn keep_in_step<Value: Owned + Copy + Equal, Rule: Owned + Copy + Equal, E
   require later.follows(earlier), all_in_step(all, earlier)
 
   claim all_in_step(all, later)
+  claim every _, owned in all {
+    every check in owned {
+      if check.counts(later) { check.counts(earlier) }
+    }
+  }
 
   prove every _, owned in all {
-    every check in owned { check.is_in_step(later) }
+    every check in owned {
+      check.is_in_step(later) and (if check.counts(later) { check.counts(earlier) })
+    }
   } by {
     checks.stays_in_step(check, earlier, later)
   }

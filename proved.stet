@@ -1,0 +1,84 @@
+// Laws about several calls. This file is only here for its proofs, and users can't import it.
+
+import ./forms { Field, Form, Group, Outcome, Part, Rows, Source, Ticket, Verdict }
+
+pub type AnyForm = Form<Text, Int, Int>
+
+// Every call that can change a form.
+pub type Step =
+  | add_field(Group, Text, Text, List<Int>)
+  | add_group(Group, Text)
+  | add_rows(Group, Text)
+  | add_row(Rows)
+  | add_check(Part, Int, List<Source>)
+  | move_row(Group, Int)
+  | remove(Part)
+  | set_enabled(Part, Bool)
+  | set(Field, Text)
+  | visit(Part)
+  | mark_saved(Part)
+  | reset_fields(Part)
+  | validate(Map<Int, Outcome<Int>>)
+  | recheck(Part)
+  | settle(Ticket<Text, Int>, Verdict<Int>)
+  | cancel(Ticket<Text, Int>)
+
+fn apply(edit form: AnyForm, step: Step) {
+  claim form.revives_no_ticket(old form)
+
+  match step {
+    :add_field(parent, name, value, rules) => _ = form.add_field(parent, name, value, rules)
+    :add_group(parent, name) => _ = form.add_group(parent, name)
+    :add_rows(parent, name) => _ = form.add_rows(parent, name)
+    :add_row(rows) => _ = form.add_row(rows)
+    :add_check(owner, rule, reads) => form.add_check(owner, rule, reads)
+    :move_row(row, to) => form.move_row(row, to)
+    :remove(part) => form.remove(part)
+    :set_enabled(part, is_enabled) => form.set_enabled(part, is_enabled)
+    :set(field, value) => form.set(field, value)
+    :visit(part) => form.visit(part)
+    :mark_saved(part) => form.mark_saved(part)
+    :reset_fields(part) => form.reset_fields(part)
+    :validate(outcomes) => _ = form.validate((rule, _) => outcomes.get(rule) else :deferred)
+    :recheck(part) => form.recheck(part)
+    :settle(ticket, verdict) => form.settle(ticket, verdict)
+    :cancel(ticket) => form.cancel(ticket)
+  }
+}
+
+fn apply_all(edit form: AnyForm, steps: [Step]) {
+  claim form.revives_no_ticket(old form)
+
+  for step in steps {
+    invariant form.revives_no_ticket(old form)
+
+    apply(edit form, step) catch _ {}
+  }
+}
+
+fn active_value(form: AnyForm, field: Field) -> Text? {
+  if form.is_active(field) { try form.value(field) } else { none }
+}
+
+// Say that some steps change, remove or switch off a field that a ticket's check reads. Then its
+// verdict changes nothing, whatever steps come later, even ones that put the field back.
+pub fn late_verdict_is_ignored(
+  edit form: AnyForm,
+  ticket: Ticket<Text, Int>,
+  field: Field,
+  steps: [Step],
+  later_steps: [Step],
+  verdict: Verdict<Int>,
+) -> ProofOnly<Bool> {
+  claim result
+
+  spec reads_field = form.has_issued(ticket) and form.sources_of(ticket).has(:field(field))
+  spec value = active_value(form, field)
+  apply_all(edit form, steps)
+  spec has_changed = active_value(form, field) != value
+  apply_all(edit form, later_steps)
+
+  spec before = form
+  was_taken = form.settle(ticket, verdict)
+  proof_only(if reads_field and has_changed { not was_taken and identical(form, before) })
+}
