@@ -1,6 +1,6 @@
 // One check, and how it stands.
 
-import ./parts { Part }
+import ./parts { Field, Part }
 import ./sources { Basis, Input, Source }
 import ./tree { Tree }
 
@@ -97,6 +97,12 @@ pub fn Check.run(
   judge: fn(Rule, [Input<Value>]) -> Outcome<Error>,
 ) -> Ticket<Value, Rule>? {
   claim if (old self).is_in_step(tree) { @is_in_step(tree) }
+  claim @last_run is some(run) and match judge(@rule, run.inputs) {
+    :passed => run.state is :passed and result is none
+    :failed(error) => run.state is :failed(kept) and identical(kept, error) and result is none
+    :deferred => run.state is :pending(_) and result is not none
+  }
+
   claim if result is some(ticket) { identical(ticket.inputs, @last_inputs()) }
 
   (inputs, basis) = sources.gather(tree, owner, @sources)
@@ -140,6 +146,21 @@ pub spec fn Check.is_in_step(self, tree: Tree<Value>) -> Bool {
 
 pub spec fn Check.last_inputs(self) -> [Input<Value>] {
   if @last_run is some(run) { run.inputs } else { [] }
+}
+
+pub spec fn Check.has_verdict(self, verdict: Verdict<Error>) -> Bool {
+  @last_run is some(run) and match verdict {
+    :passed => run.state is :passed
+    :failed(error) => run.state is :failed(kept) and identical(kept, error)
+  }
+}
+
+// Whether the check's last run depended on the order of any rows.
+pub spec fn Check.saw_order(self) -> Bool { @last_run is some(run) and run.basis.has_order() }
+
+// Whether the check's last run depended on this field's value.
+pub spec fn Check.saw(self, field: Field) -> Bool {
+  @last_run is some(run) and run.basis.watches(field)
 }
 
 pub spec fn Check.counts(self, tree: Tree<Value>) -> Bool {

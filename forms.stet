@@ -84,7 +84,18 @@ pub fn Form.add_rows(edit self, parent: Group, name: Str) -> Rows fails Refusal 
 pub fn Form.add_row(edit self, rows: Rows) -> Group fails Refusal { @tree.add_row(rows) }
 
 // Puts a row at a position, counted from 0. The other rows keep their order.
-pub fn Form.move_row(edit self, row: Group, to: Int) fails Refusal { @tree.move_row(row, to) }
+pub fn Form.move_row(edit self, row: Group, to: Int) fails Refusal {
+  claim every part: Part { @tree.is_active(part) == (old @tree).is_active(part) }
+  claim every field: Field { identical(@value(field), (old self).value(field)) }
+  claim identical(@checks, old @checks)
+  claim every _, owned in @checks {
+    every check in owned {
+      check.saw_order() or check.counts(@tree) == check.counts(old @tree)
+    }
+  }
+
+  @tree.move_row(row, to)
+}
 
 // Removes a row or any other part, with all that's in it. Their handles never find anything again.
 pub fn Form.remove(edit self, handle: any Handle) fails Refusal {
@@ -101,6 +112,8 @@ pub fn Form.remove(edit self, handle: any Handle) fails Refusal {
 
 // Switches a part on or off. Everything in a part that's off is inactive, but keeps its value.
 pub fn Form.set_enabled(edit self, handle: any Handle, is_enabled: Bool) fails Refusal {
+  claim every field: Field { identical(@value(field), (old self).value(field)) }
+
   @tree.set_enabled(handle.part(), is_enabled)
 }
 
@@ -137,6 +150,17 @@ pub fn Form.value(self, field: Field) -> read Value? { @tree.value(field) }
 
 // Setting a field to the value that it already has changes nothing.
 pub fn Form.set(edit self, field: Field, take value: Value) fails Refusal {
+  claim every other: Field {
+    other == field or identical(@value(other), (old self).value(other))
+  }
+
+  claim identical(@checks, old @checks)
+  claim every _, owned in @checks {
+    every check in owned {
+      check.saw(field) or check.counts(@tree) == check.counts(old @tree)
+    }
+  }
+
   @tree.set(field, value)
 }
 
@@ -265,6 +289,14 @@ pub fn Form.settle(
 ) -> ignorable Bool {
   claim result == (old self).is_waiting_for(ticket)
   claim if not result { identical(self, old self) }
+  claim identical(@tree, old @tree)
+  claim if result { @checks[ticket.part][ticket.index].has_verdict(verdict) }
+  claim every owner, owned in @checks {
+    every index, check in owned {
+      (owner, index) == (ticket.part, ticket.index) or identical(check, (old @checks)[owner][index])
+    }
+  }
+
   claim not @is_waiting_for(ticket)
 
   if not @is_waiting_for(ticket) { return false }
@@ -288,6 +320,8 @@ pub fn Form.cancel(edit self, ticket: Ticket<Value, Rule>) -> ignorable Bool {
 
 // Whether every active check has passed on the values as they are now.
 pub fn Form.can_submit(self) -> Bool {
+  claim result == @has_passed()
+
   @checks.all(
     (owner, owned) => not @tree.is_active(owner) or owned.all(check => check.reason(@tree) is none)
   )
@@ -299,6 +333,12 @@ pub fn Form.submit<Value, Rule, Error, Result, E>(
   self,
   build: fn(Values<Value>) -> Result fails E,
 ) -> Submission<Result, Rule, Error> fails E {
+  claim if @has_passed() {
+    fails or result is :ready(_)
+  } else {
+    succeeds and result is :blocked(_)
+  }
+
   if not @can_submit() { return :blocked(@obstacles(root)) }
   :ready(build(values.of_tree(@tree)))
 }
@@ -311,6 +351,15 @@ spec fn all_in_step<Value: Owned + Copy + Equal, Rule: Owned + Copy + Equal, Err
 ) -> Bool {
   every _, owned in all {
     every check in owned { check.is_in_step(at) }
+  }
+}
+
+// Whether every active check has passed, on the values that its fields have now.
+pub spec fn Form.has_passed(self) -> Bool {
+  every owner, owned in @checks {
+    if @tree.is_active(owner) {
+      every check in owned { check.has_passed(@tree) }
+    }
   }
 }
 

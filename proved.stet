@@ -1,6 +1,6 @@
 // Laws about several calls. This file is only here for its proofs, and users can't import it.
 
-import ./forms { Field, Form, Group, Outcome, Part, Rows, Source, Ticket, Verdict }
+import ./forms { Field, Form, Group, Outcome, Part, Rows, Source, Submission, Ticket, Verdict }
 
 pub type AnyForm = Form<Text, Int, Int>
 
@@ -81,4 +81,12 @@ pub fn late_verdict_is_ignored(
   spec before = form
   was_taken = form.settle(ticket, verdict)
   proof_only(if reads_field and has_changed { not was_taken and identical(form, before) })
+}
+
+// A result is only built once every active check has passed, and from no inactive field.
+pub fn submit_one_field(form: AnyForm, field: Field) -> Submission<Text?, Int, Int> {
+  claim (result is :ready(_)) == form.has_passed()
+  claim if result is :ready(value) { value == active_value(form, field) }
+
+  form.submit(values => values.get(field))
 }

@@ -170,3 +170,6 @@ pub spec fn Basis.covers<Value: Owned + Copy + Equal>(
     if source is :field(field) { @contents.has(:field(field)) or not tree.has(:field(field)) }
   }
 }
+
+pub spec fn Basis.has_order(self) -> Bool { not @orders.is_empty() }
+pub spec fn Basis.watches(self, field: Field) -> Bool { @contents.has(:field(field)) }
