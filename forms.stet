@@ -9,6 +9,8 @@ import ./sources
 import ./tree { Tree }
 import ./values
 
+part terms
+
 pub type Field = parts.Field
 pub type Group = parts.Group
 pub type Rows = parts.Rows
@@ -218,10 +220,14 @@ pub fn Form.validate(
 
   var tickets = List<Ticket<Value, Rule>>()
   for owner, edit owned in @checks {
+    // Each ticket takes the next number.
+    invariant every issued in tickets { old @tickets_issued < issued.number <= @tickets_issued }
     invariant all_in_step(@checks, @tree)
 
     if not @tree.is_active(owner) { continue }
     for index, edit check in owned {
+      // The same holds within a part.
+      invariant every issued in tickets { old @tickets_issued < issued.number <= @tickets_issued }
       invariant every other in owned { other.is_in_step(@tree) }
 
       if check.reason(@tree) is not some(:unchecked) { continue }
@@ -341,80 +347,4 @@ pub fn Form.submit<Value, Rule, Error, Result, E>(
 
   if not @can_submit() { return :blocked(@obstacles(root)) }
   :ready(build(values.of_tree(@tree)))
-}
-
-// What the claims above are written in, and their proofs
-
-spec fn all_in_step<Value: Owned + Copy + Equal, Rule: Owned + Copy + Equal, Error: Owned + Copy>(
-  all: Map<Part, List<Check<Value, Rule, Error>>>,
-  at: Tree<Value>,
-) -> Bool {
-  every _, owned in all {
-    every check in owned { check.is_in_step(at) }
-  }
-}
-
-// Whether every active check has passed, on the values that its fields have now.
-pub spec fn Form.has_passed(self) -> Bool {
-  every owner, owned in @checks {
-    if @tree.is_active(owner) {
-      every check in owned { check.has_passed(@tree) }
-    }
-  }
-}
-
-// Whether each ticket that's awaited is new, or was awaited before by the same check.
-pub spec fn Form.revives_no_ticket(self, earlier: Form<Value, Rule, Error>) -> Bool {
-  @tickets_issued >= earlier.tickets_issued and every ticket: Ticket<Value, Rule> {
-    if @is_waiting_for(ticket) and ticket.number <= earlier.tickets_issued {
-      earlier.is_waiting_for(ticket)
-        and @sources_of(ticket) == earlier.sources_of(ticket)
-        and identical(@inputs_of(ticket), earlier.inputs_of(ticket))
-    }
-  }
-}
-
-pub spec fn Form.has_issued(self, ticket: Ticket<Value, Rule>) -> Bool {
-  ticket.number <= @tickets_issued
-}
-
-// What a ticket's check declared that it reads.
-pub spec fn Form.sources_of(self, ticket: Ticket<Value, Rule>) -> [Source] {
-  if @checks.get(ticket.part) is some(owned) and owned.get(ticket.index) is some(check) {
-    check.sources
-  } else {
-    []
-  }
-}
-
-// What a ticket's check was given when it last ran.
-spec fn Form.inputs_of(self, ticket: Ticket<Value, Rule>) -> [Input<Value>] {
-  if @checks.get(ticket.part) is some(owned) and owned.get(ticket.index) is some(check) {
-    check.last_inputs()
-  } else {
-    []
-  }
-}
-
-proof fn keep_in_step<Value: Owned + Copy + Equal, Rule: Owned + Copy + Equal, Error: Owned + Copy>(
-  all: Map<Part, List<Check<Value, Rule, Error>>>,
-  earlier: Tree<Value>,
-  later: Tree<Value>,
-) {
-  require later.follows(earlier), all_in_step(all, earlier)
-
-  claim all_in_step(all, later)
-  claim every _, owned in all {
-    every check in owned {
-      if check.counts(later) { check.counts(earlier) }
-    }
-  }
-
-  prove every _, owned in all {
-    every check in owned {
-      check.is_in_step(later) and (if check.counts(later) { check.counts(earlier) })
-    }
-  } by {
-    checks.stays_in_step(check, earlier, later)
-  }
 }

@@ -50,8 +50,6 @@ fn apply_all(edit form: AnyForm, steps: [Step]) {
   claim form.revives_no_ticket(old form)
 
   for step in steps {
-    invariant form.revives_no_ticket(old form)
-
     apply(edit form, step) catch _ {}
   }
 }

@@ -62,10 +62,7 @@ pub fn gather<Value: Owned + Copy + Equal>(
   claim result.1.at == tree.clock and result.1.covers(sources, tree)
 
   var inputs = List<Input<Value>>(), basis = Basis { at: tree.clock, switches: [owner] }
-  for done, source in sources {
-    invariant are_current(inputs, sources[..done], tree)
-    invariant basis.at == tree.clock and basis.covers(sources[..done], tree)
-
+  for source in sources {
     inputs.push(match source {
       :field(field) => :field(basis.read_field(tree, field))
       :unordered_column(rows, names) =>
