@@ -1,0 +1,36 @@
+import forms { root }
+import ./sample { TextForm, judge }
+
+test "ten thousand rows each get their own verdict after a move and a removal" {
+  var form = TextForm.new()
+  items = form.add_rows(root, "items")
+  for number in 0..10_000 {
+    _ = form.add_field(form.add_row(items), "code", "{number}", [:ask_server])
+  }
+
+  tickets = form.validate(judge)
+  form.move_row(form.rows(items)[9_999], 0)
+  form.remove(form.rows(items)[5_000])
+  expect form.obstacles(root).size == 9_999
+
+  ignored = tickets.filter(ticket => not form.settle(ticket, :passed))
+  expect ignored.size == 1 and ignored[0].inputs[0].value() == "4999"
+  :ready(codes) = form.submit(values => values.rows(items).map(row => values.value_in(row, "code")))
+    else panic("every check has passed")
+  expect codes.size == 9_999 and codes[..2] == ["9999", "0"]
+}
+
+test "a switch reaches a field that's a thousand groups deep" {
+  var form = TextForm.new()
+  outermost = form.add_group(root, "section")
+  var group = outermost
+  for _ in 0..1000 { group = form.add_group(group, "section") }
+  field = form.add_field(group, "name", "", [:required])
+  _ = form.validate(judge)
+  expect form.errors(field) == ["required"] and not form.can_submit()
+
+  form.set_enabled(outermost, false)
+  expect form.can_submit()
+  form.remove(outermost)
+  expect not form.has(field)
+}
