@@ -19,3 +19,17 @@
 5. A section that's switched off neither blocks my submission nor leaks into it, and what I typed
    there is still there when it comes back.
 6. An answer that's still good is never thrown away because I edited something else.
+
+## Other rules that a user would notice
+- Values are compared with `==`. Setting a field to an equal value isn't a change, so 0.0 doesn't
+  replace -0.0. A value that holds a NaN always counts as changed and as dirty.
+- A changed field's errors vanish at once, and its checks are unchecked until the next `validate`.
+- A section that's switched back on has all its checks run again.
+- A field in an inactive section can still be set, and counts toward dirty, edited and visited.
+- Adding, moving or removing a row, or switching a part, makes a form dirty until `mark_saved`, even
+  while it's being laid out. Adding or removing a named part doesn't.
+- Adding, removing or switching any row of a list counts as a change to each of its columns. So does
+  adding or removing a part in a row that lacks the column's field.
+- A ticket from another form, or from a copy that has since gone its own way, counts only if it has
+  the same number, check, rule and values as the one that's awaited.
+- Names are unique within a group, and can be any text. The root can't be removed or switched off.
