@@ -103,7 +103,9 @@ pub fn Check.run(
     :deferred => run.state is :pending(_) and result is not none
   }
 
-  claim if result is some(ticket) { identical(ticket.inputs, @last_inputs()) }
+  claim if result is some(ticket) {
+    ticket.number == number and identical(ticket.inputs, @last_inputs())
+  }
 
   (inputs, basis) = sources.gather(tree, owner, @sources)
   spec given = inputs
