@@ -30,6 +30,21 @@ test "an error lasts until its field changes, and then the field is unchecked" {
   expect form.errors(name) == ["required", "too short"]
 }
 
+test "each of a field's rules is checked, however many it has" {
+  var form = TextForm.new()
+  count = each(0, 1, 2, 3, 4, 20)
+  rules = List.filled_by(count, at => Rule.min_size(at + 1))
+  name = form.add_field(root, "name", "", rules)
+  expect form.obstacles(name).map(obstacle => obstacle.rule) == rules
+
+  // Each letter satisfies one more rule.
+  for size in 0..=count {
+    form.set(name, "x".repeat(size))
+    _ = form.validate(judge)
+    expect form.errors(name).size == count - size and form.can_submit() == (size == count)
+  }
+}
+
 test "a check across fields runs again when any of them changes, and shows on its owner" {
   var form = TextForm.new()
   password = form.add_field(root, "password", "abc")

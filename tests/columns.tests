@@ -1,4 +1,4 @@
-import forms { Field, Group, Rows, Source, root }
+import forms { Field, Group, Part, Rows, Source, root }
 import ./sample { TextForm, judge, only_ticket }
 
 data Item { row: Group, code: Field }
@@ -129,4 +129,36 @@ test "a check on the order of rows runs again after a move, and can't be inside 
   expect form.obstacles(root).map(obstacle => obstacle.reason) == [:unchecked]
   _ = form.validate(judge)
   expect form.errors(steps) == ["out of order"]
+}
+
+test "a check on the order of rows is refused at any depth inside them" {
+  var form = TextForm.new()
+  steps = form.add_rows(root, "steps")
+  step = form.add_row(steps)
+  limits = form.add_group(step, "limits")
+  volts = form.add_field(limits, "volts", "5")
+  pulses = form.add_rows(limits, "pulses")
+  pulse = add_item(edit form, pulses, "1")
+  owner = each(Part.group(step), :group(limits), :field(volts), :rows(pulses), :field(pulse.code))
+
+  expect form.add_check(owner, :rising, [
+    :field(volts),
+    :ordered_column(steps, ["limits", "volts"]),
+  ]) fails :row_reads_own_order
+  expect form.obstacles(root).is_empty()
+  expect form.add_check(owner, :rising, [:unordered_column(steps, ["limits", "volts"])]) succeeds
+}
+
+test "a check on the order of an inner list keeps its error when the outer row moves" {
+  var form = TextForm.new()
+  sweeps = form.add_rows(root, "sweeps")
+  sweep = form.add_row(sweeps)
+  _ = form.add_row(sweeps)
+  steps = form.add_rows(sweep, "steps")
+  for code in ["2", "1"] { _ = add_item(edit form, steps, code) }
+  form.add_check(sweep, :rising, [:ordered_column(steps, ["code"])])
+  _ = form.validate(judge)
+
+  form.move_row(sweep, 1)
+  expect form.errors(sweep) == ["out of order"]
 }

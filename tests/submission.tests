@@ -1,4 +1,4 @@
-import forms { Absent, Obstacle, root }
+import forms { Absent, Obstacle, Part, root }
 import ./sample { TextForm, judge, only_ticket }
 
 data Account { user: Text, city: Text }
@@ -63,6 +63,21 @@ test "a result is built from the active rows, in their order" {
   expect form.submit(values => values.value_in(values.rows(items)[0], "size")) fails Absent {
     path: some("order.items[0].size"),
   }
+}
+
+test "a list has no rows in the result while it, or a section that it's in, is switched off" {
+  var form = TextForm.new()
+  order = form.add_group(root, "order")
+  gifts = form.add_group(order, "gifts")
+  items = form.add_rows(gifts, "items")
+  row = form.add_row(items)
+  switched = each(Part.rows(items), :group(gifts), :group(order))
+
+  form.set_enabled(switched, false)
+  expect form.submit(values => values.rows(items)) == :ready([])
+
+  form.set_enabled(switched, true)
+  expect form.submit(values => values.rows(items)) == :ready([row])
 }
 
 data NotANumber {}

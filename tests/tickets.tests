@@ -23,6 +23,19 @@ test "a deferred check is pending until its first verdict" {
   expect_ignored(edit form, ticket)
 }
 
+test "a check is only pending while its ticket is awaited" {
+  var form = TextForm.new()
+  user = form.add_field(root, "user", "ann", [:ask_server])
+  city = form.add_field(root, "city", "", [:required])
+  expect not form.is_pending(root)
+
+  _ = only_ticket(edit form)
+  expect form.is_pending(user) and not form.is_pending(city)
+
+  form.set(user, "bo")
+  expect not form.is_pending(user) and not form.is_pending(root)
+}
+
 type Disturbance = change | change_back | reset | remove | remove_section | off | off_and_on
 
 test "a verdict is ignored once a field that it depended on has changed or disappeared" {
@@ -117,6 +130,47 @@ test "a new form ignores an old form's verdict about other values" {
   _ = form.add_field(root, "card", "1111", [:ask_server])
   _ = only_ticket(edit form)
   expect_ignored(edit form, only_ticket(edit abandoned))
+}
+
+test "a new form ignores an old form's verdict about another rule" {
+  var abandoned = TextForm.new(), form = TextForm.new()
+  _ = abandoned.add_field(root, "card", "4242", [:min_size(4)])
+  _ = form.add_field(root, "card", "4242", [:min_size(16)])
+  own = form.validate((_, _) => :deferred)[0]
+  expect_ignored(edit form, abandoned.validate((_, _) => :deferred)[0])
+  expect form.settle(own, :passed)
+}
+
+// Makes a form that's waiting to hear about a column. A row whose code is none has it switched off.
+fn asking_about(codes: [Text?]) -> (TextForm, Ticket<Text, Rule>) {
+  var form = TextForm.new()
+  items = form.add_rows(root, "items")
+  for code in codes {
+    form.set_enabled(form.add_field(form.add_row(items), "code", code else ""), code is not none)
+  }
+
+  form.add_check(items, :ask_server, [:ordered_column(items, ["code"])])
+  ticket = only_ticket(edit form)
+  (form, ticket)
+}
+
+test "a form takes another form's verdict about a column only if every entry is the same" {
+  columns: List<List<Text?>> = [
+    [],
+    [none],
+    [some("")],
+    [some("tea")],
+    [some("tea"), none],
+    [some("tea"), some("jam")],
+    [some("tea"), some("oats")],
+    [some("oats"), some("jam")],
+    [some("jam"), some("tea")],
+  ]
+  own = each(0..columns.size)
+  other = each(0..columns.size)
+  var form = asking_about(columns[own]).0
+  expect form.settle(asking_about(columns[other]).1, :passed) == (own == other)
+  expect form.can_submit() == (own == other)
 }
 
 test "a ticket for a NaN can be answered" {
