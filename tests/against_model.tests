@@ -1,6 +1,6 @@
 // Takes the same steps in a form and in the model, and compares all that can be seen after each.
 
-import forms { Form, Input, Obstacle, Outcome, Part, Reason, Source, Ticket, root }
+import forms { Form, Input, Obstacle, Outcome, Part, Reason, Source, Ticket, Values, root }
 import random
 import ./model { Kind, Model, Read, State, Test }
 
@@ -53,10 +53,20 @@ fn Pair.add_member(edit self, kind: Kind, step: Step) {
 
   @model.add(kind, parent, name)
   @handles.push(match kind {
-    :field => :field(@form.add_field(group, name, 0))
+    :field => :field(@form.add_field(group, name, 0, @model_rules(step.c)))
     :group => :group(@form.add_group(group, name))
     :rows => :rows(@form.add_rows(group, name))
   })
+}
+
+// Gives the model's newest field up to four checks, and returns their rules. Most fields get none,
+// so that a form can often be submitted.
+fn Pair.model_rules(edit self, choice: u8) -> List<Int> {
+  owner = @model.items.size - 1
+  first = @model.checks.size
+  count = max(0, Int(choice) % 16 - 11)
+  for _ in 0..count { @model.checks.push(Test { owner, reads: [:field(owner)] }) }
+  List.filled_by(count, at => first + at)
 }
 
 fn Pair.add_check(edit self, step: Step) {
@@ -71,7 +81,12 @@ fn Pair.add_check(edit self, step: Step) {
         reads.push(:field(at))
         sources.push(:field(field))
       }
-      :rows(rows) if not (is_ordered and @model.within(at)[1..].has(owner)) => {
+      :rows(rows) if is_ordered and @model.within(at)[1..].has(owner) => expect @form.add_check(
+        @handles[owner],
+        -1,
+        sources + [Source.ordered_column(rows, names)],
+      ) fails :row_reads_own_order
+      :rows(rows) => {
         reads.push(:column(at, names, is_ordered))
         sources.push(
           if is_ordered { :ordered_column(rows, names) } else { :unordered_column(rows, names) }
@@ -235,6 +250,50 @@ fn Pair.expected_obstacles(self, top: Int) -> List<Obstacle<Int, Int>> {
   found
 }
 
+fn Pair.compare_checks(self, at: Int) {
+  handle = @handles[at]
+  obstacles = @expected_obstacles(at)
+  expect @form.obstacles(handle) == obstacles
+  expect @form.is_pending(handle) == obstacles.any(obstacle => obstacle.reason == :pending)
+  expect @form.errors(handle).map(error => Reason<Int>.failed(error))
+    == obstacles
+      .filter(obstacle => obstacle.part == handle and obstacle.reason is :failed(_))
+      .map(obstacle => obstacle.reason)
+}
+
+// Compares what a result's builder can see of one part.
+fn Pair.compare_view(self, values: Values<Int>, at: Int) {
+  expect values.is_active(@handles[at]) == @model.is_active(at)
+  match @handles[at] {
+    :field(field) => expect values.get(field) == @model.active_value(at)
+    :rows(rows) => expect values.rows(rows).map(Part.group)
+      == @model.items[at].children.filter(row => @model.is_active(row)).map(row => @handles[row])
+    :group(group) => for name in member_names {
+      child = @model.child(at, name) else -1
+      is_shown = child >= 0 and @model.is_active(child)
+      shown: Part? = if is_shown and @model.items[child].kind != :field {
+        @handles[child]
+      } else {
+        none
+      }
+
+      expect values.get_in(group, name) == if is_shown { @model.active_value(child) } else { none }
+      expect (values.find_group(group, name).map(Part.group)
+          else values.find_rows(group, name).map(Part.rows))
+        == shown
+    }
+  }
+}
+
+// Passes every check in a copy of the form, since a busy form can seldom be submitted as it is.
+fn Pair.compare_result(self) {
+  var passing = copy @form
+  passing.recheck(root)
+  expect passing.validate((_, _) => :passed).is_empty()
+  expect passing.submit(values => for at in 0..@handles.size { @compare_view(values, at) })
+    is :ready(_)
+}
+
 fn Pair.compare(self) {
   for at, handle in @handles {
     inside = @model.within(at)
@@ -243,9 +302,11 @@ fn Pair.compare(self) {
     expect @form.is_dirty(handle) == inside.any(inner => @model.is_dirty(inner))
     expect @form.is_edited(handle) == inside.any(inner => @model.items[inner].is_edited)
     expect @form.is_visited(handle) == inside.any(inner => @model.items[inner].is_visited)
-    expect @form.obstacles(handle) == @expected_obstacles(at)
+    @compare_checks(at)
     if not @model.exists(at) { continue }
 
+    expect @form.is_enabled(handle) == @model.items[at].is_on
+    expect @form.parent(handle) == @model.items[at].parent.map(parent => @handles[parent])
     expect @form.children(handle) == @model.items[at].children.map(child => @handles[child])
     if handle is :field(field) {
       expect @form.value(field) == @model.items[at].value
@@ -259,7 +320,9 @@ fn Pair.compare(self) {
     expect @form.is_waiting_for(ticket) == (@model.checks[ticket.rule].state == :pending(at))
   }
 
+  @compare_result()
   obstacles = @expected_obstacles(0)
+  expect @form.can_submit() == obstacles.is_empty()
   expect @form.submit(_ => 1) == if obstacles.is_empty() { :ready(1) } else { :blocked(obstacles) }
 }
 
