@@ -1,6 +1,6 @@
 // Takes the same steps in a form and in the model, and compares all that can be seen after each.
 
-import forms { Form, Input, Obstacle, Outcome, Part, Reason, Source, Ticket, Values, root }
+import forms { Form, Input, Obstacle, Outcome, Part, Reason, Rows, Source, Ticket, Values, root }
 import random
 import ./model { Kind, Model, Read, State, Test }
 
@@ -51,22 +51,37 @@ fn Pair.add_member(edit self, kind: Kind, step: Step) {
     return
   }
 
+  // Most fields get no rules, so that a form can often be submitted.
+  _ = @add_part(kind, parent, name, max(0, Int(step.c) % 16 - 11))
+}
+
+// Returns the new part's position in the model.
+fn Pair.add_part(edit self, kind: Kind, parent: Int, name: Str, rule_count: Int = 0) -> Int {
+  :group(group) = @handles[parent] else panic("only a group has named parts")
+  at = @handles.size
   @model.add(kind, parent, name)
   @handles.push(match kind {
-    :field => :field(@form.add_field(group, name, 0, @model_rules(step.c)))
+    :field => {
+      rules = List.filled_by(rule_count, index => @model.checks.size + index)
+      for _ in rules { @model.checks.push(Test { owner: at, reads: [:field(at)] }) }
+      :field(@form.add_field(group, name, 0, rules))
+    }
     :group => :group(@form.add_group(group, name))
     :rows => :rows(@form.add_rows(group, name))
   })
+
+  at
 }
 
-// Gives the model's newest field up to four checks, and returns their rules. Most fields get none,
-// so that a form can often be submitted.
-fn Pair.model_rules(edit self, choice: u8) -> List<Int> {
-  owner = @model.items.size - 1
-  first = @model.checks.size
-  count = max(0, Int(choice) % 16 - 11)
-  for _ in 0..count { @model.checks.push(Test { owner, reads: [:field(owner)] }) }
-  List.filled_by(count, at => first + at)
+fn Pair.add_row(edit self, list: Int) -> Int {
+  :rows(rows) = @handles[list] else panic("only a list has rows")
+  @handles.push(:group(@form.add_row(rows)))
+  @model.add(:group, list, "")
+  @handles.size - 1
+}
+
+fn column(rows: Rows, names: [Text], is_ordered: Bool) -> Source {
+  if is_ordered { :ordered_column(rows, names) } else { :unordered_column(rows, names) }
 }
 
 fn Pair.add_check(edit self, step: Step) {
@@ -88,9 +103,7 @@ fn Pair.add_check(edit self, step: Step) {
       ) fails :row_reads_own_order
       :rows(rows) => {
         reads.push(:column(at, names, is_ordered))
-        sources.push(
-          if is_ordered { :ordered_column(rows, names) } else { :unordered_column(rows, names) }
-        )
+        sources.push(column(rows, names, is_ordered))
       }
       else => {}
     }
@@ -173,10 +186,7 @@ fn Pair.apply(edit self, step: Step) {
     :add_field => @add_member(:field, step)
     :add_group => @add_member(:group, step)
     :add_rows => @add_member(:rows, step)
-    :add_row => if @pick(step.a, some(:rows)) is some(list) and @handles[list] is :rows(rows) {
-      @handles.push(:group(@form.add_row(rows)))
-      @model.add(:group, list, "")
-    }
+    :add_row => if @pick(step.a, some(:rows)) is some(list) { _ = @add_row(list) }
     :add_check => @add_check(step)
     :move => @move(step)
     :remove => if @model.items[at].parent is some(parent) {
@@ -326,8 +336,7 @@ fn Pair.compare(self) {
   expect @form.submit(_ => 1) == if obstacles.is_empty() { :ready(1) } else { :blocked(obstacles) }
 }
 
-fn play(steps: [Step]) {
-  var pair = Pair {}
+fn play(steps: [Step], take pair: Pair = Pair {}) {
   for step in steps {
     before = pair.model.checks.map(check => pair.model.dependencies(check))
     pair.apply(step)
@@ -338,6 +347,15 @@ fn play(steps: [Step]) {
     }
 
     pair.compare()
+  }
+}
+
+fn random_step(edit rng: random.Rng, actions: [Action]) -> Step {
+  Step {
+    action: rng.choice(actions) else panic("there's an action to choose"),
+    a: u8(rng.below(256)),
+    b: u8(rng.below(256)),
+    c: u8(rng.below(256)),
   }
 }
 
@@ -359,12 +377,45 @@ test "a form agrees with the model through long sessions" {
     Action.all.list() + [:validate, :validate, :validate, :settle, :settle, :set, :move]
   for seed in 0..150 {
     var rng = random.new(u64(seed))
-    play(List.filled_by(120, at => Step {
-      action: rng.choice(if at < 40 { building } else { using })
-        else panic("neither list is empty"),
-      a: u8(rng.below(256)),
-      b: u8(rng.below(256)),
-      c: u8(rng.below(256)),
-    }))
+    play(List.filled_by(120, at => random_step(edit rng, if at < 40 { building } else { using })))
+  }
+}
+
+// Lays out a list whose rows each hold a field, a group and an inner list, with a check on each of
+// its columns. Random layouts seldom have a column whose names lead anywhere.
+fn with_every_column() -> Pair {
+  var pair = Pair {}
+  list = pair.add_part(:rows, 0, "x")
+  for _ in 0..3 {
+    row = pair.add_row(list)
+    _ = pair.add_part(:field, row, "x", 1)
+    _ = pair.add_part(:field, pair.add_part(:group, row, "y"), "x")
+    inner = pair.add_part(:rows, row, "z")
+    for _ in 0..2 { _ = pair.add_part(:field, pair.add_row(inner), "x") }
+  }
+
+  :rows(rows) = pair.handles[list] else panic("added a list")
+  for names in paths {
+    for is_ordered in [false, true] {
+      pair.form.add_check(root, pair.model.checks.size, [column(rows, names, is_ordered)])
+      pair.model.checks.push(Test { owner: 0, reads: [:column(list, names, is_ordered)] })
+    }
+  }
+
+  pair
+}
+
+test "checks on columns agree with the model as their rows change" {
+  set_time_limit(120s)
+  changes: List<Action> = Action.all.list() + [:set, :set, :set, :move, :move, :switch, :settle]
+  for seed in 0..60 {
+    var rng = random.new(u64(seed))
+    play(
+      List.filled_by(40, at => {
+        step = random_step(edit rng, changes)
+        if at % 3 == 0 { Step { ..step, action: :validate } } else { step }
+      }),
+      with_every_column(),
+    )
   }
 }

@@ -173,6 +173,16 @@ test "a form takes another form's verdict about a column only if every entry is 
   expect form.can_submit() == (own == other)
 }
 
+test "a verdict about an absent field isn't taken for one about an empty column" {
+  var abandoned = TextForm.new(), form = TextForm.new()
+  card = abandoned.add_field(root, "card", "")
+  abandoned.add_check(root, :ask_server, [:field(card)])
+  abandoned.set_enabled(card, false)
+  form.add_check(root, :ask_server, [:unordered_column(form.add_rows(root, "items"), [])])
+  _ = only_ticket(edit form)
+  expect_ignored(edit form, only_ticket(edit abandoned))
+}
+
 test "a ticket for a NaN can be answered" {
   var form = Form<F64, Rule, Text>.new()
   gain = form.add_field(root, "gain", 0.0 / 0.0, [:ask_server])
