@@ -138,6 +138,7 @@ pub fn Check.forget(edit self) { @last_run = none }
 
 // Whether the check's result, if it still counts, is about the values that the tree has now.
 pub spec fn Check.is_in_step(self, tree: Tree<Value>) -> Bool {
+  opaque
   (every source in @sources { parts.id_of(source.part()) <= tree.clock })
     and if @last_run is some(run) {
       run.basis.at <= tree.clock

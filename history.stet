@@ -26,6 +26,7 @@ fn Node.reordered_at(self) -> Int {
 // Whether this tree could be a later state of the other. Whatever differs has a later time than the
 // other's clock, and a part that was gone hasn't come back.
 pub spec fn Tree.follows(self, earlier: Tree<Value>) -> Bool {
+  opaque
   @clock >= earlier.clock and every part, node in @nodes {
     if earlier.nodes.get(part) is some(was) {
       node.follows(was, earlier.clock)

@@ -1,4 +1,5 @@
-// The terms that the claims in forms.stet are written in, and a lemma. None of this is compiled.
+// The terms that the claims in forms.stet are written in, and some lemmas. None of this is
+// compiled.
 
 part of forms
 
@@ -6,6 +7,7 @@ spec fn all_in_step<Value: Owned + Copy + Equal, Rule: Owned + Copy + Equal, Err
   all: Map<Part, List<Check<Value, Rule, Error>>>,
   at: Tree<Value>,
 ) -> Bool {
+  opaque
   every _, owned in all {
     every check in owned { check.is_in_step(at) }
   }
@@ -22,6 +24,7 @@ pub spec fn Form.has_passed(self) -> Bool {
 
 // Whether each ticket that's awaited is new, or was awaited before by the same check.
 pub spec fn Form.revives_no_ticket(self, earlier: Form<Value, Rule, Error>) -> Bool {
+  opaque
   @tickets_issued >= earlier.tickets_issued and every ticket: Ticket<Value, Rule> {
     if @is_waiting_for(ticket) and ticket.number <= earlier.tickets_issued {
       earlier.is_waiting_for(ticket)
@@ -60,6 +63,8 @@ proof fn keep_in_step<Value: Owned + Copy + Equal, Rule: Owned + Copy + Equal, E
 ) {
   require later.follows(earlier), all_in_step(all, earlier)
 
+  about later.follows(earlier), all_in_step(all, later)
+
   claim all_in_step(all, later)
   claim every _, owned in all {
     every check in owned {
@@ -74,4 +79,19 @@ proof fn keep_in_step<Value: Owned + Copy + Equal, Rule: Owned + Copy + Equal, E
   } by {
     checks.stays_in_step(check, earlier, later)
   }
+}
+
+// A call that only changes the tree can't bring a ticket back.
+proof fn edit_revives_none<Value: Owned + Copy + Equal, Rule: Owned + Copy + Equal, Error: Owned + Copy>(
+  earlier: Form<Value, Rule, Error>,
+  later: Form<Value, Rule, Error>,
+) {
+  require later.tree.follows(earlier.tree)
+  require identical(later.checks, earlier.checks), later.tickets_issued == earlier.tickets_issued
+
+  about later.revives_no_ticket(earlier)
+
+  claim later.revives_no_ticket(earlier)
+
+  keep_in_step(earlier.checks, earlier.tree, later.tree)
 }

@@ -3,7 +3,7 @@
 import ./parts { Field, Group, Part, Rows, root }
 import ./refusal { Refusal }
 
-part tracking, history
+part tracking, history, shape
 
 pub type Tree<Value: Owned + Copy + Equal> {
   nodes: Map<Part, Node<Value>>,
@@ -11,6 +11,9 @@ pub type Tree<Value: Owned + Copy + Equal> {
   pub readonly clock: Int,
 }
   claim every part, node in @nodes { parts.id_of(part) <= @clock and node.lineage.has(part) }
+  // A part's lineage is just the chain of the parts that hold it.
+  claim links_down(@nodes)
+  claim links_up(@nodes)
   claim every pub method { @follows(old self) }
 
 type Node<Value: Owned + Copy + Equal> {
@@ -52,6 +55,11 @@ pub fn Tree.is_enabled(self, part: Part) -> Bool {
 }
 
 pub fn Tree.is_active(self, part: Part) -> Bool {
+  claim result
+    == (@has(part) and every outer: Part {
+      if @is_within(part, outer) { @is_enabled(outer) }
+    })
+
   @nodes.get(part) is some(node) and node.lineage.all(step => @is_enabled(step))
 }
 
@@ -82,6 +90,8 @@ pub fn Tree.find_rows(self, parent: Group, name: Str) -> Rows? {
 }
 
 pub fn Tree.children(self, part: Part) -> List<Part> {
+  claim every child: Part { result.has(child) == @holds(part, child) }
+
   node = @nodes.get(part) else return []
   match node.content {
     :field(_) => []
@@ -104,15 +114,43 @@ pub fn Tree.parent(self, part: Part) -> Part? {
 }
 
 pub fn Tree.is_inside(self, part: Part, outer: Part) -> Bool {
+  claim result == (part != outer and @is_within(part, outer))
+
   part != outer and @nodes.get(part) is some(node) and node.lineage.has(outer)
 }
 
 // Returns a part and everything inside it, in the form's order.
 pub fn Tree.subtree(self, top: Part) -> List<Part> {
+  claim every part: Part { result.has(part) == @is_within(part, top) }
+
   var found = List<Part>(), waiting: List<Part> = if @has(top) { [top] } else { [] }
   while waiting.pop() is some(part) {
+    invariant every seen: Part {
+      if found.has(seen) or waiting.has(seen) { @is_within(seen, top) }
+    }
+
+    invariant if @has(top) { found.has(top) or waiting.has(top) }
+    invariant every outer in found {
+      every child: Part {
+        if @holds(outer, child) { found.has(child) or waiting.has(child) }
+      }
+    }
+
+    prove every child: Part {
+      if @holds(part, child) { @is_within(child, top) }
+    } by {
+      child_is_within(self, part, child)
+    }
+
     found.push(part)
     waiting.append(@children(part).reversed())
+  }
+
+  prove every part: Part {
+    if @is_within(part, top) { found.has(part) }
+  } by {
+    nests(self, part, top)
+    reaches(self, found, top, part)
   }
 
   found
@@ -158,6 +196,7 @@ pub fn Tree.add_rows(edit self, parent: Group, name: Str) -> Rows fails Refusal 
 fn Tree.add_member(edit self, parent: Group, name: Str, part: Part, take content: Content<Value>)
     fails Refusal {
   proved require parts.id_of(part) == @clock + 1
+  proved require content.is_empty()
 
   edit holder = @nodes.get(:group(parent)) else fail :no_such_part
   :group(members) = edit holder.content else panic("a Group's node holds a group")
@@ -184,6 +223,13 @@ pub fn Tree.add_row(edit self, rows: Rows) -> Group fails Refusal {
 }
 
 pub fn Tree.move_row(edit self, row: Group, to: Int) fails Refusal {
+  claim every part: Part {
+    every time: Int {
+      @was_switched_since(part, time) == (old self).was_switched_since(part, time)
+        and @was_changed_since(part, time) == (old self).was_changed_since(part, time)
+    }
+  }
+
   if not @has(:group(row)) { fail :no_such_part }
   some(:rows(rows)) = @parent(:group(row)) else fail :not_a_row
   if not 0 <= to < @rows(rows).size { fail :no_such_position(to) }
@@ -199,9 +245,23 @@ pub fn Tree.move_row(edit self, row: Group, to: Int) fails Refusal {
 
 // Returns all the parts that went with it.
 pub fn Tree.remove(edit self, part: Part) -> List<Part> fails Refusal {
+  claim if fails { identical(self, old self) }
+  claim if succeeds {
+    every other: Part {
+      result.has(other) == (old self).is_within(other, part)
+        and @has(other) == ((old self).has(other) and not result.has(other))
+    }
+  }
+
   if not @has(part) { fail :no_such_part }
   parent = @parent(part) else fail :root_is_needed
   removed = @subtree(part)
+  proof parent_holds(self, part)
+  prove every outer: Part {
+    if @holds(outer, part) { outer == parent }
+  } by {
+    child_is_within(self, outer, part)
+  }
 
   @clock += 1
   edit holder = @nodes[parent]
@@ -212,7 +272,23 @@ pub fn Tree.remove(edit self, part: Part) -> List<Part> fails Refusal {
     :field(_) => panic("a field is never a parent")
   }
 
-  for gone in removed { @nodes.swap_remove(gone) }
+  spec unlinked = @nodes
+  prove every child: Part {
+    unlinked[parent].holds(child) == (child != part and (old self).holds(parent, child))
+  }
+
+  for at, gone in removed {
+    invariant every other: Part {
+      identical(
+        @nodes.get(other),
+        if removed[..at].has(other) { none } else { unlinked.get(other) },
+      )
+    }
+
+    @nodes.swap_remove(gone)
+  }
+
+  proof cut_keeps_links(old self, @nodes, part)
   removed
 }
 
