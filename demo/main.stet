@@ -131,6 +131,7 @@ fn main() {
   form.set(page.shipping.city, "Oslo")
   _ = add_item(edit form, page, "tea", "2")
   jam = add_item(edit form, page, "jam", "lots")
+  oats = add_item(edit form, page, "oats", "")
   form.set(page.card, "5555")
   tickets.append(form.validate(judge))
   form.move_row(jam, 0)
@@ -138,6 +139,7 @@ fn main() {
   press_pay(form, page)
 
   form.set(form.find_field(jam, "quantity") else panic("an item has a quantity"), "3")
+  form.remove(oats)
   form.set(page.card, "4242")
   tickets.append(form.validate(judge))
   Console.print("The bank answers, after the card was changed:")

@@ -12,6 +12,7 @@ test "the shopper gets through the checkout" {
     "  card: blank",
     "Paying after moving the jam to the top:",
     "  items[0].quantity: not_a_quantity",
+    "  items[2].quantity: not_a_quantity",
     "  card: pending",
     "The bank answers, after the card was changed:",
     "  the answer about 5555 is ignored",
