@@ -78,6 +78,8 @@ pub fn Check.new(take rule: Rule, take sources: List<Source>) -> Check<Value, Ru
 
 // Returns none if the check has passed.
 pub fn Check.reason(self, tree: Tree<Value>) -> Reason<Error>? {
+  claim if result is some(reason) { @stands(tree, reason) } else { @is_clear(tree) }
+
   run = @last_run else return :unchecked
   if not run.basis.holds(tree) { return :unchecked }
   match run.state {
@@ -168,6 +170,36 @@ pub spec fn Check.saw(self, field: Field) -> Bool {
 
 pub spec fn Check.counts(self, tree: Tree<Value>) -> Bool {
   @last_run is some(run) and run.basis.holds(tree)
+}
+
+// Whether the check has a result that still counts, and that's a pass.
+pub spec fn Check.is_clear(self, tree: Tree<Value>) -> Bool {
+  @counts(tree) and @has_verdict(:passed)
+}
+
+pub spec fn Check.is_pending(self, tree: Tree<Value>) -> Bool {
+  @counts(tree) and @last_run is some(run) and run.state is :pending(_)
+}
+
+// Whether this is the reason that the check hasn't passed.
+pub spec fn Check.stands(self, tree: Tree<Value>, reason: Reason<Error>) -> Bool {
+  match reason {
+    :unchecked => not @counts(tree)
+    :pending => @is_pending(tree)
+    :failed(error) => @counts(tree) and @has_verdict(:failed(error))
+  }
+}
+
+// Whether the check has passed, or else is among the obstacles.
+pub spec fn Check.is_listed(
+  self,
+  listed: [Obstacle<Rule, Error>],
+  owner: Part,
+  tree: Tree<Value>,
+) -> Bool {
+  @is_clear(tree) or any obstacle in listed {
+    obstacle.part == owner and identical(obstacle.rule, @rule) and @stands(tree, obstacle.reason)
+  }
 }
 
 // Whether the check passed, and did so on the values that its fields have now.

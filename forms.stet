@@ -252,6 +252,13 @@ pub fn Form.recheck(edit self, handle: any Handle) fails Refusal {
 
 // Returns the errors of the checks that were added to this very part, if it's active.
 pub fn Form.errors(self, handle: any Handle) -> List<Error> {
+  claim every error in result { @has_error(handle.part(), error) }
+  claim every error: Error {
+    if @has_error(handle.part(), error) {
+      any listed in result { identical(listed, error) }
+    }
+  }
+
   @own_obstacles(handle.part()).filter_map(obstacle => {
     if obstacle.reason is :failed(error) { some(error) } else { none }
   })
@@ -259,15 +266,26 @@ pub fn Form.errors(self, handle: any Handle) -> List<Error> {
 
 // Whether any active check in a part, or on it, is waiting for a verdict.
 pub fn Form.is_pending(self, handle: any Handle) -> Bool {
+  claim result == any owner, owned in @checks {
+    @is_active_in(owner, handle.part()) and any check in owned { check.is_pending(@tree) }
+  }
+
   @obstacles(handle).any(obstacle => obstacle.reason is :pending)
 }
 
 // Returns the active checks in a part, or on it, that haven't passed, in the form's order.
 pub fn Form.obstacles(self, handle: any Handle) -> List<Obstacle<Rule, Error>> {
+  claim @lists_obstacles(result, handle.part())
+
   @tree.subtree(handle.part()).flat_map(part => @own_obstacles(part))
 }
 
 fn Form.own_obstacles(self, part: Part) -> List<Obstacle<Rule, Error>> {
+  claim every obstacle in result { obstacle.part == part and @has_obstacle(obstacle) }
+  claim if @tree.is_active(part) and @checks.get(part) is some(own) {
+    every check in own { check.is_listed(result, part, @tree) }
+  }
+
   owned = @checks.get(part) else return []
   if not @tree.is_active(part) { return [] }
   owned.filter_map(check => Obstacle { part, rule: check.rule, reason: try check.reason(@tree) })
@@ -343,6 +361,17 @@ pub fn Form.submit<Value, Rule, Error, Result, E>(
     fails or result is :ready(_)
   } else {
     succeeds and result is :blocked(_)
+  }
+
+  claim if succeeds and result is :blocked(obstacles) {
+    not obstacles.is_empty() and @lists_obstacles(obstacles, :group(root))
+  }
+
+  // The root has every part in it, so no active check is left out.
+  prove every owner, _ in @checks {
+    if @tree.is_active(owner) { @tree.is_within(owner, :group(root)) }
+  } by {
+    tree.nests(@tree, owner, owner)
   }
 
   if not @can_submit() { return :blocked(@obstacles(root)) }

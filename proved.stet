@@ -88,3 +88,8 @@ pub fn submit_one_field(form: AnyForm, field: Field) -> Submission<Text?, Int, I
 
   form.submit(values => values.get(field))
 }
+
+// Has the claims of the calls that only read a form proved for Text too.
+pub fn read_status(form: AnyForm, part: Part) -> (List<Int>, Bool) {
+  (form.errors(part), form.is_pending(part))
+}

@@ -22,6 +22,37 @@ pub spec fn Form.has_passed(self) -> Bool {
   }
 }
 
+pub spec fn Form.is_active_in(self, part: Part, top: Part) -> Bool {
+  @tree.is_active(part) and @tree.is_within(part, top)
+}
+
+// Whether the obstacle is the rule and the standing of one of its part's active checks.
+pub spec fn Form.has_obstacle(self, obstacle: Obstacle<Rule, Error>) -> Bool {
+  @tree.is_active(obstacle.part)
+    and @checks.get(obstacle.part) is some(owned)
+    and any check in owned {
+      identical(check.rule, obstacle.rule) and check.stands(@tree, obstacle.reason)
+    }
+}
+
+pub spec fn Form.has_error(self, part: Part, error: Error) -> Bool {
+  @tree.is_active(part)
+    and @checks.get(part) is some(owned)
+    and any check in owned { check.stands(@tree, :failed(error)) }
+}
+
+// Whether a list has each active check within the top that hasn't passed, and nothing else.
+pub spec fn Form.lists_obstacles(self, listed: [Obstacle<Rule, Error>], top: Part) -> Bool {
+  (every obstacle in listed {
+    @tree.is_within(obstacle.part, top) and @has_obstacle(obstacle)
+  })
+    and every owner, owned in @checks {
+      if @is_active_in(owner, top) {
+        every check in owned { check.is_listed(listed, owner, @tree) }
+      }
+    }
+}
+
 // Whether each ticket that's awaited is new, or was awaited before by the same check.
 pub spec fn Form.revives_no_ticket(self, earlier: Form<Value, Rule, Error>) -> Bool {
   opaque
