@@ -149,6 +149,10 @@ pub spec fn Check.is_in_step(self, tree: Tree<Value>) -> Bool {
     }
 }
 
+pub spec fn Check.is_for(self, rule: Rule, sources: [Source]) -> Bool {
+  identical(@rule, rule) and identical(@sources, sources)
+}
+
 pub spec fn Check.last_inputs(self) -> [Input<Value>] {
   if @last_run is some(run) { run.inputs } else { [] }
 }

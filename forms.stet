@@ -46,6 +46,9 @@ pub type Form<Value: Owned + Copy + Equal, Rule: Owned + Copy + Equal, Error: Ow
 }
   // No result that still counts is about values that have since changed.
   claim all_in_step(@checks, @tree)
+  // A check is kept, with its rule and its sources, for just as long as its owner is.
+  claim every owner, _ in @checks { @tree.has(owner) }
+  claim every pub method { @keeps_checks(old self) }
   // A ticket that has gone stale stays stale.
   claim every pub method { @revives_no_ticket(old self) }
 
@@ -61,10 +64,18 @@ pub fn Form.add_field(
   take initial: Value,
   rules: [Rule] = [],
 ) -> Field fails Refusal {
+  claim if fails { identical(self, old self) }
+  claim if succeeds {
+    identical(@value(result), some(initial)) and @checks_each(result, rules)
+  }
+
   field = @tree.add_field(parent, name, initial)
   proof keep_in_step(@checks, old @tree, @tree)
-  for rule in rules {
+  spec with_field = @tree
+  for at, rule in rules {
+    invariant identical(@tree, with_field) and @checks_each(field, rules[..at])
     invariant all_in_step(@checks, @tree)
+    invariant @keeps_checks(old self)
     invariant @revives_no_ticket(old self)
 
     @add_check(field, rule, [:field(field)])
@@ -103,7 +114,11 @@ pub fn Form.move_row(edit self, row: Group, to: Int) fails Refusal {
 pub fn Form.remove(edit self, handle: any Handle) fails Refusal {
   removed = @tree.remove(handle.part())
   proof keep_in_step(@checks, old @tree, @tree)
-  for part in removed {
+  for at, part in removed {
+    invariant every owner: Part {
+      @checks.has(owner) == ((old @checks).has(owner) and not removed[..at].has(owner))
+    }
+
     invariant every owner, owned in @checks { identical((old @checks).get(owner), some(owned)) }
 
     @checks.swap_remove(part)
@@ -198,6 +213,22 @@ pub fn Form.reset_fields(edit self, handle: any Handle) fails Refusal {
 // owner, and it counts for as long as the owner is active.
 pub fn Form.add_check(edit self, owner: any Handle, take rule: Rule, reads: [Source])
     fails Refusal {
+  spec before = (old self).checks_on(owner.part())
+
+  claim succeeds == (old self).can_take_check(owner.part(), reads)
+  claim if fails { identical(self, old self) }
+  claim if succeeds {
+    identical(@checks_on(owner.part())[..before.size], before)
+      and @checks_on(owner.part()).size == before.size + 1
+      and @checks_on(owner.part())[before.size].is_for(rule, reads)
+      and not @checks_on(owner.part())[before.size].counts(@tree)
+  }
+
+  claim identical(@tree, old @tree)
+  claim every other: Part {
+    other == owner.part() or identical(@checks_on(other), (old self).checks_on(other))
+  }
+
   if not @has(owner) or not reads.all(source => @has(source.part())) { fail :no_such_part }
 
   // A move would have to either wipe that row's error, or keep one that's out of date.

@@ -13,6 +13,37 @@ spec fn all_in_step<Value: Owned + Copy + Equal, Rule: Owned + Copy + Equal, Err
   }
 }
 
+internal spec fn Form.checks_on(self, owner: Part) -> [Check<Value, Rule, Error>] {
+  if @checks.get(owner) is some(owned) { owned } else { [] }
+}
+
+// Whether a field has just one check for each of the rules, which reads that field.
+pub spec fn Form.checks_each(self, field: Field, rules: [Rule]) -> Bool {
+  owned = @checks_on(:field(field))
+  owned.size == rules.size and every at, check in owned { check.is_for(rules[at], [:field(field)]) }
+}
+
+// Whether all the parts are in the form, and the owner isn't in any rows whose order is read.
+pub spec fn Form.can_take_check(self, owner: Part, reads: [Source]) -> Bool {
+  @tree.has(owner) and every source in reads {
+    @tree.has(source.part())
+      and if source is :ordered_column(rows, _) {
+        owner == :rows(rows) or not @tree.is_within(owner, :rows(rows))
+      }
+  }
+}
+
+// Whether each part that's left still has the checks that it had, in the same positions.
+pub spec fn Form.keeps_checks(self, earlier: Form<Value, Rule, Error>) -> Bool {
+  every owner, owned in earlier.checks {
+    if @tree.has(owner) {
+      @checks.get(owner) is some(kept)
+        and kept.size >= owned.size
+        and every at, check in owned { kept[at].is_for(check.rule, check.sources) }
+    }
+  }
+}
+
 // Whether every active check has passed, on the values that its fields have now.
 pub spec fn Form.has_passed(self) -> Bool {
   every owner, owned in @checks {
