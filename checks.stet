@@ -144,6 +144,9 @@ pub spec fn Check.is_in_step(self, tree: Tree<Value>) -> Bool {
   (every source in @sources { parts.id_of(source.part()) <= tree.clock })
     and if @last_run is some(run) {
       run.basis.at <= tree.clock
+        and (if run.state is :pending(issued) {
+          identical(issued.rule, @rule) and identical(issued.inputs, run.inputs)
+        })
         and run.basis.covers(@sources, tree)
         and (if run.basis.holds(tree) { sources.are_current(run.inputs, @sources, tree) })
     }

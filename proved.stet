@@ -81,6 +81,18 @@ pub fn late_verdict_is_ignored(
   proof_only(if reads_field and has_changed { not was_taken and identical(form, before) })
 }
 
+// Whichever form a ticket came from, its verdict only counts if it's about this form's rule and its
+// present values.
+pub fn settle_any_ticket(
+  edit form: AnyForm,
+  ticket: Ticket<Text, Int>,
+  verdict: Verdict<Int>,
+) -> Bool {
+  claim if result { (old form).would_ask(ticket) }
+
+  form.settle(ticket, verdict)
+}
+
 // A result is only built once every active check has passed, and from no inactive field.
 pub fn submit_one_field(form: AnyForm, field: Field) -> Submission<Text?, Int, Int> {
   claim (result is :ready(_)) == form.has_passed()

@@ -109,6 +109,14 @@ pub spec fn Form.sources_of(self, ticket: Ticket<Value, Rule>) -> [Source] {
   }
 }
 
+// Whether the ticket itself holds its check's rule, and the values that the check would be given
+// now.
+pub spec fn Form.would_ask(self, ticket: Ticket<Value, Rule>) -> Bool {
+  @checks_on(ticket.part).get(ticket.index) is some(check)
+    and identical(ticket.rule, check.rule)
+    and sources.are_current(ticket.inputs, check.sources, @tree)
+}
+
 // What a ticket's check was given when it last ran.
 spec fn Form.inputs_of(self, ticket: Ticket<Value, Rule>) -> [Input<Value>] {
   if @checks.get(ticket.part) is some(owned) and owned.get(ticket.index) is some(check) {
