@@ -29,9 +29,18 @@ pub spec fn Tree.follows(self, earlier: Tree<Value>) -> Bool {
   opaque
   @clock >= earlier.clock and every part, node in @nodes {
     if earlier.nodes.get(part) is some(was) {
-      node.follows(was, earlier.clock)
+      node.follows(was, earlier.clock) and @keeps_names(node, was)
     } else {
       parts.id_of(part) > earlier.clock and node.switched_at > earlier.clock
+    }
+  }
+}
+
+// Whether each of a group's members that's left still goes by the same name.
+spec fn Tree.keeps_names(self, node: Node<Value>, was: Node<Value>) -> Bool {
+  if was.content is :group(before) {
+    node.content is :group(now) and every name, member in before {
+      if @has(member) { now.get(name) == member }
     }
   }
 }
@@ -39,15 +48,23 @@ pub spec fn Tree.follows(self, earlier: Tree<Value>) -> Bool {
 spec fn Node.follows(self, was: Node<Value>, time: Int) -> Bool {
   @lineage == was.lineage
     and (@switched_at > time or (@switched_at == was.switched_at and @is_enabled == was.is_enabled))
-    and (@changed_at > time or (@changed_at == was.changed_at and @has_value_of(was)))
+    and (@changed_at > time or (@changed_at == was.changed_at and @has_content_of(was)))
     and (@reordered_at() > time or @reordered_at() == was.reordered_at())
+    and (@reordered_at() > time or @changed_at > time or @has_order_of(was))
 }
 
-spec fn Node.has_value_of(self, was: Node<Value>) -> Bool {
+spec fn Node.has_content_of(self, was: Node<Value>) -> Bool {
   match (@content, was.content) {
     (:field(now), :field(before)) => identical(now.value, before.value)
-    (:field(_), _) | (_, :field(_)) => false
-    else => true
+    (:group(now), :group(before)) => identical(now, before)
+    (:rows(now), :rows(before)) => identical(now.added, before.added)
+    else => false
+  }
+}
+
+spec fn Node.has_order_of(self, was: Node<Value>) -> Bool {
+  if @content is :rows(now) {
+    was.content is :rows(before) and identical(now.order, before.order)
   }
 }
 
@@ -84,5 +101,55 @@ pub proof fn changes_show<Value: Owned + Copy + Equal>(
     if not later.was_changed_since(:field(field), time) {
       identical(later.active_value(field), earlier.active_value(field))
     }
+  }
+}
+
+// Nor is a change to what a group or a list holds.
+pub proof fn layout_changes_show<Value: Owned + Copy + Equal>(
+  earlier: Tree<Value>,
+  later: Tree<Value>,
+  time: Int,
+) {
+  require later.follows(earlier), time <= earlier.clock
+
+  claim every part: Part {
+    if not later.was_switched_since(part, time) {
+      later.has(part) and earlier.has(part) and later.is_active(part) == earlier.is_active(part)
+    }
+  }
+
+  claim every group: Group {
+    every name: Text {
+      if not later.was_changed_since(:group(group), time) {
+        later.child(group, name) == earlier.child(group, name)
+      }
+    }
+  }
+
+  claim every rows: Rows {
+    if not later.was_changed_since(:rows(rows), time) {
+      identical(later.added_rows(rows), earlier.added_rows(rows))
+        and if not later.was_reordered_since(rows, time) {
+          identical(later.rows(rows), earlier.rows(rows))
+        }
+    }
+  }
+}
+
+pub proof fn name_lasts<Value: Owned + Copy + Equal>(
+  earlier: Tree<Value>,
+  later: Tree<Value>,
+  group: Group,
+  name: Str,
+) {
+  require later.follows(earlier)
+
+  claim if earlier.child(group, name) is some(member) and later.has(member) {
+    later.child(group, name) == member
+  }
+
+  if earlier.child(group, name) is some(member) and later.has(member) {
+    child_is_within(earlier, :group(group), member)
+    nests(later, member, :group(group))
   }
 }

@@ -7,6 +7,14 @@ pub spec fn Tree.is_within(self, part: Part, top: Part) -> Bool {
   @nodes.get(part) is some(node) and node.lineage.has(top)
 }
 
+pub spec fn Tree.added_rows(self, rows: Rows) -> [Group] {
+  if @nodes.get(:rows(rows)) is some(node) and node.content is :rows(list) {
+    list.added
+  } else {
+    []
+  }
+}
+
 // Whether a part is one of this node's members or rows.
 spec fn Node.holds(self, child: Part) -> Bool {
   match @content {

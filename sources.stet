@@ -122,8 +122,8 @@ fn Basis.read_rows<Value: Owned + Copy + Equal>(
   rows: Rows,
   is_ordered: Bool,
 ) -> List<Part?> {
-  var order = copy tree.rows(rows)
-  if is_ordered { @orders.push(rows) } else { order.sort_by_int(row => row.id) }
+  order = if is_ordered { copy tree.rows(rows) } else { tree.rows_as_added(rows) }
+  if is_ordered { @orders.push(rows) }
   @contents.push(:rows(rows))
   @switches.append(order.map(Part.group))
   order.filter(row => tree.is_active(:group(row))).map(row => some(Part.group(row)))

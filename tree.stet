@@ -41,7 +41,15 @@ type Entry<Value: Owned + Copy + Equal> {
   is_visited: Bool = false,
 }
 
-type RowList { order: List<Group> = [], saved_order: List<Group> = [], reordered_at: Int = 0 }
+type RowList {
+  order: List<Group> = [],
+  saved_order: List<Group> = [],
+  reordered_at: Int = 0,
+  // The same rows, in the order that they were added.
+  added: ProofOnly<List<Group>> = proof_only([]),
+}
+  claim is_permutation(@order, @added)
+  claim @added.strictly_sorted((a, b) => a.id < b.id)
 
 pub fn Tree.new() -> Tree<Value> {
   top = Node<Value> { lineage: [:group(root)], name: "", content: :group(Map()), switched_at: 0 }
@@ -106,6 +114,16 @@ pub fn Tree.rows(self, rows: Rows) -> [Group] {
   } else {
     []
   }
+}
+
+// Returns a list's rows in the order that they were added, which no move changes.
+pub fn Tree.rows_as_added(self, rows: Rows) -> List<Group> {
+  claim identical(result, @added_rows(rows))
+
+  var order = copy @rows(rows)
+  order.sort_by_int(row => row.id)
+  proof permutation_sorted(order, @added_rows(rows), (a, b) => a.id < b.id)
+  order
 }
 
 pub fn Tree.parent(self, part: Part) -> Part? {
@@ -210,12 +228,22 @@ fn Tree.add_member(edit self, parent: Group, name: Str, part: Part, take content
 }
 
 pub fn Tree.add_row(edit self, rows: Rows) -> Group fails Refusal {
+  claim every part: Part {
+    if (old self).has(part) { @has(part) }
+  }
+
+  prove every listed in @rows(rows) { listed.id <= @clock } by {
+    child_is_within(self, :rows(rows), :group(listed))
+  }
+
   edit holder = @nodes.get(:rows(rows)) else fail :no_such_part
   :rows(list) = edit holder.content else panic("a Rows' node holds rows")
+  prove every listed in list.added { listed.id <= @clock }
 
   @clock += 1
   row = parts.group_handle(@clock)
   list.order.push(row)
+  list.added = proof_only(list.added + [row])
   holder.changed_at = @clock
   lineage = holder.lineage + [Part.group(row)]
   @nodes[:group(row)] = Node { lineage, name: "", content: :group(Map()), switched_at: @clock }
@@ -268,7 +296,11 @@ pub fn Tree.remove(edit self, part: Part) -> List<Part> fails Refusal {
   holder.changed_at = @clock
   match edit holder.content {
     :group(members) => members.retain((_, member) => member != part)
-    :rows(list) => list.order.retain(row => part != :group(row))
+    :rows(list) => {
+      proof permutation_filter(list.order, list.added, row => part != :group(row))
+      list.order.retain(row => part != :group(row))
+      list.added = proof_only(list.added.filter(row => part != :group(row)))
+    }
     :field(_) => panic("a field is never a parent")
   }
 
