@@ -2,7 +2,7 @@
 
 import ./parts { Field, Part }
 import ./sources { Basis, Input, Source }
-import ./tree { Tree }
+import ./tree { Aspect, Tree }
 
 // What a validation function says of a check. To answer later, it says `deferred`.
 pub type Outcome<Error: Owned + Copy> = passed | failed(Error) | deferred
@@ -98,7 +98,7 @@ pub fn Check.run(
   number: Int,
   judge: fn(Rule, [Input<Value>]) -> Outcome<Error>,
 ) -> Ticket<Value, Rule>? {
-  claim if (old self).is_in_step(tree) { @is_in_step(tree) }
+  claim if (old self).is_in_step(tree, owner) { @is_in_step(tree, owner) }
   claim @last_run is some(run) and match judge(@rule, run.inputs) {
     :passed => run.state is :passed and result is none
     :failed(error) => run.state is :failed(kept) and identical(kept, error) and result is none
@@ -139,7 +139,7 @@ pub fn Check.settle(edit self, take verdict: Verdict<Error>) {
 pub fn Check.forget(edit self) { @last_run = none }
 
 // Whether the check's result, if it still counts, is about the values that the tree has now.
-pub spec fn Check.is_in_step(self, tree: Tree<Value>) -> Bool {
+pub spec fn Check.is_in_step(self, tree: Tree<Value>, owner: Part) -> Bool {
   opaque
   (every source in @sources { parts.id_of(source.part()) <= tree.clock })
     and if @last_run is some(run) {
@@ -147,8 +147,10 @@ pub spec fn Check.is_in_step(self, tree: Tree<Value>) -> Bool {
         and (if run.state is :pending(issued) {
           identical(issued.rule, @rule) and identical(issued.inputs, run.inputs)
         })
-        and run.basis.covers(@sources, tree)
-        and (if run.basis.holds(tree) { sources.are_current(run.inputs, @sources, tree) })
+        and (if run.basis.holds(tree) {
+          sources.are_current(run.inputs, @sources, tree)
+            and run.basis.is_exact(tree, owner, @sources)
+        })
     }
 }
 
@@ -219,16 +221,26 @@ pub spec fn Check.has_passed(self, tree: Tree<Value>) -> Bool {
 
 pub proof fn stays_in_step<Value: Owned + Copy + Equal, Rule: Owned + Copy + Equal, Error: Owned + Copy>(
   check: Check<Value, Rule, Error>,
+  owner: Part,
   earlier: Tree<Value>,
   later: Tree<Value>,
 ) {
-  require later.follows(earlier), check.is_in_step(earlier)
+  require later.follows(earlier), check.is_in_step(earlier, owner)
 
-  claim check.is_in_step(later)
+  claim check.is_in_step(later, owner)
   claim if check.counts(later) { check.counts(earlier) }
 
   if check.last_run is some(run) {
     tree.changes_last(earlier, later, run.basis.at)
-    tree.changes_show(earlier, later, run.basis.at)
+    if run.basis.holds(later) {
+      prove run.basis.holds(earlier)
+      prove every at, source in check.sources {
+        source.gives(run.inputs[at], later) and every aspect: Aspect {
+          source.depends_on(later, aspect) == source.depends_on(earlier, aspect)
+        }
+      } by {
+        sources.source_stays(earlier, later, run.basis.at, source)
+      }
+    }
   }
 }

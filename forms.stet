@@ -138,7 +138,14 @@ pub fn Form.set_enabled(edit self, handle: any Handle, is_enabled: Bool) fails R
 pub fn Form.is_enabled(self, handle: any Handle) -> Bool { @tree.is_enabled(handle.part()) }
 
 // Whether the part is switched on, along with every part that it's inside.
-pub fn Form.is_active(self, handle: any Handle) -> Bool { @tree.is_active(handle.part()) }
+pub fn Form.is_active(self, handle: any Handle) -> Bool {
+  claim result
+    == (@has(handle) and every outer: Part {
+      if @tree.is_within(handle.part(), outer) { @tree.is_enabled(outer) }
+    })
+
+  @tree.is_active(handle.part())
+}
 
 // Finding parts
 
@@ -259,7 +266,7 @@ pub fn Form.validate(
     for index, edit check in owned {
       // The same holds within a part.
       invariant every issued in tickets { old @tickets_issued < issued.number <= @tickets_issued }
-      invariant every other in owned { other.is_in_step(@tree) }
+      invariant every other in owned { other.is_in_step(@tree, owner) }
 
       if check.reason(@tree) is not some(:unchecked) { continue }
       ticket = check.run(@tree, owner, index, @tickets_issued + 1, judge) else continue

@@ -19,6 +19,17 @@ pub fn Tree.was_reordered_since(self, rows: Rows, time: Int) -> Bool {
   node.reordered_at() > time or @was_switched_since(:rows(rows), time)
 }
 
+// Something about a part that can change, and that a check may depend on.
+pub spec type Aspect = switch(Part) | content(Part) | order(Rows)
+
+pub spec fn Tree.has_changed(self, aspect: Aspect, time: Int) -> Bool {
+  match aspect {
+    :switch(part) => @was_switched_since(part, time)
+    :content(part) => @was_changed_since(part, time)
+    :order(rows) => @was_reordered_since(rows, time)
+  }
+}
+
 fn Node.reordered_at(self) -> Int {
   if @content is :rows(list) { list.reordered_at } else { 0 }
 }

@@ -81,6 +81,32 @@ pub fn late_verdict_is_ignored(
   proof_only(if reads_field and has_changed { not was_taken and identical(form, before) })
 }
 
+// A form after the first steps, and after the later ones too.
+pub data Stages { changed: AnyForm, last: AnyForm, was_taken: Bool }
+
+// The same goes for a column whose entries change, as when a row is edited, added or removed. This
+// returns its stages, since the prover can't yet follow `entries_for` inside a `proof_only`.
+pub fn late_verdict_on_column_is_ignored(
+  edit form: AnyForm,
+  ticket: Ticket<Text, Int>,
+  column: Source,
+  steps: [Step],
+  later_steps: [Step],
+  verdict: Verdict<Int>,
+) -> Stages {
+  spec reads_column = (old form).has_issued(ticket) and (old form).sources_of(ticket).has(column)
+
+  claim if reads_column and result.changed.entries_for(column) != (old form).entries_for(column) {
+    not result.was_taken and identical(form, result.last)
+  }
+
+  apply_all(edit form, steps)
+  changed = copy form
+  apply_all(edit form, later_steps)
+  last = copy form
+  Stages { changed, last, was_taken: form.settle(ticket, verdict) }
+}
+
 // Whichever form a ticket came from, its verdict only counts if it's about this form's rule and its
 // present values.
 pub fn settle_any_ticket(

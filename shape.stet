@@ -8,6 +8,8 @@ pub spec fn Tree.is_within(self, part: Part, top: Part) -> Bool {
 }
 
 pub spec fn Tree.added_rows(self, rows: Rows) -> [Group] {
+  claim every row: Group { result.has(row) == @rows(rows).has(row) }
+
   if @nodes.get(:rows(rows)) is some(node) and node.content is :rows(list) {
     list.added
   } else {
@@ -149,4 +151,29 @@ proof fn cut_keeps_links<Value: Owned + Copy + Equal>(
   }
 
   claim links_down(left) and links_up(left)
+}
+
+// A member or a row is within whatever its holder is within.
+pub proof fn children_are_within<Value: Owned + Copy + Equal>(
+  tree: Tree<Value>,
+  outer: Part,
+  top: Part,
+) {
+  require tree.is_within(outer, top)
+
+  claim if outer is :group(group) {
+    every name: Text {
+      if tree.child(group, name) is some(member) { tree.is_within(member, top) }
+    }
+  }
+
+  claim if outer is :rows(rows) {
+    every row in tree.rows(rows) { tree.is_within(:group(row), top) }
+  }
+
+  prove every child: Part {
+    if tree.holds(outer, child) { tree.is_within(child, top) }
+  } by {
+    child_is_within(tree, outer, child)
+  }
 }

@@ -1,7 +1,9 @@
 // What a check declares that it reads, and what it's given when it runs.
 
-import ./parts { Field, Part, Rows }
-import ./tree { Tree }
+import ./parts { Field, Group, Part, Rows }
+import ./tree { Aspect, Tree }
+
+part dependencies, proofs/columns
 
 // A column is one field from each active row of a list, whatever rows it has at the time. Its names
 // lead from a row to that field, as in ["quantity"] or ["address", "city"]. If they pass through
@@ -47,6 +49,13 @@ pub type Basis {
 
 // This compares times and not values, so once it's false, nothing can make it true again.
 pub fn Basis.holds<Value: Owned + Copy + Equal>(self, tree: Tree<Value>) -> Bool {
+  claim result == every aspect: Aspect {
+    if @has(aspect) { not tree.has_changed(aspect, @at) }
+  }
+
+  prove every part in @switches { @has(:switch(part)) }
+  prove every part in @contents { @has(:content(part)) }
+  prove every rows in @orders { @has(:order(rows)) }
   @switches.all(part => not tree.was_switched_since(part, @at))
     and @contents.all(part => not tree.was_changed_since(part, @at))
     and @orders.all(rows => not tree.was_reordered_since(rows, @at))
@@ -59,10 +68,13 @@ pub fn gather<Value: Owned + Copy + Equal>(
   sources: [Source],
 ) -> (List<Input<Value>>, Basis) {
   claim are_current(result.0, sources, tree)
-  claim result.1.at == tree.clock and result.1.covers(sources, tree)
+  claim result.1.at == tree.clock and result.1.is_exact(tree, owner, sources)
 
   var inputs = List<Input<Value>>(), basis = Basis { at: tree.clock, switches: [owner] }
-  for source in sources {
+  for at, source in sources {
+    invariant are_current(inputs, sources[..at], tree)
+    invariant basis.at == tree.clock and basis.is_exact(tree, owner, sources[..at])
+
     inputs.push(match source {
       :field(field) => :field(basis.read_field(tree, field))
       :unordered_column(rows, names) =>
@@ -80,6 +92,12 @@ fn Basis.read_field<Value: Owned + Copy + Equal>(
   tree: Tree<Value>,
   field: Field,
 ) -> Value? {
+  claim identical(result, tree.active_value(field)) and @at == old @at
+  claim every aspect: Aspect {
+    @has(aspect)
+      == ((old self).has(aspect) or (tree.has(:field(field)) and aspect == :content(:field(field))))
+  }
+
   // A part that's gone never comes back, so there's nothing to watch.
   if tree.has(:field(field)) { @contents.push(:field(field)) }
   tree.active_value(field)
@@ -92,24 +110,85 @@ fn Basis.read_column<Value: Owned + Copy + Equal>(
   names: [Text],
   is_ordered: Bool,
 ) -> List<Value?> {
-  claim @at == old @at and every part in old @contents { @contents.has(part) }
+  claim identical(result, column(tree, rows, names, is_ordered)) and @at == old @at
+  claim every aspect: Aspect {
+    @has(aspect)
+      == ((old self).has(aspect)
+        or (tree.has(:rows(rows)) and column_depends(tree, rows, names, is_ordered, aspect)))
+  }
 
   if not tree.has(:rows(rows)) { return [] }
 
   // Where the names so far lead in each row, or none if they lead nowhere.
   var reached = @read_rows(tree, rows, is_ordered)
-  for name in names {
-    var next = List<Part?>()
-    for part in reached {
-      child = @read_child(tree, part, name)
-      if child is some(:rows(inner)) {
-        next.append(@read_rows(tree, inner, is_ordered))
-      } else {
-        next.push(child)
-      }
+  for at, name in names {
+    invariant identical(reached, reach(tree, rows, names[..at], is_ordered)) and @at == old @at
+    invariant every aspect: Aspect {
+      @has(aspect)
+        == ((old self).has(aspect) or reach_depends(tree, rows, names[..at], is_ordered, aspect))
     }
 
-    reached = next
+    reached = @read_name(tree, reached, name, is_ordered)
+  }
+
+  prove every found in reached {
+    if found is some(part) { tree.has(part) }
+  } by {
+    reach_stays_inside(tree, rows, names, is_ordered)
+  }
+
+  @read_entries(tree, reached)
+}
+
+// Follows a name from each of the parts.
+fn Basis.read_name<Value: Owned + Copy + Equal>(
+  edit self,
+  tree: Tree<Value>,
+  reached: [Part?],
+  name: Str,
+  is_ordered: Bool,
+) -> List<Part?> {
+  claim identical(result, reached.flat_map(part => follow(tree, part, name, is_ordered)))
+    and @at == old @at
+  claim every aspect: Aspect {
+    @has(aspect)
+      == ((old self).has(aspect)
+        or any part in reached { follow_depends(tree, part, name, is_ordered, aspect) })
+  }
+
+  var next = List<Part?>()
+  for at, part in reached {
+    invariant identical(next, reached[..at].flat_map(done => follow(tree, done, name, is_ordered)))
+      and @at == old @at
+    invariant every aspect: Aspect {
+      @has(aspect)
+        == ((old self).has(aspect)
+          or any done in reached[..at] { follow_depends(tree, done, name, is_ordered, aspect) })
+    }
+
+    child = @read_child(tree, part, name)
+    if child is some(:rows(inner)) {
+      next.append(@read_rows(tree, inner, is_ordered))
+    } else {
+      next.push(child)
+    }
+  }
+
+  next
+}
+
+fn Basis.read_entries<Value: Owned + Copy + Equal>(
+  edit self,
+  tree: Tree<Value>,
+  reached: [Part?],
+) -> List<Value?> {
+  claim identical(result, reached.map(part => entry_for(tree, part))) and @at == old @at
+  claim every aspect: Aspect {
+    @has(aspect)
+      == ((old self).has(aspect)
+        or (aspect is :content(:field(field))
+          and tree.has(:field(field))
+          and reached.has(some(:field(field)))))
   }
 
   reached.map(part => if part is some(:field(field)) { @read_field(tree, field) } else { none })
@@ -122,6 +201,11 @@ fn Basis.read_rows<Value: Owned + Copy + Equal>(
   rows: Rows,
   is_ordered: Bool,
 ) -> List<Part?> {
+  claim identical(result, active_rows(tree, rows, is_ordered)) and @at == old @at
+  claim every aspect: Aspect {
+    @has(aspect) == ((old self).has(aspect) or rows_depend(tree, rows, is_ordered, aspect))
+  }
+
   order = if is_ordered { copy tree.rows(rows) } else { tree.rows_as_added(rows) }
   if is_ordered { @orders.push(rows) }
   @contents.push(:rows(rows))
@@ -141,31 +225,6 @@ fn Basis.read_child<Value: Owned + Copy + Equal>(
   // The group's other members don't matter, unless the one that's wanted has yet to be added.
   if found is some(child) { @switches.push(child) } else { @contents.push(:group(group)) }
   found
-}
-
-// Whether each field that's named as a source has, in the tree, the value that's in its input. This
-// says nothing about columns.
-pub spec fn are_current<Value: Owned + Copy + Equal>(
-  inputs: [Input<Value>],
-  sources: [Source],
-  tree: Tree<Value>,
-) -> Bool {
-  inputs.size == sources.size and every at, source in sources {
-    if source is :field(field) {
-      inputs[at] is :field(value) and identical(value, tree.active_value(field))
-    }
-  }
-}
-
-// Whether each field that's named as a source is watched, or is gone for good.
-pub spec fn Basis.covers<Value: Owned + Copy + Equal>(
-  self,
-  sources: [Source],
-  tree: Tree<Value>,
-) -> Bool {
-  every source in sources {
-    if source is :field(field) { @contents.has(:field(field)) or not tree.has(:field(field)) }
-  }
 }
 
 pub spec fn Basis.has_order(self) -> Bool { not @orders.is_empty() }

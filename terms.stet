@@ -8,8 +8,8 @@ spec fn all_in_step<Value: Owned + Copy + Equal, Rule: Owned + Copy + Equal, Err
   at: Tree<Value>,
 ) -> Bool {
   opaque
-  every _, owned in all {
-    every check in owned { check.is_in_step(at) }
+  every owner, owned in all {
+    every check in owned { check.is_in_step(at, owner) }
   }
 }
 
@@ -109,6 +109,15 @@ pub spec fn Form.sources_of(self, ticket: Ticket<Value, Rule>) -> [Source] {
   }
 }
 
+// What a check would be given now for a column.
+pub spec fn Form.entries_for(self, source: Source) -> [Value?] {
+  match source {
+    :field(_) => []
+    :unordered_column(rows, names) => sources.column(@tree, rows, names, false)
+    :ordered_column(rows, names) => sources.column(@tree, rows, names, true)
+  }
+}
+
 // Whether the ticket itself holds its check's rule, and the values that the check would be given
 // now.
 pub spec fn Form.would_ask(self, ticket: Ticket<Value, Rule>) -> Bool {
@@ -142,12 +151,12 @@ proof fn keep_in_step<Value: Owned + Copy + Equal, Rule: Owned + Copy + Equal, E
     }
   }
 
-  prove every _, owned in all {
+  prove every owner, owned in all {
     every check in owned {
-      check.is_in_step(later) and (if check.counts(later) { check.counts(earlier) })
+      check.is_in_step(later, owner) and (if check.counts(later) { check.counts(earlier) })
     }
   } by {
-    checks.stays_in_step(check, earlier, later)
+    checks.stays_in_step(check, owner, earlier, later)
   }
 }
 

@@ -63,11 +63,6 @@ pub fn Tree.is_enabled(self, part: Part) -> Bool {
 }
 
 pub fn Tree.is_active(self, part: Part) -> Bool {
-  claim result
-    == (@has(part) and every outer: Part {
-      if @is_within(part, outer) { @is_enabled(outer) }
-    })
-
   @nodes.get(part) is some(node) and node.lineage.all(step => @is_enabled(step))
 }
 
