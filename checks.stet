@@ -1,6 +1,6 @@
 // One check, and how it stands.
 
-import ./parts { Field, Part }
+import ./parts { Part }
 import ./sources { Basis, Input, Source }
 import ./tree { Aspect, Tree }
 
@@ -141,7 +141,10 @@ pub fn Check.forget(edit self) { @last_run = none }
 // Whether the check's result, if it still counts, is about the values that the tree has now.
 pub spec fn Check.is_in_step(self, tree: Tree<Value>, owner: Part) -> Bool {
   opaque
-  (every source in @sources { parts.id_of(source.part()) <= tree.clock })
+  parts.id_of(owner) <= tree.clock
+    and (every source in @sources {
+      parts.id_of(source.part()) <= tree.clock and source.suits(tree, owner)
+    })
     and if @last_run is some(run) {
       run.basis.at <= tree.clock
         and (if run.state is :pending(issued) {
@@ -167,14 +170,6 @@ pub spec fn Check.has_verdict(self, verdict: Verdict<Error>) -> Bool {
     :passed => run.state is :passed
     :failed(error) => run.state is :failed(kept) and identical(kept, error)
   }
-}
-
-// Whether the check's last run depended on the order of any rows.
-pub spec fn Check.saw_order(self) -> Bool { @last_run is some(run) and run.basis.has_order() }
-
-// Whether the check's last run depended on this field's value.
-pub spec fn Check.saw(self, field: Field) -> Bool {
-  @last_run is some(run) and run.basis.watches(field)
 }
 
 pub spec fn Check.counts(self, tree: Tree<Value>) -> Bool {
@@ -242,5 +237,19 @@ pub proof fn stays_in_step<Value: Owned + Copy + Equal, Rule: Owned + Copy + Equ
         sources.source_stays(earlier, later, run.basis.at, source)
       }
     }
+  }
+}
+
+// A result is only lost to a change in something that its check depends on.
+pub proof fn result_lasts<Value: Owned + Copy + Equal, Rule: Owned + Copy + Equal, Error: Owned + Copy>(
+  check: Check<Value, Rule, Error>,
+  owner: Part,
+  earlier: Tree<Value>,
+  later: Tree<Value>,
+) {
+  require check.is_in_step(earlier, owner), check.counts(earlier)
+
+  claim check.counts(later) or any aspect: Aspect {
+    sources.depends_on(earlier, owner, check.sources, aspect) and later.has_touched(earlier, aspect)
   }
 }

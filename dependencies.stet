@@ -79,6 +79,43 @@ spec fn active_rows<Value: Owned + Copy + Equal>(
   order.filter(row => tree.is_active(:group(row))).map(row => some(Part.group(row)))
 }
 
+// Whether the sources name the field, or have it in a column.
+pub spec fn reads_field<Value: Owned + Copy + Equal>(
+  tree: Tree<Value>,
+  sources: [Source],
+  field: Field,
+) -> Bool {
+  any source in sources {
+    match source {
+      :field(named) => named == field
+      :unordered_column(rows, names) => reach(tree, rows, names, false).has(some(:field(field)))
+      :ordered_column(rows, names) => reach(tree, rows, names, true).has(some(:field(field)))
+    }
+  }
+}
+
+// Whether the sources have an ordered column of the row's list, or of a list around that.
+pub spec fn reads_order<Value: Owned + Copy + Equal>(
+  tree: Tree<Value>,
+  sources: [Source],
+  row: Group,
+) -> Bool {
+  tree.parent(:group(row)) is some(list) and any source in sources {
+    source is :ordered_column(rows, _) and tree.is_within(list, :rows(rows))
+  }
+}
+
+// Whether a check on the owner may read this. It can't read the order of rows that it's inside.
+internal spec fn Source.suits<Value: Owned + Copy + Equal>(
+  self,
+  tree: Tree<Value>,
+  owner: Part,
+) -> Bool {
+  if self is :ordered_column(rows, _) {
+    owner == :rows(rows) or not tree.is_within(owner, :rows(rows))
+  }
+}
+
 // Whether a change to this aspect should void a check's result.
 pub spec fn depends_on<Value: Owned + Copy + Equal>(
   tree: Tree<Value>,

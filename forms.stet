@@ -6,10 +6,10 @@ import ./checks { Check }
 import ./parts
 import ./refusal
 import ./sources
-import ./tree { Tree }
+import ./tree { Aspect, Tree }
 import ./values
 
-part terms
+part terms, proofs/forms
 
 pub type Field = parts.Field
 pub type Group = parts.Group
@@ -100,13 +100,18 @@ pub fn Form.add_row(edit self, rows: Rows) -> Group fails Refusal { @tree.add_ro
 pub fn Form.move_row(edit self, row: Group, to: Int) fails Refusal {
   claim every part: Part { @tree.is_active(part) == (old @tree).is_active(part) }
   claim every field: Field { identical(@value(field), (old self).value(field)) }
+  claim every group: Group { identical(@children(group), (old self).children(group)) }
+  claim if fails { identical(self, old self) }
+  claim if succeeds { @tree.has_moved(old @tree, row, to) }
   claim identical(@checks, old @checks)
-  claim every _, owned in @checks {
-    every check in owned {
-      check.saw_order() or check.counts(@tree) == check.counts(old @tree)
-    }
-  }
 
+  // Only a check that asked for the order of these rows, or of rows around them, is disturbed.
+  claim @keeps_results(old self, (_, reads) => sources.reads_order(old @tree, reads, row))
+
+  // So nobody in the list loses an error or a ticket, whatever their checks read.
+  claim @keeps_results(old self, (owner, _) => not (old @tree).is_in_list_of(owner, row))
+
+  proof rows_read_no_order(self, row)
   @tree.move_row(row, to)
 }
 
@@ -178,12 +183,17 @@ pub fn Form.set(edit self, field: Field, take value: Value) fails Refusal {
     other == field or identical(@value(other), (old self).value(other))
   }
 
-  claim identical(@checks, old @checks)
-  claim every _, owned in @checks {
-    every check in owned {
-      check.saw(field) or check.counts(@tree) == check.counts(old @tree)
-    }
+  claim succeeds == (old self).has(field)
+  claim if fails or (old self).value(field) == value {
+    identical(self, old self)
+  } else {
+    identical(@value(field), some(value))
   }
+
+  claim identical(@checks, old @checks)
+
+  // Only a check that names the field, or has it in a column, is disturbed.
+  claim @keeps_results(old self, (_, reads) => sources.reads_field(old @tree, reads, field))
 
   @tree.set(field, value)
 }

@@ -30,6 +30,20 @@ pub spec fn Tree.has_changed(self, aspect: Aspect, time: Int) -> Bool {
   }
 }
 
+pub spec fn Aspect.part(self) -> Part {
+  match self {
+    :switch(part) | :content(part) => part
+    :order(rows) => :rows(rows)
+  }
+}
+
+// Whether the aspect has a change that the earlier tree hadn't recorded.
+pub spec fn Tree.has_touched(self, earlier: Tree<Value>, aspect: Aspect) -> Bool {
+  any time: Int {
+    @has_changed(aspect, time) and not earlier.has_changed(aspect, time)
+  }
+}
+
 fn Node.reordered_at(self) -> Int {
   if @content is :rows(list) { list.reordered_at } else { 0 }
 }

@@ -17,6 +17,21 @@ pub spec fn Tree.added_rows(self, rows: Rows) -> [Group] {
   }
 }
 
+// Whether a part is a row of the same list as this row, or is somewhere inside one.
+pub spec fn Tree.is_in_list_of(self, part: Part, row: Group) -> Bool {
+  @parent(:group(row)) is some(list) and part != list and @is_within(part, list)
+}
+
+// Whether the row is now at the position, and all the other rows of every list are in the order
+// that they had.
+pub spec fn Tree.has_moved(self, earlier: Tree<Value>, row: Group, to: Int) -> Bool {
+  earlier.parent(:group(row)) is some(:rows(list))
+    and @rows(list).get(to) == row
+    and earlier.rows(list).find(row) is some(from)
+    and @rows(list).without(to) == earlier.rows(list).without(from)
+    and every other: Rows { other == list or @rows(other) == earlier.rows(other) }
+}
+
 // Whether a part is one of this node's members or rows.
 spec fn Node.holds(self, child: Part) -> Bool {
   match @content {

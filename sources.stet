@@ -226,6 +226,3 @@ fn Basis.read_child<Value: Owned + Copy + Equal>(
   if found is some(child) { @switches.push(child) } else { @contents.push(:group(group)) }
   found
 }
-
-pub spec fn Basis.has_order(self) -> Bool { not @orders.is_empty() }
-pub spec fn Basis.watches(self, field: Field) -> Bool { @contents.has(:field(field)) }

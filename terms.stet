@@ -1,4 +1,4 @@
-// The terms that the claims in forms.stet are written in, and some lemmas. None of this is
+// The terms that the claims in forms.stet are written in. None of this is
 // compiled.
 
 part of forms
@@ -25,12 +25,8 @@ pub spec fn Form.checks_each(self, field: Field, rules: [Rule]) -> Bool {
 
 // Whether all the parts are in the form, and the owner isn't in any rows whose order is read.
 pub spec fn Form.can_take_check(self, owner: Part, reads: [Source]) -> Bool {
-  @tree.has(owner) and every source in reads {
-    @tree.has(source.part())
-      and if source is :ordered_column(rows, _) {
-        owner == :rows(rows) or not @tree.is_within(owner, :rows(rows))
-      }
-  }
+  @tree.has(owner)
+    and every source in reads { @tree.has(source.part()) and source.suits(@tree, owner) }
 }
 
 // Whether each part that's left still has the checks that it had, in the same positions.
@@ -40,6 +36,22 @@ pub spec fn Form.keeps_checks(self, earlier: Form<Value, Rule, Error>) -> Bool {
       @checks.get(owner) is some(kept)
         and kept.size >= owned.size
         and every at, check in owned { kept[at].is_for(check.rule, check.sources) }
+    }
+  }
+}
+
+// Whether each pass, error and ticket that counted still does, apart from those of some checks,
+// which are picked by their owners and their sources.
+pub spec fn Form.keeps_results(
+  self,
+  earlier: Form<Value, Rule, Error>,
+  is_excepted: fn(Part, [Source]) -> Bool,
+) -> Bool {
+  every owner, owned in earlier.checks {
+    every at, check in owned {
+      if check.counts(earlier.tree) and not is_excepted(owner, check.sources) {
+        identical(@checks_on(owner).get(at), some(check)) and check.counts(@tree)
+      }
     }
   }
 }
@@ -133,44 +145,4 @@ spec fn Form.inputs_of(self, ticket: Ticket<Value, Rule>) -> [Input<Value>] {
   } else {
     []
   }
-}
-
-proof fn keep_in_step<Value: Owned + Copy + Equal, Rule: Owned + Copy + Equal, Error: Owned + Copy>(
-  all: Map<Part, List<Check<Value, Rule, Error>>>,
-  earlier: Tree<Value>,
-  later: Tree<Value>,
-) {
-  require later.follows(earlier), all_in_step(all, earlier)
-
-  about later.follows(earlier), all_in_step(all, later)
-
-  claim all_in_step(all, later)
-  claim every _, owned in all {
-    every check in owned {
-      if check.counts(later) { check.counts(earlier) }
-    }
-  }
-
-  prove every owner, owned in all {
-    every check in owned {
-      check.is_in_step(later, owner) and (if check.counts(later) { check.counts(earlier) })
-    }
-  } by {
-    checks.stays_in_step(check, owner, earlier, later)
-  }
-}
-
-// A call that only changes the tree can't bring a ticket back.
-proof fn edit_revives_none<Value: Owned + Copy + Equal, Rule: Owned + Copy + Equal, Error: Owned + Copy>(
-  earlier: Form<Value, Rule, Error>,
-  later: Form<Value, Rule, Error>,
-) {
-  require later.tree.follows(earlier.tree)
-  require identical(later.checks, earlier.checks), later.tickets_issued == earlier.tickets_issued
-
-  about later.revives_no_ticket(earlier)
-
-  claim later.revives_no_ticket(earlier)
-
-  keep_in_step(earlier.checks, earlier.tree, later.tree)
 }

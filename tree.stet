@@ -246,10 +246,11 @@ pub fn Tree.add_row(edit self, rows: Rows) -> Group fails Refusal {
 }
 
 pub fn Tree.move_row(edit self, row: Group, to: Int) fails Refusal {
-  claim every part: Part {
-    every time: Int {
-      @was_switched_since(part, time) == (old self).was_switched_since(part, time)
-        and @was_changed_since(part, time) == (old self).was_changed_since(part, time)
+  claim if fails { identical(self, old self) }
+  claim if succeeds { @has_moved(old self, row, to) }
+  claim every aspect: Aspect {
+    if @has_touched(old self, aspect) {
+      aspect is :order(rows) and (old self).parent(:group(row)) == :rows(rows)
     }
   }
 
@@ -330,6 +331,10 @@ pub fn Tree.set_enabled(edit self, part: Part, is_enabled: Bool) fails Refusal {
 }
 
 pub fn Tree.set(edit self, field: Field, take value: Value) fails Refusal {
+  claim every aspect: Aspect {
+    if @has_touched(old self, aspect) { aspect == :content(:field(field)) }
+  }
+
   edit node = @nodes.get(:field(field)) else fail :no_such_part
   :field(entry) = edit node.content else panic("a Field's node holds a field")
   if entry.value == value { return }

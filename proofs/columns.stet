@@ -240,3 +240,63 @@ pub proof fn source_stays<Value: Owned + Copy + Equal>(
     prove not later.has(source.part())
   }
 }
+
+// A source only depends on what's within its field or its list, and on an order only if it says so.
+pub proof fn depends_inside<Value: Owned + Copy + Equal>(
+  at: Tree<Value>,
+  source: Source,
+  aspect: Aspect,
+) {
+  about source.depends_on(at, aspect)
+
+  claim if source.depends_on(at, aspect) {
+    at.is_within(aspect.part(), source.part())
+      and if aspect is :order(_) { source is :ordered_column(_, _) }
+  }
+
+  if at.has(source.part()) {
+    if source is :unordered_column(rows, names) {
+      reach_depends_inside(at, rows, names, false, aspect)
+      reach_stays_inside(at, rows, names, false)
+    }
+
+    if source is :ordered_column(rows, names) {
+      reach_depends_inside(at, rows, names, true, aspect)
+      reach_stays_inside(at, rows, names, true)
+    }
+  }
+}
+
+proof fn reach_depends_inside<Value: Owned + Copy + Equal>(
+  at: Tree<Value>,
+  rows: Rows,
+  names: [Text],
+  is_ordered: Bool,
+  aspect: Aspect,
+) {
+  require at.has(:rows(rows))
+
+  claim if reach_depends(at, rows, names, is_ordered, aspect) {
+    at.is_within(aspect.part(), :rows(rows)) and if aspect is :order(_) { is_ordered }
+  }
+
+  if names.is_empty() {
+    tree.children_are_within(at, :rows(rows), :rows(rows))
+  } else {
+    name = names[names.size - 1]
+    reach_depends_inside(at, rows, names[..names.size - 1], is_ordered, aspect)
+    reach_stays_inside(at, rows, names[..names.size - 1], is_ordered)
+    prove every from in reach(at, rows, names[..names.size - 1], is_ordered) {
+      if follow_depends(at, from, name, is_ordered, aspect) {
+        at.is_within(aspect.part(), :rows(rows))
+      }
+    } by {
+      if from is some(:group(group)) {
+        tree.children_are_within(at, :group(group), :rows(rows))
+        if at.child(group, name) is some(:rows(inner)) {
+          tree.children_are_within(at, :rows(inner), :rows(rows))
+        }
+      }
+    }
+  }
+}
