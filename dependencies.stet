@@ -105,6 +105,29 @@ pub spec fn reads_order<Value: Owned + Copy + Equal>(
   }
 }
 
+// Whether the sources have a column of this part, or of a list that it's inside.
+pub spec fn reads_around<Value: Owned + Copy + Equal>(
+  tree: Tree<Value>,
+  sources: [Source],
+  part: Part,
+) -> Bool {
+  any source in sources {
+    source is not :field(_) and tree.is_within(part, source.part())
+  }
+}
+
+// Whether a check is on something within the part, reads something there, or reads around it.
+pub spec fn involves<Value: Owned + Copy + Equal>(
+  tree: Tree<Value>,
+  owner: Part,
+  sources: [Source],
+  part: Part,
+) -> Bool {
+  tree.is_within(owner, part)
+    or (any source in sources { tree.is_within(source.part(), part) })
+    or reads_around(tree, sources, part)
+}
+
 // Whether a check on the owner may read this. It can't read the order of rows that it's inside.
 internal spec fn Source.suits<Value: Owned + Copy + Equal>(
   self,

@@ -69,6 +69,11 @@ pub fn Form.add_field(
     identical(@value(result), some(initial)) and @checks_each(result, rules)
   }
 
+  claim @keeps_results(
+    old self,
+    (_, reads) => sources.reads_around(old @tree, reads, :group(parent)),
+  )
+
   field = @tree.add_field(parent, name, initial)
   proof keep_in_step(@checks, old @tree, @tree)
   spec with_field = @tree
@@ -76,6 +81,7 @@ pub fn Form.add_field(
     invariant identical(@tree, with_field) and @checks_each(field, rules[..at])
     invariant all_in_step(@checks, @tree)
     invariant @keeps_checks(old self)
+    invariant every owner, owned in old @checks { identical(@checks.get(owner), some(owned)) }
     invariant @revives_no_ticket(old self)
 
     @add_check(field, rule, [:field(field)])
@@ -85,16 +91,30 @@ pub fn Form.add_field(
 }
 
 pub fn Form.add_group(edit self, parent: Group, name: Str) -> Group fails Refusal {
+  claim @keeps_results(
+    old self,
+    (_, reads) => sources.reads_around(old @tree, reads, :group(parent)),
+  )
+
   @tree.add_group(parent, name)
 }
 
 // Adds a list of rows, which starts empty.
 pub fn Form.add_rows(edit self, parent: Group, name: Str) -> Rows fails Refusal {
+  claim @keeps_results(
+    old self,
+    (_, reads) => sources.reads_around(old @tree, reads, :group(parent)),
+  )
+
   @tree.add_rows(parent, name)
 }
 
 // Adds an empty row at the end. Fill it as you would any group.
-pub fn Form.add_row(edit self, rows: Rows) -> Group fails Refusal { @tree.add_row(rows) }
+pub fn Form.add_row(edit self, rows: Rows) -> Group fails Refusal {
+  claim @keeps_results(old self, (_, reads) => sources.reads_around(old @tree, reads, :rows(rows)))
+
+  @tree.add_row(rows)
+}
 
 // Puts a row at a position, counted from 0. The other rows keep their order.
 pub fn Form.move_row(edit self, row: Group, to: Int) fails Refusal {
@@ -117,17 +137,22 @@ pub fn Form.move_row(edit self, row: Group, to: Int) fails Refusal {
 
 // Removes a row or any other part, with all that's in it. Their handles never find anything again.
 pub fn Form.remove(edit self, handle: any Handle) fails Refusal {
+  claim @keeps_results(
+    old self,
+    (owner, reads) => sources.involves(old @tree, owner, reads, handle.part()),
+  )
+
   removed = @tree.remove(handle.part())
   proof keep_in_step(@checks, old @tree, @tree)
-  for at, part in removed {
-    invariant every owner: Part {
-      @checks.has(owner) == ((old @checks).has(owner) and not removed[..at].has(owner))
+  prove every owner, owned in @checks {
+    every check in owned {
+      if check.counts(old @tree) and not check.counts(@tree) {
+        sources.involves(old @tree, owner, check.sources, handle.part())
+      }
     }
-
-    invariant every owner, owned in @checks { identical((old @checks).get(owner), some(owned)) }
-
-    @checks.swap_remove(part)
   }
+
+  parts.remove_all(edit @checks, removed)
 }
 
 // Inactive sections
@@ -135,6 +160,10 @@ pub fn Form.remove(edit self, handle: any Handle) fails Refusal {
 // Switches a part on or off. Everything in a part that's off is inactive, but keeps its value.
 pub fn Form.set_enabled(edit self, handle: any Handle, is_enabled: Bool) fails Refusal {
   claim every field: Field { identical(@value(field), (old self).value(field)) }
+  claim @keeps_results(
+    old self,
+    (owner, reads) => sources.involves(old @tree, owner, reads, handle.part()),
+  )
 
   @tree.set_enabled(handle.part(), is_enabled)
 }
@@ -201,7 +230,11 @@ pub fn Form.set(edit self, field: Field, take value: Value) fails Refusal {
 // Edits and visits. For a group or a list, each of these is about all that's in it, active or not.
 
 // Records that the person has been in a field. Visit the root to reveal every error at once.
-pub fn Form.visit(edit self, handle: any Handle) fails Refusal { @tree.visit(handle.part()) }
+pub fn Form.visit(edit self, handle: any Handle) fails Refusal {
+  claim @keeps_results(old self, (_, _) => false)
+
+  @tree.visit(handle.part())
+}
 
 // Whether any field has been visited.
 pub fn Form.is_visited(self, handle: any Handle) -> Bool { @tree.is_visited(handle.part()) }
@@ -215,12 +248,19 @@ pub fn Form.is_dirty(self, handle: any Handle) -> Bool { @tree.is_dirty(handle.p
 // Takes things as they are for the saved state, so that nothing is dirty or edited. Call it after
 // saving, and after laying out a form that starts with rows or with a section switched off.
 pub fn Form.mark_saved(edit self, handle: any Handle) fails Refusal {
+  claim @keeps_results(old self, (_, _) => false)
+
   @tree.mark_saved(handle.part())
 }
 
 // Puts the saved value back in each field, and forgets its edits and visits. Rows and switches stay
 // as they are.
 pub fn Form.reset_fields(edit self, handle: any Handle) fails Refusal {
+  claim @keeps_results(
+    old self,
+    (owner, reads) => sources.involves(old @tree, owner, reads, handle.part()),
+  )
+
   @tree.reset_fields(handle.part())
 }
 
@@ -291,6 +331,8 @@ pub fn Form.validate(
 // Makes every check in a part, or on it, unchecked, and voids their tickets. It's for when
 // something outside the form has changed, such as what's in stock.
 pub fn Form.recheck(edit self, handle: any Handle) fails Refusal {
+  claim @keeps_results(old self, (owner, _) => (old @tree).is_within(owner, handle.part()))
+
   if not @has(handle) { fail :no_such_part }
   for part in @tree.subtree(handle.part()) {
     edit owned = @checks.get(part) else continue
@@ -382,6 +424,12 @@ pub fn Form.cancel(edit self, ticket: Ticket<Value, Rule>) -> ignorable Bool {
   claim result == (old self).is_waiting_for(ticket)
   claim if not result { identical(self, old self) }
   claim not @is_waiting_for(ticket)
+  claim identical(@tree, old @tree)
+  claim every owner, owned in @checks {
+    every index, check in owned {
+      (owner, index) == (ticket.part, ticket.index) or identical(check, (old @checks)[owner][index])
+    }
+  }
 
   if not @is_waiting_for(ticket) { return false }
   @checks[ticket.part][ticket.index].forget()

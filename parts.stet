@@ -23,6 +23,15 @@ pub fn id_of(part: Part) -> Int {
   }
 }
 
+// Takes some parts out of a map.
+pub fn remove_all<T: Owned>(edit map: Map<Part, T>, removed: [Part]) {
+  claim every part: Part {
+    identical(map.get(part), if removed.has(part) { none } else { (old map).get(part) })
+  }
+
+  for part in removed { _ = map.swap_remove(part) }
+}
+
 // The group that every form starts with.
 pub const root = Group { id: 0 }
 

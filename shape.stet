@@ -192,3 +192,38 @@ pub proof fn children_are_within<Value: Owned + Copy + Equal>(
     child_is_within(tree, outer, child)
   }
 }
+
+// If something is within two parts, one of those is within the other.
+pub proof fn outer_parts_nest<Value: Owned + Copy + Equal>(
+  tree: Tree<Value>,
+  part: Part,
+  a: Part,
+  b: Part,
+) {
+  decreases tree.depth(part)
+
+  claim if tree.is_within(part, a) and tree.is_within(part, b) {
+    tree.is_within(a, b) or tree.is_within(b, a)
+  }
+
+  if tree.has(part) {
+    parent_holds(tree, part)
+    if tree.parent(part) is some(outer) {
+      child_is_within(tree, outer, part)
+      outer_parts_nest(tree, outer, a, b)
+    }
+  }
+}
+
+pub proof fn parent_is_around<Value: Owned + Copy + Equal>(tree: Tree<Value>, part: Part) {
+  claim if tree.parent(part) is some(outer) {
+    outer is not :field(_) and every top: Part {
+      if tree.is_within(outer, top) { tree.is_within(part, top) }
+    }
+  }
+
+  if tree.parent(part) is some(outer) {
+    parent_holds(tree, part)
+    child_is_within(tree, outer, part)
+  }
+}

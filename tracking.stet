@@ -22,6 +22,8 @@ fn Node.is_dirty(self) -> Bool {
 }
 
 pub fn Tree.visit(edit self, top: Part) fails Refusal {
+  claim every aspect: Aspect { not @has_touched(old self, aspect) }
+
   if not @has(top) { fail :no_such_part }
   for part in @subtree(top) {
     if edit @nodes[part].content is :field(entry) { entry.is_visited = true }
@@ -29,6 +31,8 @@ pub fn Tree.visit(edit self, top: Part) fails Refusal {
 }
 
 pub fn Tree.mark_saved(edit self, top: Part) fails Refusal {
+  claim every aspect: Aspect { not @has_touched(old self, aspect) }
+
   if not @has(top) { fail :no_such_part }
   for part in @subtree(top) { @nodes[part].mark_saved() }
 }
@@ -46,6 +50,10 @@ fn Node.mark_saved(edit self) {
 }
 
 pub fn Tree.reset_fields(edit self, top: Part) fails Refusal {
+  claim every aspect: Aspect {
+    if @has_touched(old self, aspect) { (old self).is_within(aspect.part(), top) }
+  }
+
   if not @has(top) { fail :no_such_part }
   for part in @subtree(top) {
     if part is :field(field) { @reset_field(field) }

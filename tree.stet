@@ -11,6 +11,7 @@ pub type Tree<Value: Owned + Copy + Equal> {
   pub readonly clock: Int,
 }
   claim every part, node in @nodes { parts.id_of(part) <= @clock and node.lineage.has(part) }
+  claim every part, node in @nodes { (part is :field(_)) == (node.content is :field(_)) }
   // A part's lineage is just the chain of the parts that hold it.
   claim links_down(@nodes)
   claim links_up(@nodes)
@@ -189,18 +190,30 @@ fn Tree.position(self, rows: Rows, row: Group) -> Int {
 
 pub fn Tree.add_field(edit self, parent: Group, name: Str, take value: Value) -> Field
     fails Refusal {
+  claim every aspect: Aspect {
+    if @has_touched(old self, aspect) { aspect == :content(:group(parent)) }
+  }
+
   field = parts.field_handle(@clock + 1)
   @add_member(parent, name, :field(field), :field(Entry { value, saved_value: value }))
   field
 }
 
 pub fn Tree.add_group(edit self, parent: Group, name: Str) -> Group fails Refusal {
+  claim every aspect: Aspect {
+    if @has_touched(old self, aspect) { aspect == :content(:group(parent)) }
+  }
+
   group = parts.group_handle(@clock + 1)
   @add_member(parent, name, :group(group), :group(Map()))
   group
 }
 
 pub fn Tree.add_rows(edit self, parent: Group, name: Str) -> Rows fails Refusal {
+  claim every aspect: Aspect {
+    if @has_touched(old self, aspect) { aspect == :content(:group(parent)) }
+  }
+
   rows = parts.rows_handle(@clock + 1)
   @add_member(parent, name, :rows(rows), :rows(RowList {}))
   rows
@@ -209,7 +222,7 @@ pub fn Tree.add_rows(edit self, parent: Group, name: Str) -> Rows fails Refusal 
 fn Tree.add_member(edit self, parent: Group, name: Str, part: Part, take content: Content<Value>)
     fails Refusal {
   proved require parts.id_of(part) == @clock + 1
-  proved require content.is_empty()
+  proved require content.is_empty() and (part is :field(_)) == (content is :field(_))
 
   edit holder = @nodes.get(:group(parent)) else fail :no_such_part
   :group(members) = edit holder.content else panic("a Group's node holds a group")
@@ -223,6 +236,10 @@ fn Tree.add_member(edit self, parent: Group, name: Str, part: Part, take content
 }
 
 pub fn Tree.add_row(edit self, rows: Rows) -> Group fails Refusal {
+  claim every aspect: Aspect {
+    if @has_touched(old self, aspect) { aspect == :content(:rows(rows)) }
+  }
+
   claim every part: Part {
     if (old self).has(part) { @has(part) }
   }
@@ -277,10 +294,27 @@ pub fn Tree.remove(edit self, part: Part) -> List<Part> fails Refusal {
     }
   }
 
+  claim every aspect: Aspect {
+    if @has_touched(old self, aspect) {
+      (old self).is_within(aspect.part(), part)
+        or (aspect is :content(holder) and (old self).parent(part) == holder)
+    }
+  }
+
   if not @has(part) { fail :no_such_part }
   parent = @parent(part) else fail :root_is_needed
   removed = @subtree(part)
   proof parent_holds(self, part)
+  proof child_is_within(self, parent, part)
+  proof nests(self, parent, part)
+  prove every kept, node in @nodes {
+    every step in node.lineage {
+      if @is_within(step, part) { @is_within(kept, part) }
+    }
+  } by {
+    nests(self, kept, step)
+  }
+
   prove every outer: Part {
     if @holds(outer, part) { outer == parent }
   } by {
@@ -288,9 +322,24 @@ pub fn Tree.remove(edit self, part: Part) -> List<Part> fails Refusal {
   }
 
   @clock += 1
-  edit holder = @nodes[parent]
-  holder.changed_at = @clock
-  match edit holder.content {
+  @nodes[parent].unlink(part, @clock)
+  parts.remove_all(edit @nodes, removed)
+  proof cut_keeps_links(old self, @nodes, part)
+  removed
+}
+
+// Takes a part out of this node's members or rows.
+fn Node.unlink(edit self, part: Part, time: Int) {
+  claim identical(self, Node { ..old self, content: @content, changed_at: time })
+  claim @content is not :field(_) and @reordered_at() == (old self).reordered_at()
+  claim every child: Part { @holds(child) == (child != part and (old self).holds(child)) }
+  claim if old @content is :group(before) {
+    @content is :group(now)
+      and every name, member in before { member == part or now.get(name) == member }
+  }
+
+  @changed_at = time
+  match edit @content {
     :group(members) => members.retain((_, member) => member != part)
     :rows(list) => {
       proof permutation_filter(list.order, list.added, row => part != :group(row))
@@ -299,28 +348,13 @@ pub fn Tree.remove(edit self, part: Part) -> List<Part> fails Refusal {
     }
     :field(_) => panic("a field is never a parent")
   }
-
-  spec unlinked = @nodes
-  prove every child: Part {
-    unlinked[parent].holds(child) == (child != part and (old self).holds(parent, child))
-  }
-
-  for at, gone in removed {
-    invariant every other: Part {
-      identical(
-        @nodes.get(other),
-        if removed[..at].has(other) { none } else { unlinked.get(other) },
-      )
-    }
-
-    @nodes.swap_remove(gone)
-  }
-
-  proof cut_keeps_links(old self, @nodes, part)
-  removed
 }
 
 pub fn Tree.set_enabled(edit self, part: Part, is_enabled: Bool) fails Refusal {
+  claim every aspect: Aspect {
+    if @has_touched(old self, aspect) { (old self).is_within(aspect.part(), part) }
+  }
+
   if part == :group(root) { fail :root_is_needed }
   edit node = @nodes.get(part) else fail :no_such_part
   if node.is_enabled == is_enabled { return }

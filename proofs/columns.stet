@@ -300,3 +300,33 @@ proof fn reach_depends_inside<Value: Owned + Copy + Equal>(
     }
   }
 }
+
+// A check that depends on anything within a part, or on what its parent holds, involves that part.
+proof fn change_involves<Value: Owned + Copy + Equal>(
+  at: Tree<Value>,
+  owner: Part,
+  reads: [Source],
+  part: Part,
+) {
+  about involves(at, owner, reads, part)
+
+  claim every aspect: Aspect {
+    if depends_on(at, owner, reads, aspect)
+        and (at.is_within(aspect.part(), part)
+          or (aspect is :content(holder) and at.parent(part) == holder)) {
+      involves(at, owner, reads, part)
+    }
+  }
+
+  tree.parent_is_around(at, part)
+  prove every aspect: Aspect {
+    every source in reads {
+      if source.depends_on(at, aspect) and at.is_within(aspect.part(), part) {
+        at.is_within(source.part(), part)
+          or (source is not :field(_) and at.is_within(part, source.part()))
+      }
+    }
+  } by {
+    tree.outer_parts_nest(at, aspect.part(), source.part(), part)
+  }
+}
