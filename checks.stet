@@ -99,14 +99,12 @@ pub fn Check.run(
   judge: fn(Rule, [Input<Value>]) -> Outcome<Error>,
 ) -> Ticket<Value, Rule>? {
   claim if (old self).is_in_step(tree, owner) { @is_in_step(tree, owner) }
-  claim @last_run is some(run) and match judge(@rule, run.inputs) {
-    :passed => run.state is :passed and result is none
-    :failed(error) => run.state is :failed(kept) and identical(kept, error) and result is none
-    :deferred => run.state is :pending(_) and result is not none
-  }
-
+  claim @is_for(old @rule, old @sources) and @was_judged_by(judge)
+  claim if tree.has(owner) { @counts(tree) }
+  claim identical(result, @ticket())
   claim if result is some(ticket) {
-    ticket.number == number and identical(ticket.inputs, @last_inputs())
+    (ticket.number, ticket.part, ticket.index) == (number, owner, index)
+      and identical(ticket.inputs, @last_inputs())
   }
 
   (inputs, basis) = sources.gather(tree, owner, @sources)
@@ -159,6 +157,35 @@ pub spec fn Check.is_in_step(self, tree: Tree<Value>, owner: Part) -> Bool {
 
 pub spec fn Check.is_for(self, rule: Rule, sources: [Source]) -> Bool {
   identical(@rule, rule) and identical(@sources, sources)
+}
+
+// Whether the check's last run ended as the judge says, given its rule and its inputs.
+pub spec fn Check.was_judged_by(self, judge: fn(Rule, [Input<Value>]) -> Outcome<Error>) -> Bool {
+  @last_run is some(run) and match judge(@rule, run.inputs) {
+    :passed => run.state is :passed
+    :failed(error) => run.state is :failed(kept) and identical(kept, error)
+    :deferred => run.state is :pending(_)
+  }
+}
+
+// Whether a check has been judged afresh if it was active and unchecked, and is otherwise as it
+// was.
+pub spec fn Check.is_validated(
+  self,
+  was: Check<Value, Rule, Error>,
+  tree: Tree<Value>,
+  owner: Part,
+  judge: fn(Rule, [Input<Value>]) -> Outcome<Error>,
+) -> Bool {
+  if tree.is_active(owner) and not was.counts(tree) {
+    @counts(tree) and @was_judged_by(judge)
+  } else {
+    identical(self, was)
+  }
+}
+
+pub spec fn Check.ticket(self) -> Ticket<Value, Rule>? {
+  if @last_run is some(run) and run.state is :pending(issued) { issued } else { none }
 }
 
 pub spec fn Check.last_inputs(self) -> [Input<Value>] {

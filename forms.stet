@@ -49,6 +49,8 @@ pub type Form<Value: Owned + Copy + Equal, Rule: Owned + Copy + Equal, Error: Ow
   // A check is kept, with its rule and its sources, for just as long as its owner is.
   claim every owner, _ in @checks { @tree.has(owner) }
   claim every pub method { @keeps_checks(old self) }
+  // Only a judge or a verdict can pass a check, fail it or leave it pending.
+  claim every pub method except [validate, settle] { @gains_no_result(old self) }
   // A ticket that has gone stale stays stale.
   claim every pub method { @revives_no_ticket(old self) }
 
@@ -80,7 +82,7 @@ pub fn Form.add_field(
   for at, rule in rules {
     invariant identical(@tree, with_field) and @checks_each(field, rules[..at])
     invariant all_in_step(@checks, @tree)
-    invariant @keeps_checks(old self)
+    invariant @keeps_checks(old self) and @gains_no_result(old self)
     invariant every owner, owned in old @checks { identical(@checks.get(owner), some(owned)) }
     invariant @revives_no_ticket(old self)
 
@@ -305,18 +307,54 @@ pub fn Form.validate(
   judge: fn(Rule, [Input<Value>]) -> Outcome<Error>,
 ) -> List<Ticket<Value, Rule>> {
   claim every ticket in result { @has_issued(ticket) and not (old self).has_issued(ticket) }
+  claim identical(@tree, old @tree) and @keeps_results(old self, (_, _) => false)
+
+  // Each active check that was unchecked now has the judge's answer, and the others are untouched.
+  claim every owner, owned in @checks {
+    every index, check in owned {
+      check.is_validated((old @checks)[owner][index], @tree, owner, judge)
+    }
+  }
+
+  // The caller gets the ticket of each check that's newly pending, so none waits forever.
+  claim every owner, owned in @checks {
+    every index, check in owned {
+      if check.is_pending(@tree) and not (old @checks)[owner][index].is_pending(@tree) {
+        any ticket in result {
+          (ticket.part, ticket.index) == (owner, index) and @is_waiting_for(ticket)
+        }
+      }
+    }
+  }
 
   var tickets = List<Ticket<Value, Rule>>()
   for owner, edit owned in @checks {
     // Each ticket takes the next number.
     invariant every issued in tickets { old @tickets_issued < issued.number <= @tickets_issued }
     invariant all_in_step(@checks, @tree)
+    invariant every part, done in @checks {
+      if _rest.has(part) {
+        identical(done, (old @checks)[part])
+      } else {
+        done.size == (old @checks)[part].size and every at, other in done {
+          other.is_validated((old @checks)[part][at], @tree, part, judge)
+        }
+      }
+    }
 
     if not @tree.is_active(owner) { continue }
+    spec before = owned
     for index, edit check in owned {
       // The same holds within a part.
       invariant every issued in tickets { old @tickets_issued < issued.number <= @tickets_issued }
       invariant every other in owned { other.is_in_step(@tree, owner) }
+      invariant owned.size == before.size and every at, other in owned {
+        if at < index {
+          other.is_validated(before[at], @tree, owner, judge)
+        } else {
+          identical(other, before[at])
+        }
+      }
 
       if check.reason(@tree) is not some(:unchecked) { continue }
       ticket = check.run(@tree, owner, index, @tickets_issued + 1, judge) else continue

@@ -178,3 +178,12 @@ pub proof fn name_lasts<Value: Owned + Copy + Equal>(
     nests(later, member, :group(group))
   }
 }
+
+// No change has a time that's still to come.
+pub proof fn Tree.nothing_is_ahead(self, aspect: Aspect) {
+  claim if @has(aspect.part()) { not @has_changed(aspect, @clock) }
+
+  if @nodes.get(aspect.part()) is some(node) {
+    prove every step in node.lineage { @has(step) } by { nests(self, aspect.part(), step) }
+  }
+}

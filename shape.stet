@@ -45,7 +45,7 @@ spec fn Content.is_empty(self) -> Bool {
   match self {
     :field(_) => true
     :group(members) => members.is_empty()
-    :rows(list) => list.order.is_empty()
+    :rows(list) => list.order.is_empty() and list.reordered_at == 0
   }
 }
 

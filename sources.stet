@@ -69,6 +69,13 @@ pub fn gather<Value: Owned + Copy + Equal>(
 ) -> (List<Input<Value>>, Basis) {
   claim are_current(result.0, sources, tree)
   claim result.1.at == tree.clock and result.1.is_exact(tree, owner, sources)
+  claim if tree.has(owner) { result.1.holds(tree) }
+
+  prove every aspect: Aspect {
+    if tree.has(aspect.part()) { not tree.has_changed(aspect, tree.clock) }
+  } by {
+    tree.nothing_is_ahead(aspect)
+  }
 
   var inputs = List<Input<Value>>(), basis = Basis { at: tree.clock, switches: [owner] }
   for at, source in sources {

@@ -56,6 +56,17 @@ pub spec fn Form.keeps_results(
   }
 }
 
+// Whether each result that counts is one that counted before.
+pub spec fn Form.gains_no_result(self, earlier: Form<Value, Rule, Error>) -> Bool {
+  every owner, owned in @checks {
+    every at, check in owned {
+      if check.counts(@tree) {
+        identical(earlier.checks_on(owner).get(at), some(check)) and check.counts(earlier.tree)
+      }
+    }
+  }
+}
+
 // Whether every active check has passed, on the values that its fields have now.
 pub spec fn Form.has_passed(self) -> Bool {
   every owner, owned in @checks {

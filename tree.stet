@@ -12,6 +12,10 @@ pub type Tree<Value: Owned + Copy + Equal> {
 }
   claim every part, node in @nodes { parts.id_of(part) <= @clock and node.lineage.has(part) }
   claim every part, node in @nodes { (part is :field(_)) == (node.content is :field(_)) }
+  claim every _, node in @nodes {
+    max(node.switched_at, max(node.changed_at, node.reordered_at())) <= @clock
+  }
+  claim @clock >= 0
   // A part's lineage is just the chain of the parts that hold it.
   claim links_down(@nodes)
   claim links_up(@nodes)
