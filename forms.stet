@@ -162,6 +162,13 @@ pub fn Form.remove(edit self, handle: any Handle) fails Refusal {
 // Switches a part on or off. Everything in a part that's off is inactive, but keeps its value.
 pub fn Form.set_enabled(edit self, handle: any Handle, is_enabled: Bool) fails Refusal {
   claim every field: Field { identical(@value(field), (old self).value(field)) }
+  claim every part: Part { @children(part) == (old self).children(part) }
+  claim succeeds == ((old self).has(handle) and handle.part() != :group(root))
+  claim every part: Part {
+    @is_enabled(part)
+      == if succeeds and part == handle.part() { is_enabled } else { (old self).is_enabled(part) }
+  }
+
   claim @keeps_results(
     old self,
     (owner, reads) => sources.involves(old @tree, owner, reads, handle.part()),

@@ -127,7 +127,44 @@ pub fn submit_one_field(form: AnyForm, field: Field) -> Submission<Text?, Int, I
   form.submit(values => values.get(field))
 }
 
-// Has the claims of the calls that only read a form proved for Text too.
+// Switch a section off, and nothing within it is in the way of a submission or shows in the result.
+pub fn submit_without(
+  edit form: AnyForm,
+  section: Part,
+  field: Field,
+  rows: Rows,
+) -> Submission<(Text?, List<Group>), Int, Int> {
+  claim if succeeds {
+    match result {
+      :ready((value, shown)) => (if (old form).is_within(:field(field), section) { value is none })
+        and every row in shown { not (old form).is_within(:group(row), section) }
+      :blocked(obstacles) => every obstacle in obstacles {
+        not (old form).is_within(obstacle.part, section)
+      }
+    }
+  }
+
+  form.set_enabled(section, false)
+  form.submit(values => (values.get(field), values.rows(rows)))
+}
+
+// These two are here so that the claims of the calls that they make are proved for Text.
 pub fn read_status(form: AnyForm, part: Part) -> (List<Int>, Bool) {
   (form.errors(part), form.is_pending(part))
+}
+
+pub fn read_result(
+  form: AnyForm,
+  field: Field,
+  parent: Group,
+  name: Str,
+) -> Submission<(Text, Text, Group?, Rows?), Int, Int> {
+  form.submit(
+    values => (
+      values.value(field),
+      values.value_in(parent, name),
+      values.find_group(parent, name),
+      values.find_rows(parent, name),
+    )
+  )
 }

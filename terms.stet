@@ -76,6 +76,8 @@ pub spec fn Form.has_passed(self) -> Bool {
   }
 }
 
+pub spec fn Form.is_within(self, part: Part, top: Part) -> Bool { @tree.is_within(part, top) }
+
 pub spec fn Form.is_active_in(self, part: Part, top: Part) -> Bool {
   @tree.is_active(part) and @tree.is_within(part, top)
 }
