@@ -316,6 +316,7 @@ fn Pair.compare(self) {
     if not @model.exists(at) { continue }
 
     expect @form.is_enabled(handle) == @model.items[at].is_on
+    expect @form.path(handle) == @model.path(at)
     expect @form.parent(handle) == @model.items[at].parent.map(parent => @handles[parent])
     expect @form.children(handle) == @model.items[at].children.map(child => @handles[child])
     if handle is :field(field) {

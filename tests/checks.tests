@@ -128,5 +128,6 @@ test "a check can't be added to a removed part, or read one" {
   form.remove(note)
   expect form.add_check(note, :required, []) fails :no_such_part
   expect form.add_check(root, :required, [:field(note)]) fails :no_such_part
+  expect form.recheck(note) fails :no_such_part
   expect form.obstacles(root).is_empty()
 }

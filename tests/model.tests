@@ -49,6 +49,15 @@ pub fn Model.child(self, at: Int, name: Str) -> Int? {
   try @items[at].children.first_where(child => @items[child].name == name)
 }
 
+pub fn Model.path(self, at: Int) -> Text {
+  parent = @items[at].parent else return ""
+  if @items[parent].kind == :rows {
+    return "{@path(parent)}[{@items[parent].children.find(at) else panic("its parent lists it")}]"
+  }
+
+  if parent == 0 { @items[at].name } else { "{@path(parent)}.{@items[at].name}" }
+}
+
 pub fn Model.add(edit self, kind: Kind, parent: Int, name: Str) {
   @items[parent].children.push(@items.size)
   @items.push(Item { kind, parent, name })

@@ -1,0 +1,44 @@
+// The proofs are for Text, where every value equals itself and no other. A float needn't.
+
+import forms { Form, root }
+
+// A rule is a limit, which can be a NaN too.
+type Meter = Form<F64, F64, Text>
+
+const nan = 0.0 / 0.0
+
+test "a NaN always counts as changed and as dirty" {
+  var form = Meter.new()
+  gain = form.add_field(root, "gain", nan, [1.0])
+  ticket = form.validate((_, _) => :deferred)[0]
+  expect form.is_dirty(gain) and not form.is_edited(gain)
+
+  form.set(gain, nan)
+  expect form.is_edited(gain) and not form.settle(ticket, :passed)
+}
+
+test "zero doesn't replace minus zero, so its ticket is still good" {
+  var form = Meter.new()
+  offset = form.add_field(root, "offset", -0.0, [1.0])
+  ticket = form.validate((_, _) => :deferred)[0]
+  form.set(offset, 0.0)
+  expect form.value(offset) is some(kept) and kept.bits() == (-0.0).bits()
+  expect not form.is_edited(offset) and form.settle(ticket, :passed)
+}
+
+test "a NaN in a column or a rule doesn't leave a check pending for good" {
+  var form = Meter.new()
+  steps = form.add_rows(root, "steps")
+  for volts in [1.0, each(2.0, nan)] { _ = form.add_field(form.add_row(steps), "volts", volts) }
+  form.add_check(steps, each(5.0, nan), [:ordered_column(steps, ["volts"])])
+  expect form.settle(form.validate((_, _) => :deferred)[0], :passed) and form.can_submit()
+}
+
+test "another form's verdict about a number isn't taken for one about a NaN" {
+  var meters = [Meter.new(), Meter.new()]
+  _ = meters[0].add_field(root, "gain", nan, [1.0])
+  _ = meters[1].add_field(root, "gain", 2.0, [1.0])
+  about_nan = meters[0].validate((_, _) => :deferred)[0]
+  about_two = meters[1].validate((_, _) => :deferred)[0]
+  expect not meters[0].settle(about_two, :passed) and not meters[1].settle(about_nan, :passed)
+}
