@@ -51,6 +51,10 @@ pub type Form<Value: Owned + Copy + Equal, Rule: Owned + Copy + Equal, Error: Ow
   claim every pub method { @keeps_checks(old self) }
   // Only a judge or a verdict can pass a check, fail it or leave it pending.
   claim every pub method except [validate, settle] { @gains_no_result(old self) }
+  // A call that's refused changes nothing.
+  claim every pub method {
+    if fails { identical(self, old self) }
+  }
   // A ticket that has gone stale stays stale.
   claim every pub method { @revives_no_ticket(old self) }
 
@@ -66,7 +70,6 @@ pub fn Form.add_field(
   take initial: Value,
   rules: [Rule] = [],
 ) -> Field fails Refusal {
-  claim if fails { identical(self, old self) }
   claim if succeeds {
     identical(@value(result), some(initial)) and @checks_each(result, rules)
   }
@@ -123,7 +126,6 @@ pub fn Form.move_row(edit self, row: Group, to: Int) fails Refusal {
   claim every part: Part { @tree.is_active(part) == (old @tree).is_active(part) }
   claim every field: Field { identical(@value(field), (old self).value(field)) }
   claim every group: Group { identical(@children(group), (old self).children(group)) }
-  claim if fails { identical(self, old self) }
   claim if succeeds { @tree.has_moved(old @tree, row, to) }
   claim identical(@checks, old @checks)
 
@@ -282,7 +284,6 @@ pub fn Form.add_check(edit self, owner: any Handle, take rule: Rule, reads: [Sou
   spec before = (old self).checks_on(owner.part())
 
   claim succeeds == (old self).can_take_check(owner.part(), reads)
-  claim if fails { identical(self, old self) }
   claim if succeeds {
     identical(@checks_on(owner.part())[..before.size], before)
       and @checks_on(owner.part()).size == before.size + 1
