@@ -70,6 +70,7 @@ pub fn Form.add_field(
   take initial: Value,
   rules: [Rule] = [],
 ) -> Field fails Refusal {
+  claim succeeds == ((old self).has(parent) and (old @tree).child(parent, name) is none)
   claim if succeeds {
     identical(@value(result), some(initial)) and @checks_each(result, rules)
   }
