@@ -116,11 +116,7 @@ pub proof fn nests<Value: Owned + Copy + Equal>(tree: Tree<Value>, part: Part, m
       }
   }
 
-  parent_holds(tree, part)
-  if tree.parent(part) is some(outer) {
-    child_is_within(tree, outer, part)
-    nests(tree, outer, middle)
-  }
+  if tree.parent(part) is some(outer) { nests(tree, outer, middle) }
 }
 
 // A list that has the top, and each child of whatever it has, has all that's within the top.
@@ -141,11 +137,7 @@ proof fn reaches<Value: Owned + Copy + Equal>(
 
   claim found.has(part)
 
-  parent_holds(tree, part)
-  if part != top and tree.parent(part) is some(outer) {
-    child_is_within(tree, outer, part)
-    reaches(tree, found, top, outer)
-  }
+  if part != top and tree.parent(part) is some(outer) { reaches(tree, found, top, outer) }
 }
 
 // Taking away a part with all that's in it, and its holder's link to it, leaves the rest linked.
@@ -185,12 +177,6 @@ pub proof fn children_are_within<Value: Owned + Copy + Equal>(
   claim if outer is :rows(rows) {
     every row in tree.rows(rows) { tree.is_within(:group(row), top) }
   }
-
-  prove every child: Part {
-    if tree.holds(outer, child) { tree.is_within(child, top) }
-  } by {
-    child_is_within(tree, outer, child)
-  }
 }
 
 // If something is within two parts, one of those is within the other.
@@ -206,24 +192,5 @@ pub proof fn outer_parts_nest<Value: Owned + Copy + Equal>(
     tree.is_within(a, b) or tree.is_within(b, a)
   }
 
-  if tree.has(part) {
-    parent_holds(tree, part)
-    if tree.parent(part) is some(outer) {
-      child_is_within(tree, outer, part)
-      outer_parts_nest(tree, outer, a, b)
-    }
-  }
-}
-
-pub proof fn parent_is_around<Value: Owned + Copy + Equal>(tree: Tree<Value>, part: Part) {
-  claim if tree.parent(part) is some(outer) {
-    outer is not :field(_) and every top: Part {
-      if tree.is_within(outer, top) { tree.is_within(part, top) }
-    }
-  }
-
-  if tree.parent(part) is some(outer) {
-    parent_holds(tree, part)
-    child_is_within(tree, outer, part)
-  }
+  if tree.parent(part) is some(outer) { outer_parts_nest(tree, outer, a, b) }
 }

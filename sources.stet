@@ -79,7 +79,6 @@ pub fn gather<Value: Owned + Copy + Equal>(
 
   var inputs = List<Input<Value>>(), basis = Basis { at: tree.clock, switches: [owner] }
   for at, source in sources {
-    invariant are_current(inputs, sources[..at], tree)
     invariant basis.at == tree.clock and basis.is_exact(tree, owner, sources[..at])
 
     inputs.push(match source {
@@ -165,8 +164,6 @@ fn Basis.read_name<Value: Owned + Copy + Equal>(
 
   var next = List<Part?>()
   for at, part in reached {
-    invariant identical(next, reached[..at].flat_map(done => follow(tree, done, name, is_ordered)))
-      and @at == old @at
     invariant every aspect: Aspect {
       @has(aspect)
         == ((old self).has(aspect)

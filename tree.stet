@@ -122,6 +122,8 @@ pub fn Tree.rows_as_added(self, rows: Rows) -> List<Group> {
 
   var order = copy @rows(rows)
   order.sort_by_int(row => row.id)
+
+  // Ids rise as rows are added, and there's only one way to sort by them.
   proof permutation_sorted(order, @added_rows(rows), (a, b) => a.id < b.id)
   order
 }
@@ -346,7 +348,6 @@ fn Node.unlink(edit self, part: Part, time: Int) {
   match edit @content {
     :group(members) => members.retain((_, member) => member != part)
     :rows(list) => {
-      proof permutation_filter(list.order, list.added, row => part != :group(row))
       list.order.retain(row => part != :group(row))
       list.added = proof_only(list.added.filter(row => part != :group(row)))
     }

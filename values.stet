@@ -67,9 +67,6 @@ pub fn Values.rows(self, rows: Rows) -> List<Group> {
 
   prove every row in @tree.rows(rows) {
     if @is_active(row) { @is_active(rows) }
-  } by {
-    tree.children_are_within(@tree, :rows(rows), :rows(rows))
-    tree.nests(@tree, :group(row), :rows(rows))
   }
 
   @tree.rows(rows).filter(row => @is_active(row))

@@ -38,9 +38,7 @@ proof fn reach_stays_inside<Value: Owned + Copy + Equal>(
     if found is some(part) { at.is_within(part, :rows(rows)) }
   }
 
-  if names.is_empty() {
-    tree.children_are_within(at, :rows(rows), :rows(rows))
-  } else {
+  if not names.is_empty() {
     reach_stays_inside(at, rows, names[..names.size - 1], is_ordered)
     prove every from in reach(at, rows, names[..names.size - 1], is_ordered) {
       every found in follow(at, from, names[names.size - 1], is_ordered) {
@@ -65,12 +63,7 @@ proof fn follow_stays_inside<Value: Owned + Copy + Equal>(
     if found is some(part) { at.is_within(part, top) }
   }
 
-  if from is some(:group(group)) {
-    tree.children_are_within(at, :group(group), top)
-    if at.child(group, name) is some(:rows(inner)) {
-      tree.children_are_within(at, :rows(inner), top)
-    }
-  }
+  if from is some(:group(group)) { tree.children_are_within(at, :group(group), top) }
 }
 
 // Each of the next lemmas says that something stays as it was while all that it depends on does.
@@ -167,13 +160,6 @@ proof fn reach_stays<Value: Owned + Copy + Equal>(
     } by {
       follow_stays(earlier, later, time, part, name, is_ordered)
     }
-
-    flat_map_same(
-      reached,
-      part => follow(later, part, name, is_ordered),
-      reached,
-      part => follow(earlier, part, name, is_ordered),
-    )
   }
 }
 
@@ -260,6 +246,7 @@ pub proof fn depends_inside<Value: Owned + Copy + Equal>(
       reach_stays_inside(at, rows, names, false)
     }
 
+    // An ordered column is inside its list for the same reasons.
     if source is :ordered_column(rows, names) {
       reach_depends_inside(at, rows, names, true, aspect)
       reach_stays_inside(at, rows, names, true)
@@ -280,9 +267,7 @@ proof fn reach_depends_inside<Value: Owned + Copy + Equal>(
     at.is_within(aspect.part(), :rows(rows)) and if aspect is :order(_) { is_ordered }
   }
 
-  if names.is_empty() {
-    tree.children_are_within(at, :rows(rows), :rows(rows))
-  } else {
+  if not names.is_empty() {
     name = names[names.size - 1]
     reach_depends_inside(at, rows, names[..names.size - 1], is_ordered, aspect)
     reach_stays_inside(at, rows, names[..names.size - 1], is_ordered)
@@ -291,12 +276,7 @@ proof fn reach_depends_inside<Value: Owned + Copy + Equal>(
         at.is_within(aspect.part(), :rows(rows))
       }
     } by {
-      if from is some(:group(group)) {
-        tree.children_are_within(at, :group(group), :rows(rows))
-        if at.child(group, name) is some(:rows(inner)) {
-          tree.children_are_within(at, :rows(inner), :rows(rows))
-        }
-      }
+      if from is some(:group(group)) { tree.children_are_within(at, :group(group), :rows(rows)) }
     }
   }
 }
@@ -318,7 +298,6 @@ proof fn change_involves<Value: Owned + Copy + Equal>(
     }
   }
 
-  tree.parent_is_around(at, part)
   prove every aspect: Aspect {
     every source in reads {
       if source.depends_on(at, aspect) and at.is_within(aspect.part(), part) {

@@ -2,6 +2,7 @@
 
 part of forms
 
+// When the tree moves on, each result is either still right or has been lost for a reason.
 proof fn keep_in_step<Value: Owned + Copy + Equal, Rule: Owned + Copy + Equal, Error: Owned + Copy>(
   all: Map<Part, List<Check<Value, Rule, Error>>>,
   earlier: Tree<Value>,
@@ -51,11 +52,9 @@ proof fn edit_revives_none<Value: Owned + Copy + Equal, Rule: Owned + Copy + Equ
   about later.revives_no_ticket(earlier)
 
   claim later.revives_no_ticket(earlier)
-
-  keep_in_step(earlier.checks, earlier.tree, later.tree)
 }
 
-// No check in a list's rows reads their order, and no other way of depending on it is open.
+// No check in a list's rows reads their order, either directly or through a list around them.
 proof fn rows_read_no_order<Value: Owned + Copy + Equal, Rule: Owned + Copy + Equal, Error: Owned + Copy>(
   form: Form<Value, Rule, Error>,
   row: Group,
