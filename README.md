@@ -92,14 +92,36 @@ A call that can't be done, such as setting a removed field, fails with a `Refusa
 `set` takes constant time. `validate` and `submit` look at every check, which took about 0.1 s for 200,000 fields. Moving or removing a row takes time in proportion to its list.
 
 ## What's proved
-These are proved for fields that hold Text. They're about the fields that a check names by `:field`.
-- Once such a field goes from one value to another while it's active, or stops being active by a removal or a switch, an earlier ticket's verdict changes nothing, whatever happens in between, even if the field is put back (proved.stet).
-- A verdict that counts is recorded on its ticket's check, and only once. It changes no value and no other check's result.
-- `submit` gives a result exactly when every active check that the form holds has passed and nothing it watches has changed since. Each of those checks was given the values that its fields have now. `Values.get` gives an active field's value, and none for an inactive one.
-- Moving a row changes no value and no part's activity. It keeps every result and ticket, apart from those that were noted as depending on an order.
-- Setting a field changes no other value. It keeps every result and ticket, apart from those that were noted as depending on that field.
-- Switching a part off or on changes no value.
+These are proved for fields that hold Text, and for checks on fields and on columns alike. What's said of a judge or a builder is proved for those in demo/ and proved.stet.
 
-The rest is only tested, by examples and by comparing random sessions with a plain model. That includes all about columns, that no more is noted as a dependency than should be, which parts are inside which and so are active, that checks are added and removed with their parts, that `validate` runs every unchecked check, that `:blocked` lists every obstacle, and the tracking of edits and visits.
+**Late verdicts**
+- Once a field that a ticket's check names goes from one value to another while it's active, or stops being active by a removal or a switch, the ticket's verdict changes nothing. That holds whatever happens in between, even if the field is put back. The same goes for a column whose entries change.
+- A verdict only counts if its ticket holds the check's own rule and present inputs, whichever form it came from. It's then recorded on that check, and only once. It changes no value and no other check's result.
 
-Calling `value()` on a column's input, or `entries()` on a field's, is checked at run time, and panics.
+**Submitting**
+- `add_field` adds a check for each of its rules. `add_check` keeps the rule and the sources that it's given, and only refuses a missing part or a check on the order of rows from inside them. A check lasts as long as its owner.
+- `validate` gives each active unchecked check the judge's answer, and returns the ticket of each that's deferred. No other call but `settle` gives a check a result.
+- `submit` gives a result exactly when every active check has passed and nothing that it depends on has changed since. Each of those checks was given the values and the columns that the form has now.
+- Otherwise `:blocked` lists every active check that hasn't passed, with its part, its rule and its reason, and lists nothing else. So does `obstacles` within a part, and `errors` and `is_pending` agree with it.
+
+**Sections**
+- A part is active exactly when it and all that it's inside are switched on. Switching one changes no value, no layout and no other switch.
+- No inactive check is an obstacle, and `Values` gives no inactive value, row, group or list. It does give every active field's value and every active row.
+
+**What a call leaves alone**
+- `move_row` puts the row where it's asked, and keeps the others in order. It changes no value, no group's members and no part's activity. Every check inside that list keeps its result or ticket, and so does any other that didn't declare an ordered column of that list or of one around it.
+- `set` changes no other value. It only disturbs the checks that name the field or have it in a column.
+- Adding a part or a row only disturbs the checks on a column of a list that it's added inside. `remove`, `set_enabled` and `reset_fields` only disturb those, the checks within the part, and those that read something within it. `recheck` only disturbs those within the part, and `cancel` only its own. `validate`, `add_check`, `visit` and `mark_saved` disturb none.
+- A call that's refused changes nothing.
+
+The proofs take what a column holds, and what it depends on, from the definitions in dependencies.stet. Those are proved to leave out no active row's own field, and to reach nothing outside the list. The rest of their meaning is only tested.
+
+## What's only tested
+The tests are examples, and random sessions that are compared with a plain model after each step. They alone cover:
+- Values other than Text, including floats and NaNs.
+- The order of obstacles, errors and a result's rows, and that no obstacle is listed twice.
+- Where a new part goes, that adding or removing one leaves other values alone, and when calls other than `add_field`, `add_check`, `set` and `set_enabled` are refused.
+- That `recheck` voids every result in its part, and that `Values` finds an active group or list.
+- Edits, visits, saving, what a reset puts back, and paths.
+
+Calling `value()` on a column's input, or `entries()` on a field's, is checked at run time, and panics. It isn't proved that no other call panics, or that every call ends.
