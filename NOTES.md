@@ -31,6 +31,6 @@
 - Adding, removing or switching any row of a list counts as a change to each of its columns. So does
   adding or removing a part in a row that lacks the column's field.
 - A ticket from another form, or from a copy that has since gone its own way, counts only if it has
-  the same number, check, rule and values as the one that's awaited. There, two values that each hold
-  a NaN count as the same, even if they're records that differ elsewhere.
+  the same number, check, rule and values as the one that's awaited. There, two values that each
+  hold a NaN count as the same, even if they're records that differ elsewhere.
 - Names are unique within a group, and can be any text. The root can't be removed or switched off.
