@@ -29,6 +29,22 @@ test "a visit shows on the field and on what it's inside, and a group's reaches 
   expect form.is_visited(city) and not form.is_visited(email) and not form.is_dirty(root)
 }
 
+test "visiting the root reveals the error of a list that has no rows, or has lost them" {
+  var form = TextForm.new()
+  items = form.add_rows(root, "items")
+  form.add_check(items, :required, [:unordered_column(items, [])])
+  if each(false, true) { _ = form.add_field(form.add_row(items), "code", "tea") }
+  expect not form.is_visited(items)
+
+  form.visit(root)
+  for row in copy form.rows(items) { form.remove(row) }
+  _ = form.validate((_, _) => :failed("add an item"))
+  expect form.errors(items) == ["add an item"] and form.is_visited(items)
+
+  form.reset_fields(root)
+  expect not form.is_visited(root)
+}
+
 test "rows and switches make a form dirty until it's saved" {
   var form = TextForm.new()
   items = form.add_rows(root, "items")
