@@ -243,6 +243,13 @@ pub fn Form.set(edit self, field: Field, take value: Value) fails Refusal {
 
 // Records that the person has been in a field. Visit the root to reveal every error at once.
 pub fn Form.visit(edit self, handle: any Handle) fails Refusal {
+  claim succeeds == (old self).has(handle)
+
+  // An error can be on any kind of part, so none is left out.
+  claim every part: Part {
+    if (old self).is_within(part, handle.part()) { @is_visited(part) }
+  }
+
   claim @keeps_results(old self, (_, _) => false)
 
   @tree.visit(handle.part())
