@@ -62,7 +62,7 @@ A part is addressed by its handle, which is a `Field`, a `Group` or a `Rows`. A 
 | `set_enabled`, `is_enabled`, `is_active` | Switches a part. All that's in a part that's off is *inactive*: it keeps its values, but its checks don't count and the result can't see it. |
 | `find_field`, `find_group`, `find_rows`, `has`, `parent`, `children`, `path` | Finds parts, and says where one is, as in `items[2].quantity`. |
 | `value`, `set` | Reads or changes a field. |
-| `visit`, `is_visited` | Tracks where the person has been. Show a field's errors once it's visited, and visit `root` when they try to submit. |
+| `visit`, `is_visited` | Tracks where the person has been. A visit to a part is one to all that's in it. Show a part's errors once it's visited, and visit `root` when they try to submit. |
 | `is_edited`, `is_dirty` | Says whether a value has changed at all since it was saved, and whether anything differs from what was saved. |
 | `mark_saved`, `reset_fields` | Takes the present state as saved, or puts the saved values back. |
 

@@ -241,7 +241,7 @@ pub fn Form.set(edit self, field: Field, take value: Value) fails Refusal {
 
 // Edits and visits. For a group or a list, each of these is about all that's in it, active or not.
 
-// Records that the person has been in a field. Visit the root to reveal every error at once.
+// Records that the person has been in a part. Visit the root to reveal every error at once.
 pub fn Form.visit(edit self, handle: any Handle) fails Refusal {
   claim succeeds == (old self).has(handle)
 
@@ -255,7 +255,7 @@ pub fn Form.visit(edit self, handle: any Handle) fails Refusal {
   @tree.visit(handle.part())
 }
 
-// Whether any field has been visited.
+// Whether the part, or anything in it, has been visited.
 pub fn Form.is_visited(self, handle: any Handle) -> Bool { @tree.is_visited(handle.part()) }
 
 // Whether any field's value has changed since it was saved, even if it has been changed back.
@@ -272,7 +272,7 @@ pub fn Form.mark_saved(edit self, handle: any Handle) fails Refusal {
   @tree.mark_saved(handle.part())
 }
 
-// Puts the saved value back in each field, and forgets its edits and visits. Rows and switches stay
+// Puts the saved value back in each field, and forgets all edits and visits. Rows and switches stay
 // as they are.
 pub fn Form.reset_fields(edit self, handle: any Handle) fails Refusal {
   claim @keeps_results(

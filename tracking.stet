@@ -3,7 +3,7 @@
 part of tree
 
 pub fn Tree.is_visited(self, top: Part) -> Bool {
-  @subtree(top).any(part => @nodes[part].content is :field(entry) and entry.is_visited)
+  @subtree(top).any(part => @nodes[part].is_visited)
 }
 
 pub fn Tree.is_edited(self, top: Part) -> Bool {
@@ -23,10 +23,27 @@ fn Node.is_dirty(self) -> Bool {
 
 pub fn Tree.visit(edit self, top: Part) fails Refusal {
   claim every aspect: Aspect { not @has_touched(old self, aspect) }
+  claim every part: Part {
+    if (old self).is_within(part, top) { @nodes.get(part) is some(node) and node.is_visited }
+  }
+
+  prove every part: Part {
+    if @is_within(part, top) { @has(top) }
+  } by {
+    nests(self, part, top)
+  }
 
   if not @has(top) { fail :no_such_part }
-  for part in @subtree(top) {
-    if edit @nodes[part].content is :field(entry) { entry.is_visited = true }
+  inside = @subtree(top)
+  for at, part in inside {
+    invariant @clock == old @clock and every other: Part { @has(other) == (old self).has(other) }
+    invariant every other, node in @nodes {
+      identical(node, Node { ..(old @nodes)[other], is_visited: node.is_visited })
+    }
+
+    invariant every done in inside[..at] { @nodes.get(done) is some(node) and node.is_visited }
+
+    @nodes[part].is_visited = true
   }
 }
 
@@ -55,16 +72,14 @@ pub fn Tree.reset_fields(edit self, top: Part) fails Refusal {
   }
 
   if not @has(top) { fail :no_such_part }
-  for part in @subtree(top) {
-    if part is :field(field) { @reset_field(field) }
-  }
+  for part in @subtree(top) { @reset_part(part) }
 }
 
-fn Tree.reset_field(edit self, field: Field) {
-  edit node = @nodes[:field(field)]
-  :field(entry) = edit node.content else panic("a Field's node holds a field")
+fn Tree.reset_part(edit self, part: Part) {
+  edit node = @nodes[part]
+  node.is_visited = false
+  :field(entry) = edit node.content else return
   entry.is_edited = false
-  entry.is_visited = false
   if entry.value == entry.saved_value { return }
 
   @clock += 1

@@ -28,6 +28,7 @@ type Node<Value: Owned + Copy + Equal> {
   content: Content<Value>,
   is_enabled: Bool = true,
   saved_is_enabled: Bool = true,
+  is_visited: Bool = false,
   // When it was added, or last switched on or off.
   switched_at: Int,
   // When its value last changed, or it last gained or lost a member or a row.
@@ -43,7 +44,6 @@ type Entry<Value: Owned + Copy + Equal> {
   value: Value,
   saved_value: Value,
   is_edited: Bool = false,
-  is_visited: Bool = false,
 }
 
 type RowList {

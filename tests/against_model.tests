@@ -206,9 +206,7 @@ fn Pair.apply(edit self, step: Step) {
     }
     :visit => {
       @form.visit(@handles[at])
-      for inner in @model.within(at) {
-        @model.items[inner].is_visited = @model.items[inner].kind == :field
-      }
+      for inner in @model.within(at) { @model.items[inner].is_visited = true }
     }
     :save => {
       @form.mark_saved(@handles[at])
