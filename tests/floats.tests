@@ -17,6 +17,30 @@ test "a NaN always counts as changed and as dirty" {
   expect form.is_edited(gain) and not form.settle(ticket, :passed)
 }
 
+test "a NaN isn't dirty while it's the value that was loaded, saved or put back" {
+  var form = Meter.new()
+  gain = form.add_field(root, "gain", nan)
+  expect not form.is_dirty(root)
+
+  form.set(gain, 2.0)
+  form.reset_fields(root)
+  expect form.value(gain) is some(kept) and kept.is_nan() and not form.is_dirty(root)
+
+  form.set(gain, nan)
+  form.mark_saved(root)
+  expect not form.is_dirty(root)
+}
+
+test "a reset keeps the ticket of a NaN that nobody has edited" {
+  var form = Meter.new()
+  _ = form.add_field(root, "gain", nan, [1.0])
+  offset = form.add_field(root, "offset", 0.0)
+  ticket = form.validate((_, _) => :deferred)[0]
+  form.set(offset, 3.0)
+  form.reset_fields(root)
+  expect form.settle(ticket, :passed)
+}
+
 test "zero doesn't replace minus zero, so its ticket is still good" {
   var form = Meter.new()
   offset = form.add_field(root, "offset", -0.0, [1.0])
