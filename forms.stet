@@ -267,6 +267,8 @@ pub fn Form.is_dirty(self, handle: any Handle) -> Bool { @tree.is_dirty(handle.p
 // Takes things as they are for the saved state, so that nothing is dirty or edited. Call it after
 // saving, and after laying out a form that starts with rows or with a section switched off.
 pub fn Form.mark_saved(edit self, handle: any Handle) fails Refusal {
+  claim succeeds == (old self).has(handle)
+  claim not @is_dirty(handle) and not @is_edited(handle)
   claim @keeps_results(old self, (_, _) => false)
 
   @tree.mark_saved(handle.part())
@@ -275,10 +277,10 @@ pub fn Form.mark_saved(edit self, handle: any Handle) fails Refusal {
 // Puts the saved value back in each field, and forgets all edits and visits. Rows and switches stay
 // as they are.
 pub fn Form.reset_fields(edit self, handle: any Handle) fails Refusal {
-  claim @keeps_results(
-    old self,
-    (owner, reads) => sources.involves(old @tree, owner, reads, handle.part()),
-  )
+  // Only a check that reads one of the part's edited fields is disturbed.
+  claim @keeps_results(old self, (_, reads) => any field: Field {
+    (old @tree).is_edited_in(field, handle.part()) and sources.reads_field(old @tree, reads, field)
+  })
 
   @tree.reset_fields(handle.part())
 }

@@ -148,6 +148,13 @@ pub fn submit_without(
   form.submit(values => (values.get(field), values.rows(rows)))
 }
 
+// This is here so that the claims on saving and resetting are proved for floats too, where a NaN
+// doesn't equal itself.
+pub fn reset_and_save(edit form: Form<F64, Int, Int>, part: Part) {
+  form.reset_fields(part)
+  form.mark_saved(part)
+}
+
 // These two are here so that the claims of the calls that they make are proved for Text.
 pub fn read_status(form: AnyForm, part: Part) -> (List<Int>, Bool) {
   (form.errors(part), form.is_pending(part))

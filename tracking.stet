@@ -10,6 +10,13 @@ pub fn Tree.is_edited(self, top: Part) -> Bool {
   @subtree(top).any(part => @nodes[part].content is :field(entry) and entry.is_edited)
 }
 
+// Whether a field is within the top, and has been edited.
+pub spec fn Tree.is_edited_in(self, field: Field, top: Part) -> Bool {
+  @is_within(:field(field), top)
+    and @nodes[:field(field)].content is :field(entry)
+    and entry.is_edited
+}
+
 pub fn Tree.is_dirty(self, top: Part) -> Bool { @subtree(top).any(part => @nodes[part].is_dirty()) }
 
 fn Node.is_dirty(self) -> Bool {
@@ -68,7 +75,9 @@ fn Node.mark_saved(edit self) {
 
 pub fn Tree.reset_fields(edit self, top: Part) fails Refusal {
   claim every aspect: Aspect {
-    if @has_touched(old self, aspect) { (old self).is_within(aspect.part(), top) }
+    if @has_touched(old self, aspect) {
+      aspect is :content(:field(field)) and (old self).is_edited_in(field, top)
+    }
   }
 
   if not @has(top) { fail :no_such_part }
