@@ -22,7 +22,8 @@
 
 ## Other rules that a user would notice
 - Values are compared with `==`. Setting a field to an equal value isn't a change, so 0.0 doesn't
-  replace -0.0. A value that holds a NaN always counts as changed and as dirty.
+  replace -0.0. Setting a value that holds a NaN is always a change, and leaves the field dirty
+  until it's saved or reset.
 - A changed field's errors vanish at once, and its checks are unchecked until the next `validate`.
 - A section that's switched back on has all its checks run again.
 - A field in an inactive section can still be set, and counts toward dirty, edited and visited.

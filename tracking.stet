@@ -22,11 +22,14 @@ pub fn Tree.is_dirty(self, top: Part) -> Bool { @subtree(top).any(part => @nodes
 fn Node.is_dirty(self) -> Bool {
   if @is_enabled != @saved_is_enabled { return true }
   match @content {
-    :field(entry) => entry.value != entry.saved_value
+    :field(entry) => entry.is_dirty()
     :group(_) => false
     :rows(list) => list.order != list.saved_order
   }
 }
+
+// Only an edited value is compared, since one that holds a NaN doesn't equal its own saved copy.
+fn Entry.is_dirty(self) -> Bool { @is_edited and @value != @saved_value }
 
 pub fn Tree.visit(edit self, top: Part) fails Refusal {
   claim every aspect: Aspect { not @has_touched(old self, aspect) }
@@ -56,9 +59,21 @@ pub fn Tree.visit(edit self, top: Part) fails Refusal {
 
 pub fn Tree.mark_saved(edit self, top: Part) fails Refusal {
   claim every aspect: Aspect { not @has_touched(old self, aspect) }
+  claim every part, node in @nodes {
+    if succeeds and @is_within(part, top) { node.is_saved() }
+  }
 
   if not @has(top) { fail :no_such_part }
-  for part in @subtree(top) { @nodes[part].mark_saved() }
+  inside = @subtree(top)
+  for at, part in inside {
+    invariant every done in inside[..at] { @nodes.get(done) is some(node) and node.is_saved() }
+
+    @nodes[part].mark_saved()
+  }
+}
+
+spec fn Node.is_saved(self) -> Bool {
+  not @is_dirty() and if @content is :field(entry) { not entry.is_edited }
 }
 
 fn Node.mark_saved(edit self) {
@@ -81,17 +96,43 @@ pub fn Tree.reset_fields(edit self, top: Part) fails Refusal {
   }
 
   if not @has(top) { fail :no_such_part }
-  for part in @subtree(top) { @reset_part(part) }
+  for part in @subtree(top) {
+    invariant @clock >= old @clock and every other: Part { @has(other) == (old self).has(other) }
+    invariant every other, node in @nodes {
+      node.is_reset_of(
+        (old @nodes)[other],
+        old @clock,
+        other is :field(field) and (old self).is_edited_in(field, top),
+      )
+    }
+
+    invariant every field: Field {
+      if @is_edited_in(field, top) { (old self).is_edited_in(field, top) }
+    }
+
+    @reset_part(part)
+  }
 }
 
 fn Tree.reset_part(edit self, part: Part) {
   edit node = @nodes[part]
   node.is_visited = false
   :field(entry) = edit node.content else return
+  was_dirty = entry.is_dirty()
   entry.is_edited = false
-  if entry.value == entry.saved_value { return }
+  if not was_dirty { return }
 
   @clock += 1
   entry.value = entry.saved_value
   node.changed_at = @clock
+}
+
+// Whether only a node's flags differ, or else it had an edit to undo, and records a later change.
+spec fn Node.is_reset_of(self, was: Node<Value>, time: Int, had_edit: Bool) -> Bool {
+  (@lineage, @is_enabled, @switched_at) == (was.lineage, was.is_enabled, was.switched_at)
+    and if was.content is :field(_) {
+      (@changed_at == was.changed_at and @has_content_of(was)) or (had_edit and @changed_at > time)
+    } else {
+      @changed_at == was.changed_at and identical(@content, was.content)
+    }
 }

@@ -142,6 +142,7 @@ pub fn Tree.is_inside(self, part: Part, outer: Part) -> Bool {
 // Returns a part and everything inside it, in the form's order.
 pub fn Tree.subtree(self, top: Part) -> List<Part> {
   claim every part: Part { result.has(part) == @is_within(part, top) }
+  claim result.is_empty() == not @has(top)
 
   var found = List<Part>(), waiting: List<Part> = if @has(top) { [top] } else { [] }
   while waiting.pop() is some(part) {

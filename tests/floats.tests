@@ -7,14 +7,14 @@ type Meter = Form<F64, F64, Text>
 
 const nan = 0.0 / 0.0
 
-test "a NaN always counts as changed and as dirty" {
+test "setting a NaN always counts as a change" {
   var form = Meter.new()
   gain = form.add_field(root, "gain", nan, [1.0])
   ticket = form.validate((_, _) => :deferred)[0]
-  expect form.is_dirty(gain) and not form.is_edited(gain)
+  expect not form.is_edited(gain)
 
   form.set(gain, nan)
-  expect form.is_edited(gain) and not form.settle(ticket, :passed)
+  expect form.is_edited(gain) and form.is_dirty(gain) and not form.settle(ticket, :passed)
 }
 
 test "a NaN isn't dirty while it's the value that was loaded, saved or put back" {
