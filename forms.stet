@@ -445,6 +445,9 @@ pub fn Form.is_waiting_for(self, ticket: Ticket<Value, Rule>) -> Bool {
     sources.are_current(@inputs_of(ticket), @sources_of(ticket), @tree)
   }
 
+  // So a call that keeps a pending check's result keeps its ticket good too.
+  claim if @is_pending_on(ticket) { result }
+
   @checks.get(ticket.part) is some(owned)
     and owned.get(ticket.index) is some(check)
     and check.is_waiting_for(@tree, ticket)

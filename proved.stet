@@ -119,6 +119,22 @@ pub fn settle_any_ticket(
   form.settle(ticket, verdict)
 }
 
+// A verdict that a row was waiting for still counts after any row of its list has moved.
+pub fn settle_after_move(
+  edit form: AnyForm,
+  ticket: Ticket<Text, Int>,
+  row: Group,
+  to: Int,
+  verdict: Verdict<Int>,
+) -> Bool {
+  claim if (old form).is_waiting_for(ticket) and (old form).is_in_list_of(ticket.part, row) {
+    result
+  }
+
+  form.move_row(row, to) catch _ {}
+  form.settle(ticket, verdict)
+}
+
 // A result is only built once every active check has passed, and from no inactive field.
 pub fn submit_one_field(form: AnyForm, field: Field) -> Submission<Text?, Int, Int> {
   claim (result is :ready(_)) == form.has_passed()

@@ -78,6 +78,10 @@ pub spec fn Form.has_passed(self) -> Bool {
 
 pub spec fn Form.is_within(self, part: Part, top: Part) -> Bool { @tree.is_within(part, top) }
 
+pub spec fn Form.is_in_list_of(self, part: Part, row: Group) -> Bool {
+  @tree.is_in_list_of(part, row)
+}
+
 pub spec fn Form.is_active_in(self, part: Part, top: Part) -> Bool {
   @tree.is_active(part) and @tree.is_within(part, top)
 }
@@ -123,6 +127,13 @@ pub spec fn Form.revives_no_ticket(self, earlier: Form<Value, Rule, Error>) -> B
 
 pub spec fn Form.has_issued(self, ticket: Ticket<Value, Rule>) -> Bool {
   ticket.number <= @tickets_issued
+}
+
+// Whether the ticket's check is pending, and this is the ticket that it issued.
+pub spec fn Form.is_pending_on(self, ticket: Ticket<Value, Rule>) -> Bool {
+  @checks_on(ticket.part).get(ticket.index) is some(check)
+    and check.is_pending(@tree)
+    and identical(check.ticket(), some(ticket))
 }
 
 // What a ticket's check declared that it reads.
