@@ -136,6 +136,14 @@ pub fn Check.settle(edit self, take verdict: Verdict<Error>) {
 
 pub fn Check.forget(edit self) { @last_run = none }
 
+pub fn forget_all<Value: Owned + Copy + Equal, Rule: Owned + Copy + Equal, Error: Owned + Copy>(
+  edit all: List<Check<Value, Rule, Error>>,
+) {
+  claim all.size == (old all).size and every at, check in all { check.is_forgotten((old all)[at]) }
+
+  for edit check in all { check.forget() }
+}
+
 // Whether the check's result, if it still counts, is about the values that the tree has now.
 pub spec fn Check.is_in_step(self, tree: Tree<Value>, owner: Part) -> Bool {
   opaque
@@ -182,6 +190,10 @@ pub spec fn Check.is_validated(
   } else {
     identical(self, was)
   }
+}
+
+pub spec fn Check.is_forgotten(self, was: Check<Value, Rule, Error>) -> Bool {
+  @is_for(was.rule, was.sources) and @last_run is none
 }
 
 pub spec fn Check.ticket(self) -> Ticket<Value, Rule>? {

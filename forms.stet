@@ -51,6 +51,8 @@ pub type Form<Value: Owned + Copy + Equal, Rule: Owned + Copy + Equal, Error: Ow
   claim every pub method { @keeps_checks(old self) }
   // Only a judge or a verdict can pass a check, fail it or leave it pending.
   claim every pub method except [validate, settle] { @gains_no_result(old self) }
+  // What was typed stays there, active or not, until it's set, reset or removed.
+  claim every pub method except [set, reset_fields, remove] { @keeps_values(old self) }
   // A call that's refused changes nothing.
   claim every pub method {
     if fails { identical(self, old self) }
@@ -75,6 +77,8 @@ pub fn Form.add_field(
     identical(@value(result), some(initial)) and @checks_each(result, rules)
   }
 
+  claim if succeeds { @has_added(old self, :field(result), :group(parent)) }
+
   claim @keeps_results(
     old self,
     (_, reads) => sources.reads_around(old @tree, reads, :group(parent)),
@@ -97,6 +101,7 @@ pub fn Form.add_field(
 }
 
 pub fn Form.add_group(edit self, parent: Group, name: Str) -> Group fails Refusal {
+  claim if succeeds { @has_added(old self, :group(result), :group(parent)) }
   claim @keeps_results(
     old self,
     (_, reads) => sources.reads_around(old @tree, reads, :group(parent)),
@@ -107,6 +112,7 @@ pub fn Form.add_group(edit self, parent: Group, name: Str) -> Group fails Refusa
 
 // Adds a list of rows, which starts empty.
 pub fn Form.add_rows(edit self, parent: Group, name: Str) -> Rows fails Refusal {
+  claim if succeeds { @has_added(old self, :rows(result), :group(parent)) }
   claim @keeps_results(
     old self,
     (_, reads) => sources.reads_around(old @tree, reads, :group(parent)),
@@ -117,6 +123,7 @@ pub fn Form.add_rows(edit self, parent: Group, name: Str) -> Rows fails Refusal 
 
 // Adds an empty row at the end. Fill it as you would any group.
 pub fn Form.add_row(edit self, rows: Rows) -> Group fails Refusal {
+  claim if succeeds { @has_added(old self, :group(result), :rows(rows)) }
   claim @keeps_results(old self, (_, reads) => sources.reads_around(old @tree, reads, :rows(rows)))
 
   @tree.add_row(rows)
@@ -142,6 +149,17 @@ pub fn Form.move_row(edit self, row: Group, to: Int) fails Refusal {
 
 // Removes a row or any other part, with all that's in it. Their handles never find anything again.
 pub fn Form.remove(edit self, handle: any Handle) fails Refusal {
+  claim succeeds == ((old self).has(handle) and handle.part() != :group(root))
+  claim if succeeds {
+    every part: Part {
+      @has(part) == ((old self).has(part) and not (old self).is_within(part, handle.part()))
+    }
+  }
+
+  claim every field: Field {
+    if @has(field) { identical(@value(field), (old self).value(field)) }
+  }
+
   claim @keeps_results(
     old self,
     (owner, reads) => sources.involves(old @tree, owner, reads, handle.part()),
@@ -387,12 +405,34 @@ pub fn Form.validate(
 // Makes every check in a part, or on it, unchecked, and voids their tickets. It's for when
 // something outside the form has changed, such as what's in stock.
 pub fn Form.recheck(edit self, handle: any Handle) fails Refusal {
+  claim succeeds == (old self).has(handle)
+  claim if succeeds {
+    every owner, owned in @checks {
+      if @is_within(owner, handle.part()) {
+        every check in owned { not check.counts(@tree) }
+      }
+    }
+  }
+
   claim @keeps_results(old self, (owner, _) => (old @tree).is_within(owner, handle.part()))
 
   if not @has(handle) { fail :no_such_part }
-  for part in @tree.subtree(handle.part()) {
+  inside = @tree.subtree(handle.part())
+  for at, part in inside {
+    invariant identical(@tree, old @tree) and @tickets_issued == old @tickets_issued
+    invariant every owner: Part { @checks.has(owner) == (old @checks).has(owner) }
+    invariant every owner, done in @checks {
+      done.size == (old @checks)[owner].size and every index, other in done {
+        if inside[..at].has(owner) {
+          other.is_forgotten((old @checks)[owner][index])
+        } else {
+          identical(other, (old @checks)[owner][index])
+        }
+      }
+    }
+
     edit owned = @checks.get(part) else continue
-    for edit check in owned { check.forget() }
+    checks.forget_all(edit owned)
   }
 }
 

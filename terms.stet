@@ -40,6 +40,23 @@ pub spec fn Form.keeps_checks(self, earlier: Form<Value, Rule, Error>) -> Bool {
   }
 }
 
+// Whether each field is still there, with the value that it had.
+pub spec fn Form.keeps_values(self, earlier: Form<Value, Rule, Error>) -> Bool {
+  every field: Field {
+    if earlier.has(field) { identical(@value(field), earlier.value(field)) }
+  }
+}
+
+// Whether a part is new, is switched on, and is directly inside the holder.
+pub spec fn Form.has_added(
+  self,
+  earlier: Form<Value, Rule, Error>,
+  part: Part,
+  holder: Part,
+) -> Bool {
+  not earlier.has(part) and @is_enabled(part) and @parent(part) == holder
+}
+
 // Whether each pass, error and ticket that counted still does, apart from those of some checks,
 // which are picked by their owners and their sources.
 pub spec fn Form.keeps_results(

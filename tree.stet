@@ -251,6 +251,13 @@ pub fn Tree.add_row(edit self, rows: Rows) -> Group fails Refusal {
     if (old self).has(part) { @has(part) }
   }
 
+  claim every field: Field { identical(@value(field), (old self).value(field)) }
+  claim if succeeds {
+    not (old self).has(:group(result))
+      and @is_enabled(:group(result))
+      and @parent(:group(result)) == :rows(rows)
+  }
+
   prove every listed in @rows(rows) { listed.id <= @clock } by {
     child_is_within(self, :rows(rows), :group(listed))
   }
@@ -293,6 +300,7 @@ pub fn Tree.move_row(edit self, row: Group, to: Int) fails Refusal {
 
 // Returns all the parts that went with it.
 pub fn Tree.remove(edit self, part: Part) -> List<Part> fails Refusal {
+  claim succeeds == ((old self).has(part) and part != :group(root))
   claim if fails { identical(self, old self) }
   claim if succeeds {
     every other: Part {
@@ -309,9 +317,9 @@ pub fn Tree.remove(edit self, part: Part) -> List<Part> fails Refusal {
   }
 
   if not @has(part) { fail :no_such_part }
+  proof parent_holds(self, part)
   parent = @parent(part) else fail :root_is_needed
   removed = @subtree(part)
-  proof parent_holds(self, part)
   proof child_is_within(self, parent, part)
   proof nests(self, parent, part)
   prove every kept, node in @nodes {
