@@ -301,6 +301,20 @@ pub fn Form.reset_fields(edit self, handle: any Handle) fails Refusal {
   })
 
   @tree.reset_fields(handle.part())
+
+  // A check only depends on the value of a field that it reads.
+  prove every field: Field {
+    every owner, owned in @checks {
+      every check in owned {
+        if sources.depends_on(old @tree, owner, check.sources, :content(:field(field))) {
+          sources.reads_field(old @tree, check.sources, field)
+        }
+      }
+    }
+  }
+
+  // So a result that's lost was about an edited one.
+  proof keep_in_step(@checks, old @tree, @tree)
 }
 
 // Checks

@@ -92,13 +92,16 @@ fn build_address(fields: AddressFields, values: Values<Text>) -> Address {
   Address { street: values.value(fields.street), city: values.value(fields.city) }
 }
 
-fn press_pay(form: ShopForm, page: Page) {
+fn press_pay(edit form: ShopForm, page: Page) {
+  // An error only shows once its part has been visited, and now they should all show.
+  form.visit(root)
   match form.submit(values => build_order(page, values)) {
     :ready(order) => {
       items = order.items.map(item => "{item.quantity} {item.product}").join(" and ")
       Console.print("  ordered {items} to {order.shipping.city}, on card {order.card}")
     }
     :blocked(obstacles) => for obstacle in obstacles {
+      if not form.is_visited(obstacle.part) { continue }
       why = match obstacle.reason {
         :failed(problem) => problem.name
         :pending => "pending"
@@ -125,7 +128,11 @@ fn main() {
   page = lay_out(edit form)
   var tickets = form.validate(judge)
   Console.print("Paying with nothing filled in:")
-  press_pay(form, page)
+  press_pay(edit form, page)
+
+  // The shopper starts on an old address, and clears it.
+  form.set(page.shipping.street, "9 Mill Lane")
+  form.reset_fields(page.shipping.section)
 
   form.set(page.shipping.street, "1 Harbor Road")
   form.set(page.shipping.city, "Oslo")
@@ -136,7 +143,7 @@ fn main() {
   tickets.append(form.validate(judge))
   form.move_row(jam, 0)
   Console.print("Paying after moving the jam to the top:")
-  press_pay(form, page)
+  press_pay(edit form, page)
 
   form.set(form.find_field(jam, "quantity") else panic("an item has a quantity"), "3")
   form.remove(oats)
@@ -146,5 +153,5 @@ fn main() {
   hear_from_bank(edit form, tickets)
 
   Console.print("Paying again:")
-  press_pay(form, page)
+  press_pay(edit form, page)
 }

@@ -66,3 +66,25 @@ test "another form's verdict about a number isn't taken for one about a NaN" {
   about_two = meters[1].validate((_, _) => :deferred)[0]
   expect not meters[0].settle(about_two, :passed) and not meters[1].settle(about_nan, :passed)
 }
+
+// README.md recommends this for a value that has a NaN beside other data.
+type Reading { volts: F64, range: Int }
+
+Reading is Equal {
+  fn equals(self, other: Reading) -> Bool {
+    (@volts.bits(), @range) == (other.volts.bits(), other.range)
+  }
+}
+
+test "after an undo, a record that compares its floats by their bits only takes its own verdict" {
+  var form = Form<Reading, Int, Text>.new()
+  probe = form.add_field(root, "probe", Reading { volts: 1.0, range: 1 }, [0])
+  earlier = copy form
+  form.set(probe, Reading { volts: nan, range: 10 })
+  undone = form.validate((_, _) => :deferred)[0]
+
+  form = earlier
+  form.set(probe, Reading { volts: nan, range: 1000 })
+  own = form.validate((_, _) => :deferred)[0]
+  expect not form.settle(undone, :passed) and form.settle(own, :passed)
+}

@@ -1,4 +1,4 @@
-import forms { Absent, Obstacle, Part, root }
+import forms { Absent, Form, Obstacle, Part, root }
 import ./sample { TextForm, judge, only_ticket }
 
 data Account { user: Text, city: Text }
@@ -88,4 +88,16 @@ test "a builder's own failure reaches the caller" {
   expect form.submit(
     values => values.value(age).to_int() else fail NotANumber {}
   ) fails NotANumber {}
+}
+
+test "an optional field that holds none isn't taken for an absent one" {
+  var form = Form<Int?, Int, Text>.new()
+  age = form.add_field(root, "age", none, [0])
+  ticket = form.validate((_, _) => :deferred)[0]
+  expect ticket.inputs[0].value() is some(held) and held is none
+  expect form.settle(ticket, :passed)
+  expect form.submit(values => values.value(age) is none) == :ready(true)
+
+  form.set_enabled(age, false)
+  expect form.submit(values => values.value(age)) fails Absent { path: some("age") }
 }
