@@ -89,20 +89,32 @@ A call that can't be done, such as setting a removed field, fails with a `Refusa
 
 `build` gets a `Values`, which shows only what's active. Its `get(field)` and `get_in(row, name)` are optional, and `value` and `value_in` fail with `Absent` instead. It also has `rows`, `find_group`, `find_rows` and `is_active`.
 
-`set` takes constant time. `validate` and `submit` look at every check, which took about 0.1 s for 200,000 fields. Moving or removing a row takes time in proportion to its list.
+## Undo and floats
+A form is a value, so you can keep a copy for undo. Going back to it is like starting another form: it may give out the same handles and ticket numbers again. It then tells an old ticket from its own by comparing their values with `==`, which can't tell apart two records or lists that each hold a NaN. If your values can be like that, give their type an `equals` that compares the floats' `bits()`, as tests/floats.tests does. Or drop the old tickets, and call `recheck(root)`.
+
+## Speed
+`set` takes constant time. `validate` and `submit` look at every check and all that it reads, which took about 0.1 s for 200,000 fields. So a check on a column in each of its rows is quadratic: 2,000 such rows took 0.5 s for each call. In a long list, put one check on the list instead.
+
+Moving or removing a part, or finding a row's `path`, takes time in proportion to its list or group. The paths of all of 200,000 rows took 2.4 s.
 
 ## What's proved
-These are proved for fields that hold Text, and for checks on fields and on columns alike. What's said of a judge or a builder is proved for those in demo/ and proved.stet.
+These are proved for fields that hold Text, and for checks on fields and on columns alike. What's said of saving and resetting is proved for floats too. What's said of a judge or a builder is proved for those in demo/ and proved.stet.
 
 **Late verdicts**
 - Once a field that a ticket's check names goes from one value to another while it's active, or stops being active by a removal or a switch, the ticket's verdict changes nothing. That holds whatever happens in between, even if the field is put back. The same goes for a column whose entries change.
 - A verdict only counts if its ticket holds the check's own rule and present inputs, whichever form it came from. It's then recorded on that check, and only once. It changes no value and no other check's result.
+- While a check is pending, its ticket's verdict counts.
 
 **Submitting**
 - `add_field` adds a check for each of its rules. `add_check` keeps the rule and the sources that it's given, and only refuses a missing part or a check on the order of rows from inside them. A check lasts as long as its owner.
 - `validate` gives each active unchecked check the judge's answer, and returns the ticket of each that's deferred. No other call but `settle` gives a check a result.
 - `submit` gives a result exactly when every active check has passed and nothing that it depends on has changed since. Each of those checks was given the values and the columns that the form has now.
 - Otherwise `:blocked` lists every active check that hasn't passed, with its part, its rule and its reason, and lists nothing else. So does `obstacles` within a part, and `errors` and `is_pending` agree with it.
+
+**Parts, visits and saving**
+- A new part is switched on, and is in the group or the list that it was added to. `remove` takes away just the part and all that's in it.
+- Only `set`, `reset_fields` and `remove` change or lose a field's value, and `remove` changes none that's left.
+- After `visit`, every part within is visited, even an empty list. After `mark_saved`, the part is neither dirty nor edited. After `recheck`, every check within is unchecked.
 
 **Sections**
 - A part is active exactly when it and all that it's inside are switched on. Switching one changes no value, no layout and no other switch.
@@ -111,17 +123,17 @@ These are proved for fields that hold Text, and for checks on fields and on colu
 **What a call leaves alone**
 - `move_row` puts the row where it's asked, and keeps the others in order. It changes no value, no group's members and no part's activity. Every check inside that list keeps its result or ticket, and so does any other that didn't declare an ordered column of that list or of one around it.
 - `set` changes no other value. It only disturbs the checks that name the field or have it in a column.
-- Adding a part or a row only disturbs the checks on a column of a list that it's added inside. `remove`, `set_enabled` and `reset_fields` only disturb those, the checks within the part, and those that read something within it. `recheck` only disturbs those within the part, and `cancel` only its own. `validate`, `add_check`, `visit` and `mark_saved` disturb none.
+- Adding a part or a row only disturbs the checks on a column of a list that it's added inside. `remove` and `set_enabled` only disturb those, the checks within the part, and those that read something within it. `reset_fields` only disturbs the checks that read one of the part's edited fields. `recheck` only disturbs those within the part, and `cancel` only its own. `validate`, `add_check`, `visit` and `mark_saved` disturb none.
 - A call that's refused changes nothing.
 
 The proofs take what a column holds, and what it depends on, from the definitions in dependencies.stet. Those are proved to leave out no active row's own field, and to reach nothing outside the list. The rest of their meaning is only tested.
 
 ## What's only tested
 The tests are examples, and random sessions that are compared with a plain model after each step. They alone cover:
-- Values other than Text, including floats and NaNs.
+- Values other than Text, including floats and NaNs, apart from saving and resetting floats.
 - The order of obstacles, errors and a result's rows, and that no obstacle is listed twice.
-- Where a new part goes, that adding or removing one leaves other values alone, and when calls other than `add_field`, `add_check`, `set` and `set_enabled` are refused.
-- That `recheck` voids every result in its part, and that `Values` finds an active group or list.
-- Edits, visits, saving, what a reset puts back, and paths.
+- A new part's name and position, and when `add_group`, `add_rows`, `add_row`, `move_row` and `reset_fields` are refused.
+- That `Values` finds an active group or list.
+- What makes a part edited or dirty, that nothing but a visit makes it visited, what a reset puts back, and paths.
 
-Calling `value()` on a column's input, or `entries()` on a field's, is checked at run time, and panics. It isn't proved that no other call panics, or that every call ends.
+Calling `value()` on a column's input, or `entries()` on a field's, is checked at run time, and panics. It's only tested that no other call panics, and that every call ends.
