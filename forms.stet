@@ -46,13 +46,14 @@ pub type Form<Value: Owned + Copy + Equal, Rule: Owned + Copy + Equal, Error: Ow
 }
   // No result that still counts is about values that have since changed.
   claim all_in_step(@checks, @tree)
-  // A check is kept, with its rule and its sources, for just as long as its owner is.
+  // A check is kept, with its rule and its sources, for just as long as its owner is, unless it's
+  // undone.
   claim every owner, _ in @checks { @tree.has(owner) }
-  claim every pub method { @keeps_checks(old self) }
+  claim every pub method except [restore] { @keeps_checks(old self) }
   // Only a judge or a verdict can pass a check, fail it or leave it pending.
   claim every pub method except [validate, settle] { @gains_no_result(old self) }
-  // What was typed stays there, active or not, until it's set, reset or removed.
-  claim every pub method except [set, reset_fields, remove] { @keeps_values(old self) }
+  // What was typed stays there, active or not, until it's set, reset, removed or undone.
+  claim every pub method except [set, reset_fields, remove, restore] { @keeps_values(old self) }
   // A call that's refused changes nothing.
   claim every pub method {
     if fails { identical(self, old self) }
@@ -316,6 +317,11 @@ pub fn Form.reset_fields(edit self, handle: any Handle) fails Refusal {
   // So a result that's lost was about an edited one.
   proof keep_in_step(@checks, old @tree, @tree)
 }
+
+// Undo and redo
+
+// Goes back, or forward, to any copy of this form.
+pub fn Form.restore(edit self, take kept: Form<Value, Rule, Error>) { self = kept }
 
 // Checks
 

@@ -1,0 +1,48 @@
+import forms { Field, Group, Rows, root }
+import ./sample { TextForm, judge }
+
+data Item { row: Group, product: Field }
+
+fn add_item(edit form: TextForm, items: Rows, product: Str) -> Item {
+  row = form.add_row(items)
+  Item { row, product: form.add_field(row, "product", product) }
+}
+
+test "a removed row comes back under its old handles, with the copy's switches and visits" {
+  var form = TextForm.new()
+  items = form.add_rows(root, "items")
+  tea = add_item(edit form, items, "tea")
+  jam = add_item(edit form, items, "jam")
+  form.mark_saved(root)
+  form.visit(tea.product)
+  kept = copy form
+  form.remove(tea.row)
+  form.set_enabled(jam.row, false)
+  form.visit(root)
+
+  form.restore(kept)
+  expect form.rows(items) == [tea.row, jam.row]
+  expect form.value(tea.product) == "tea" and form.value(jam.product) == "jam"
+  expect form.is_active(tea.row) and form.is_active(jam.row)
+  expect form.is_visited(tea.product) and not form.is_visited(jam.product)
+  expect not form.is_dirty(root) and not form.is_edited(root)
+}
+
+test "an undo brings back the copy's edits, saved values and checks" {
+  var form = TextForm.new()
+  user = form.add_field(root, "user", "ann", [:min_size(3)])
+  city = form.add_field(root, "city", "", [:required])
+  form.set(user, "bo")
+  kept = copy form
+  form.mark_saved(root)
+  form.remove(city)
+  form.add_check(user, :ask_server, [:field(user)])
+
+  form.restore(kept)
+  expect form.is_dirty(user) and form.is_edited(user) and form.find_field(root, "city") == city
+  expect form.validate(judge).is_empty()
+  expect form.errors(user) == ["too short"] and form.errors(city) == ["required"]
+
+  form.reset_fields(root)
+  expect form.value(user) == "ann"
+}
