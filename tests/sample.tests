@@ -1,6 +1,6 @@
 // The rules that the tests' forms use.
 
-import forms { Form, Input, Outcome, Ticket }
+import forms { Form, Input, Outcome, Ticket, root }
 
 pub type Rule = required | min_size(Int) | equal | one_given | unique | rising | ask_server
 pub type TextForm = Form<Text, Rule, Text>
@@ -22,6 +22,14 @@ pub fn judge(rule: Rule, inputs: [Input<Text>]) -> Outcome<Text> {
 pub fn only_ticket(edit form: TextForm) -> Ticket<Text, Rule> {
   [ticket] = form.validate(judge) else panic("expected one ticket")
   ticket
+}
+
+pub fn expect_ignored(edit form: TextForm, ticket: Ticket<Text, Rule>) {
+  before = form.obstacles(root)
+  expect not form.is_waiting_for(ticket)
+  expect not form.settle(ticket, :passed) and not form.settle(ticket, :failed("late"))
+  expect not form.cancel(ticket)
+  expect form.obstacles(root) == before
 }
 
 fn is_given(input: Input<Text>) -> Bool { input.value() is some(text) and not text.is_empty() }

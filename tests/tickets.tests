@@ -1,13 +1,5 @@
 import forms { Form, Ticket, root }
-import ./sample { Rule, TextForm, judge, only_ticket }
-
-fn expect_ignored(edit form: TextForm, ticket: Ticket<Text, Rule>) {
-  before = form.obstacles(root)
-  expect not form.is_waiting_for(ticket)
-  expect not form.settle(ticket, :passed) and not form.settle(ticket, :failed("late"))
-  expect not form.cancel(ticket)
-  expect form.obstacles(root) == before
-}
+import ./sample { Rule, TextForm, expect_ignored, judge, only_ticket }
 
 test "a deferred check is pending until its first verdict" {
   var form = TextForm.new()

@@ -1,5 +1,5 @@
-import forms { Field, Group, Rows, root }
-import ./sample { TextForm, judge }
+import forms { Field, Group, Obstacle, Rows, root }
+import ./sample { TextForm, expect_ignored, judge, only_ticket }
 
 data Item { row: Group, product: Field }
 
@@ -45,4 +45,44 @@ test "an undo brings back the copy's edits, saved values and checks" {
 
   form.reset_fields(root)
   expect form.value(user) == "ann"
+}
+
+test "a check that was pending in the copy asks again" {
+  var form = TextForm.new()
+  card = form.add_field(root, "card", "4242", [:ask_server])
+  note = form.add_field(root, "note", "")
+  first = only_ticket(edit form)
+  kept = copy form
+  form.set(note, "x")
+  expect form.settle(first, :passed)
+
+  form.restore(kept)
+  expect form.value(note) == "" and not form.is_pending(root)
+  expect form.obstacles(root)
+    == [Obstacle { part: :field(card), rule: :ask_server, reason: :unchecked }]
+  expect_ignored(edit form, first)
+
+  second = only_ticket(edit form)
+  expect second.inputs == [:field(some("4242"))]
+  expect_ignored(edit form, first)
+  expect form.settle(second, :passed)
+  expect form.submit(values => values.value(card)) == :ready("4242")
+}
+
+test "an undo brings back no old pass, and keeps no error" {
+  var form = TextForm.new()
+  quantity = form.add_field(root, "quantity", "2", [:ask_server])
+  _ = form.validate((_, _) => :passed)
+  kept = copy form
+  form.recheck(quantity)
+  _ = form.validate((_, _) => :failed("sold out"))
+  expect form.errors(quantity) == ["sold out"]
+
+  form.restore(kept)
+  expect form.errors(quantity).is_empty()
+  expect form.submit(_ => 1)
+    == :blocked([Obstacle { part: :field(quantity), rule: :ask_server, reason: :unchecked }])
+
+  _ = form.validate((_, _) => :failed("sold out"))
+  expect form.errors(quantity) == ["sold out"]
 }
