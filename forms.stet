@@ -320,8 +320,12 @@ pub fn Form.reset_fields(edit self, handle: any Handle) fails Refusal {
 
 // Undo and redo
 
-// Goes back, or forward, to any copy of this form.
-pub fn Form.restore(edit self, take kept: Form<Value, Rule, Error>) { self = kept }
+// Goes back, or forward, to any copy of this form. Every check is then unchecked.
+pub fn Form.restore(edit self, take kept: Form<Value, Rule, Error>) {
+  claim @has_checks_of(kept) and @is_unchecked()
+
+  self = kept
+}
 
 // Checks
 

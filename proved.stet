@@ -22,9 +22,13 @@ pub type Step =
   | recheck(Part)
   | settle(Ticket<Text, Int>, Verdict<Int>)
   | cancel(Ticket<Text, Int>)
+  // Holds a position among the copies. The laws let those be any forms, so they cover a copy that's
+  // made at any time, even partway through the steps.
+  | restore(Int)
 
-fn apply(edit form: AnyForm, step: Step) {
+fn apply(edit form: AnyForm, step: Step, copies: [AnyForm]) {
   claim form.revives_no_ticket(old form)
+  claim if (old form).is_unchecked() and step is not :validate(_) { form.is_unchecked() }
 
   match step {
     :add_field(parent, name, value, rules) => _ = form.add_field(parent, name, value, rules)
@@ -43,15 +47,21 @@ fn apply(edit form: AnyForm, step: Step) {
     :recheck(part) => form.recheck(part)
     :settle(ticket, verdict) => form.settle(ticket, verdict)
     :cancel(ticket) => form.cancel(ticket)
+    :restore(at) => if copies.get(at) is some(kept) { form.restore(kept) }
   }
 }
 
-fn apply_all(edit form: AnyForm, steps: [Step]) {
+fn apply_all(edit form: AnyForm, steps: [Step], copies: [AnyForm]) {
   claim form.revives_no_ticket(old form)
+  claim if (old form).is_unchecked() and never_validates(steps) { form.is_unchecked() }
 
   for step in steps {
-    apply(edit form, step) catch _ {}
+    apply(edit form, step, copies) catch _ {}
   }
+}
+
+spec fn never_validates(steps: [Step]) -> Bool {
+  every step in steps { step is not :validate(_) }
 }
 
 fn active_value(form: AnyForm, field: Field) -> Text? {
@@ -66,15 +76,16 @@ pub fn late_verdict_is_ignored(
   field: Field,
   steps: [Step],
   later_steps: [Step],
+  copies: [AnyForm],
   verdict: Verdict<Int>,
 ) -> ProofOnly<Bool> {
   claim result
 
   spec reads_field = form.has_issued(ticket) and form.sources_of(ticket).has(:field(field))
   spec value = active_value(form, field)
-  apply_all(edit form, steps)
+  apply_all(edit form, steps, copies)
   spec has_changed = active_value(form, field) != value
-  apply_all(edit form, later_steps)
+  apply_all(edit form, later_steps, copies)
 
   spec before = form
   was_taken = form.settle(ticket, verdict)
@@ -92,6 +103,7 @@ pub fn late_verdict_on_column_is_ignored(
   column: Source,
   steps: [Step],
   later_steps: [Step],
+  copies: [AnyForm],
   verdict: Verdict<Int>,
 ) -> Stages {
   spec reads_column = (old form).has_issued(ticket) and (old form).sources_of(ticket).has(column)
@@ -100,11 +112,29 @@ pub fn late_verdict_on_column_is_ignored(
     not result.was_taken and identical(form, result.last)
   }
 
-  apply_all(edit form, steps)
+  apply_all(edit form, steps, copies)
   changed = copy form
-  apply_all(edit form, later_steps)
+  apply_all(edit form, later_steps, copies)
   last = copy form
   Stages { changed, last, was_taken: form.settle(ticket, verdict) }
+}
+
+// After an undo or a redo, nothing is pending until `validate` is called, and then the form only
+// waits for the new tickets that it returns.
+pub fn restore_leaves_nobody_waiting(
+  edit form: AnyForm,
+  kept: AnyForm,
+  steps: [Step],
+  copies: [AnyForm],
+  outcomes: Map<Int, Outcome<Int>>,
+) -> (Bool, List<Ticket<Text, Int>>) {
+  claim if never_validates(steps) { not result.0 and form.only_waits_for(result.1) }
+  claim every ticket in result.1 { not (old form).has_issued(ticket) }
+
+  form.restore(kept)
+  apply_all(edit form, steps, copies)
+  was_pending = form.is_pending(forms.root)
+  (was_pending, form.validate((rule, _) => outcomes.get(rule) else :deferred))
 }
 
 // Whichever form a ticket came from, its verdict only counts if it's about this form's rule and its

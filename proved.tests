@@ -6,7 +6,11 @@ test "no call panics, whatever handles, positions and tickets it's given" (steps
   var form = AnyForm.new()
   items = form.add_rows(root, "items")
   for _ in 0..2 { _ = form.add_field(form.add_row(items), "code", "", [0]) }
-  apply_all(edit form, steps)
+  var copies = List<AnyForm>()
+  for step in steps {
+    copies.push(form)
+    apply(edit form, step, copies) catch _ {}
+  }
 
   obstacles = form.obstacles(root)
   expect form.can_submit() == obstacles.is_empty()

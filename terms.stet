@@ -40,6 +40,23 @@ pub spec fn Form.keeps_checks(self, earlier: Form<Value, Rule, Error>) -> Bool {
   }
 }
 
+// Whether each part has just the checks that it has in the other form, whatever their results.
+pub spec fn Form.has_checks_of(self, other: Form<Value, Rule, Error>) -> Bool {
+  every owner: Part {
+    @checks_on(owner).size == other.checks_on(owner).size
+      and every at, check in other.checks_on(owner) {
+        @checks_on(owner)[at].is_for(check.rule, check.sources)
+      }
+  }
+}
+
+// Whether no check, active or not, has a pass, an error or a ticket that counts.
+pub spec fn Form.is_unchecked(self) -> Bool {
+  every _, owned in @checks {
+    every check in owned { not check.counts(@tree) }
+  }
+}
+
 // Whether each field is still there, with the value that it had.
 pub spec fn Form.keeps_values(self, earlier: Form<Value, Rule, Error>) -> Bool {
   every field: Field {
@@ -151,6 +168,19 @@ pub spec fn Form.is_pending_on(self, ticket: Ticket<Value, Rule>) -> Bool {
   @checks_on(ticket.part).get(ticket.index) is some(check)
     and check.is_pending(@tree)
     and identical(check.ticket(), some(ticket))
+}
+
+// Whether each check that's pending would take the verdict of one of these tickets.
+pub spec fn Form.only_waits_for(self, tickets: [Ticket<Value, Rule>]) -> Bool {
+  every owner, owned in @checks {
+    every index, check in owned {
+      if check.is_pending(@tree) {
+        any ticket in tickets {
+          (ticket.part, ticket.index) == (owner, index) and @is_waiting_for(ticket)
+        }
+      }
+    }
+  }
 }
 
 // What a ticket's check declared that it reads.
