@@ -325,6 +325,7 @@ pub fn Form.restore(edit self, take kept: Form<Value, Rule, Error>) {
   claim @has_checks_of(kept) and @is_unchecked()
 
   self = kept
+  for _, edit owned in @checks { checks.forget_all(edit owned) }
 }
 
 // Checks
