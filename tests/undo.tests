@@ -1,4 +1,4 @@
-import forms { Field, Group, Obstacle, Rows, root }
+import forms { Field, Form, Group, Obstacle, Rows, root }
 import ./sample { TextForm, expect_ignored, judge, only_ticket }
 
 data Item { row: Group, product: Field }
@@ -85,4 +85,42 @@ test "an undo brings back no old pass, and keeps no error" {
 
   _ = form.validate((_, _) => :failed("sold out"))
   expect form.errors(quantity) == ["sold out"]
+}
+
+// With a NaN for their volts, `==` can't tell two of these apart.
+data Setting { volts: F64, range: Int }
+
+test "a setting that holds a NaN isn't submitted on an undone setting's verdict" {
+  nan = 0.0 / 0.0
+  var form = Form<Setting, Int, Text>.new()
+  probe = form.add_field(root, "probe", Setting { volts: 1.0, range: 1 }, [0])
+  kept = copy form
+  form.set(probe, Setting { volts: nan, range: 10 })
+  undone = form.validate((_, _) => :deferred)[0]
+
+  form.restore(kept)
+  form.set(probe, Setting { volts: nan, range: 1000 })
+  own = form.validate((_, _) => :deferred)[0]
+  expect not form.settle(undone, :passed)
+  expect form.obstacles(root) == [Obstacle { part: :field(probe), rule: 0, reason: :pending }]
+
+  expect form.settle(own, :failed("too high"))
+  expect form.submit(_ => 1)
+    == :blocked([Obstacle { part: :field(probe), rule: 0, reason: :failed("too high") }])
+}
+
+test "restoring one copy twice repeats no ticket's number" {
+  var form = TextForm.new()
+  _ = form.add_field(root, "user", "ann", [:ask_server])
+  kept = copy form
+  first = only_ticket(edit form)
+  form.restore(kept)
+  second = only_ticket(edit form)
+  form.restore(kept)
+  third = only_ticket(edit form)
+
+  expect Set.of([first.number, second.number, third.number]).size == 3
+  expect_ignored(edit form, first)
+  expect_ignored(edit form, second)
+  expect form.settle(third, :passed)
 }
