@@ -4,9 +4,12 @@ import ./forms { Field, Form, Group, Outcome, Part, Rows, Source, Submission, Ti
 
 pub type AnyForm = Form<Text, Int, Int>
 
+// With a NaN for their volts, `==` can't tell two of these apart.
+pub data Setting { volts: F64, range: Int }
+
 // Every call that can change a form.
-pub type Step =
-  | add_field(Group, Text, Text, List<Int>)
+pub type Step<Value: Owned + Copy + Equal> =
+  | add_field(Group, Text, Value, List<Int>)
   | add_group(Group, Text)
   | add_rows(Group, Text)
   | add_row(Rows)
@@ -14,19 +17,23 @@ pub type Step =
   | move_row(Group, Int)
   | remove(Part)
   | set_enabled(Part, Bool)
-  | set(Field, Text)
+  | set(Field, Value)
   | visit(Part)
   | mark_saved(Part)
   | reset_fields(Part)
   | validate(Map<Int, Outcome<Int>>)
   | recheck(Part)
-  | settle(Ticket<Text, Int>, Verdict<Int>)
-  | cancel(Ticket<Text, Int>)
+  | settle(Ticket<Value, Int>, Verdict<Int>)
+  | cancel(Ticket<Value, Int>)
   // Holds a position among the copies. The laws let those be any forms, so they cover a copy that's
   // made at any time, even partway through the steps.
   | restore(Int)
 
-fn apply(edit form: AnyForm, step: Step, copies: [AnyForm]) {
+fn apply<Value: Owned + Copy + Equal>(
+  edit form: Form<Value, Int, Int>,
+  step: Step<Value>,
+  copies: [Form<Value, Int, Int>],
+) {
   claim form.revives_no_ticket(old form)
   claim if (old form).is_unchecked() and step is not :validate(_) { form.is_unchecked() }
 
@@ -51,7 +58,11 @@ fn apply(edit form: AnyForm, step: Step, copies: [AnyForm]) {
   }
 }
 
-fn apply_all(edit form: AnyForm, steps: [Step], copies: [AnyForm]) {
+fn apply_all<Value: Owned + Copy + Equal>(
+  edit form: Form<Value, Int, Int>,
+  steps: [Step<Value>],
+  copies: [Form<Value, Int, Int>],
+) {
   claim form.revives_no_ticket(old form)
   claim if (old form).is_unchecked() and never_validates(steps) { form.is_unchecked() }
 
@@ -60,7 +71,7 @@ fn apply_all(edit form: AnyForm, steps: [Step], copies: [AnyForm]) {
   }
 }
 
-spec fn never_validates(steps: [Step]) -> Bool {
+spec fn never_validates<Value: Owned + Copy + Equal>(steps: [Step<Value>]) -> Bool {
   every step in steps { step is not :validate(_) }
 }
 
@@ -74,8 +85,8 @@ pub fn late_verdict_is_ignored(
   edit form: AnyForm,
   ticket: Ticket<Text, Int>,
   field: Field,
-  steps: [Step],
-  later_steps: [Step],
+  steps: [Step<Text>],
+  later_steps: [Step<Text>],
   copies: [AnyForm],
   verdict: Verdict<Int>,
 ) -> ProofOnly<Bool> {
@@ -101,8 +112,8 @@ pub fn late_verdict_on_column_is_ignored(
   edit form: AnyForm,
   ticket: Ticket<Text, Int>,
   column: Source,
-  steps: [Step],
-  later_steps: [Step],
+  steps: [Step<Text>],
+  later_steps: [Step<Text>],
   copies: [AnyForm],
   verdict: Verdict<Int>,
 ) -> Stages {
@@ -119,12 +130,48 @@ pub fn late_verdict_on_column_is_ignored(
   Stages { changed, last, was_taken: form.settle(ticket, verdict) }
 }
 
+// No verdict that was asked for before an undo or a redo counts after it, whatever else happens.
+pub fn undone_verdict_is_ignored(
+  edit form: AnyForm,
+  ticket: Ticket<Text, Int>,
+  steps: [Step<Text>],
+  kept: AnyForm,
+  later_steps: [Step<Text>],
+  copies: [AnyForm],
+  verdict: Verdict<Int>,
+) -> Bool {
+  claim if (old form).has_issued(ticket) { not result }
+
+  apply_all(edit form, steps, copies)
+  form.restore(kept)
+  apply_all(edit form, later_steps, copies)
+  form.settle(ticket, verdict)
+}
+
+// The same goes for values that can hold a NaN.
+pub fn undone_verdict_on_nan_is_ignored(
+  edit form: Form<Setting, Int, Int>,
+  ticket: Ticket<Setting, Int>,
+  steps: [Step<Setting>],
+  kept: Form<Setting, Int, Int>,
+  later_steps: [Step<Setting>],
+  copies: [Form<Setting, Int, Int>],
+  verdict: Verdict<Int>,
+) -> Bool {
+  claim if (old form).has_issued(ticket) { not result }
+
+  apply_all(edit form, steps, copies)
+  form.restore(kept)
+  apply_all(edit form, later_steps, copies)
+  form.settle(ticket, verdict)
+}
+
 // After an undo or a redo, nothing is pending until `validate` is called, and then the form only
 // waits for the new tickets that it returns.
 pub fn restore_leaves_nobody_waiting(
   edit form: AnyForm,
   kept: AnyForm,
-  steps: [Step],
+  steps: [Step<Text>],
   copies: [AnyForm],
   outcomes: Map<Int, Outcome<Int>>,
 ) -> (Bool, List<Ticket<Text, Int>>) {

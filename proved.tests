@@ -2,7 +2,9 @@ import ./forms { root }
 
 // The sessions in tests/ only pass handles that are in the form. These may be removed, or another
 // form's, and the tickets are made up.
-test "no call panics, whatever handles, positions and tickets it's given" (steps: List<Step>) {
+test "no call panics, whatever handles, positions and tickets it's given" (
+  steps: List<Step<Text>>,
+) {
   var form = AnyForm.new()
   items = form.add_rows(root, "items")
   for _ in 0..2 { _ = form.add_field(form.add_row(items), "code", "", [0]) }

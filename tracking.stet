@@ -66,6 +66,8 @@ pub fn Tree.mark_saved(edit self, top: Part) fails Refusal {
   if not @has(top) { fail :no_such_part }
   inside = @subtree(top)
   for at, part in inside {
+    invariant every other: Part { @nodes.has(other) == (old @nodes).has(other) }
+    invariant every other, node in @nodes { node.is_undisturbed((old @nodes)[other]) }
     invariant every done in inside[..at] { @nodes.get(done) is some(node) and node.is_saved() }
 
     @nodes[part].mark_saved()
@@ -76,7 +78,18 @@ spec fn Node.is_saved(self) -> Bool {
   not @is_dirty() and if @content is :field(entry) { not entry.is_edited }
 }
 
+// Whether a node is as it was in all that a check could depend on.
+spec fn Node.is_undisturbed(self, was: Node<Value>) -> Bool {
+  opaque
+  (@lineage, @is_enabled, @switched_at) == (was.lineage, was.is_enabled, was.switched_at)
+    and (@changed_at, @reordered_at()) == (was.changed_at, was.reordered_at())
+    and @has_content_of(was)
+    and @has_order_of(was)
+}
+
 fn Node.mark_saved(edit self) {
+  claim @is_saved() and @is_undisturbed(old self)
+
   @saved_is_enabled = @is_enabled
   match edit @content {
     :field(entry) => {
