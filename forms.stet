@@ -320,11 +320,14 @@ pub fn Form.reset_fields(edit self, handle: any Handle) fails Refusal {
 
 // Undo and redo
 
-// Goes back, or forward, to any copy of this form. Every check is then unchecked.
+// Goes back, or forward, to any copy of this form. Every check is then unchecked, and every ticket
+// so far is stale for good.
 pub fn Form.restore(edit self, take kept: Form<Value, Rule, Error>) {
   claim @has_checks_of(kept) and @is_unchecked()
 
-  self = kept
+  @tree = kept.tree
+  @checks = kept.checks
+  @tickets_issued = max(@tickets_issued, kept.tickets_issued)
   for _, edit owned in @checks { checks.forget_all(edit owned) }
 }
 
