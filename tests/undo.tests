@@ -124,3 +124,43 @@ test "restoring one copy twice repeats no ticket's number" {
   expect_ignored(edit form, second)
   expect form.settle(third, :passed)
 }
+
+fn Item.shares_a_handle(self, other: Item) -> Bool {
+  @row == other.row or @product == other.product
+}
+
+fn expect_gone(edit form: TextForm, item: Item) {
+  expect not form.has(item.row) and not form.has(item.product)
+  expect form.set(item.product, "coffee") fails :no_such_part
+  expect form.remove(item.row) fails :no_such_part
+}
+
+test "an undone row's handles don't find the row that's added next" {
+  var form = TextForm.new()
+  items = form.add_rows(root, "items")
+  empty = copy form
+  tea = add_item(edit form, items, "tea")
+
+  form.restore(empty)
+  jam = add_item(edit form, items, "jam")
+  expect_gone(edit form, tea)
+  expect not jam.shares_a_handle(tea)
+  expect form.rows(items) == [jam.row] and form.value(jam.product) == "jam"
+}
+
+test "a redo brings a row back under its old handles, and the next row gets new ones" {
+  var form = TextForm.new()
+  items = form.add_rows(root, "items")
+  empty = copy form
+  tea = add_item(edit form, items, "tea")
+  with_tea = copy form
+  form.restore(empty)
+  jam = add_item(edit form, items, "jam")
+
+  form.restore(with_tea)
+  expect form.rows(items) == [tea.row] and form.value(tea.product) == "tea"
+  expect_gone(edit form, jam)
+
+  oats = add_item(edit form, items, "oats")
+  expect not oats.shares_a_handle(tea) and not oats.shares_a_handle(jam)
+}
