@@ -60,6 +60,10 @@ pub type Form<Value: Owned + Copy + Equal, Rule: Owned + Copy + Equal, Error: Ow
   }
   // A ticket that has gone stale stays stale.
   claim every pub method { @revives_no_ticket(old self) }
+  // A handle that has been given out is never free for another part.
+  claim every pub method { @frees_no_handle(old self) }
+  // Only an undo or a redo brings a part back.
+  claim every pub method except [restore] { @revives_no_part(old self) }
 
 pub fn Form.new() -> Form<Value, Rule, Error> { Form { tree: Tree.new(), checks: Map() } }
 
@@ -323,6 +327,7 @@ pub fn Form.reset_fields(edit self, handle: any Handle) fails Refusal {
 // Goes back, or forward, to any copy of this form. Every check is then unchecked, and every ticket
 // so far is stale for good.
 pub fn Form.restore(edit self, take kept: Form<Value, Rule, Error>) {
+  claim @tree.has_parts_of(kept.tree)
   claim @has_checks_of(kept) and @is_unchecked()
 
   @tree = kept.tree

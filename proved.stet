@@ -29,19 +29,23 @@ pub type Step<Value: Owned + Copy + Equal> =
   // made at any time, even partway through the steps.
   | restore(Int)
 
+// Returns the part that the step added, if it added one.
 fn apply<Value: Owned + Copy + Equal>(
   edit form: Form<Value, Int, Int>,
   step: Step<Value>,
   copies: [Form<Value, Int, Int>],
-) {
+) -> ignorable Part? {
   claim form.revives_no_ticket(old form)
   claim if (old form).is_unchecked() and step is not :validate(_) { form.is_unchecked() }
+  claim form.frees_no_handle(old form) and only_revives_from(form, old form, copies)
+  claim if succeeds and result is some(added) { not (old form).has_spent(added) }
 
   match step {
-    :add_field(parent, name, value, rules) => _ = form.add_field(parent, name, value, rules)
-    :add_group(parent, name) => _ = form.add_group(parent, name)
-    :add_rows(parent, name) => _ = form.add_rows(parent, name)
-    :add_row(rows) => _ = form.add_row(rows)
+    :add_field(parent, name, value, rules) =>
+      return :field(form.add_field(parent, name, value, rules))
+    :add_group(parent, name) => return :group(form.add_group(parent, name))
+    :add_rows(parent, name) => return :rows(form.add_rows(parent, name))
+    :add_row(rows) => return :group(form.add_row(rows))
     :add_check(owner, rule, reads) => form.add_check(owner, rule, reads)
     :move_row(row, to) => form.move_row(row, to)
     :remove(part) => form.remove(part)
@@ -56,6 +60,8 @@ fn apply<Value: Owned + Copy + Equal>(
     :cancel(ticket) => form.cancel(ticket)
     :restore(at) => if copies.get(at) is some(kept) { form.restore(kept) }
   }
+
+  none
 }
 
 fn apply_all<Value: Owned + Copy + Equal>(
@@ -65,6 +71,7 @@ fn apply_all<Value: Owned + Copy + Equal>(
 ) {
   claim form.revives_no_ticket(old form)
   claim if (old form).is_unchecked() and never_validates(steps) { form.is_unchecked() }
+  claim form.frees_no_handle(old form) and only_revives_from(form, old form, copies)
 
   for step in steps {
     apply(edit form, step, copies) catch _ {}
@@ -73,6 +80,19 @@ fn apply_all<Value: Owned + Copy + Equal>(
 
 spec fn never_validates<Value: Owned + Copy + Equal>(steps: [Step<Value>]) -> Bool {
   every step in steps { step is not :validate(_) }
+}
+
+// Whether each spent handle that finds a part found it before, or finds it in one of the copies.
+spec fn only_revives_from<Value: Owned + Copy + Equal>(
+  form: Form<Value, Int, Int>,
+  earlier: Form<Value, Int, Int>,
+  copies: [Form<Value, Int, Int>],
+) -> Bool {
+  every part: Part {
+    if earlier.has_spent(part) and form.has(part) {
+      earlier.has(part) or any kept in copies { kept.has(part) }
+    }
+  }
 }
 
 fn active_value(form: AnyForm, field: Field) -> Text? {
@@ -182,6 +202,37 @@ pub fn restore_leaves_nobody_waiting(
   apply_all(edit form, steps, copies)
   was_pending = form.is_pending(forms.root)
   (was_pending, form.validate((rule, _) => outcomes.get(rule) else :deferred))
+}
+
+// Once a part has had a handle, no later part gets it, whatever is removed, undone or redone.
+pub fn handle_is_never_reused(
+  edit form: AnyForm,
+  steps: [Step<Text>],
+  last_step: Step<Text>,
+  copies: [AnyForm],
+) -> Part? {
+  claim if succeeds and result is some(added) { not (old form).has(added) }
+
+  apply_all(edit form, steps, copies)
+  apply(edit form, last_step, copies)
+}
+
+// A part that's undone stays gone, until a copy that has it is restored.
+pub fn undone_handle_finds_nothing(
+  edit form: AnyForm,
+  part: Part,
+  kept: AnyForm,
+  steps: [Step<Text>],
+  copies: [AnyForm],
+) {
+  spec is_undone = (old form).has(part) and not kept.has(part)
+
+  claim if is_undone and form.has(part) {
+    any other in copies { other.has(part) }
+  }
+
+  form.restore(kept)
+  apply_all(edit form, steps, copies)
 }
 
 // Whichever form a ticket came from, its verdict only counts if it's about this form's rule and its

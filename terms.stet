@@ -64,6 +64,22 @@ pub spec fn Form.keeps_values(self, earlier: Form<Value, Rule, Error>) -> Bool {
   }
 }
 
+// Whether it's too late for a new part to get this handle. That's so of every part in the form.
+pub spec fn Form.has_spent(self, part: Part) -> Bool { parts.id_of(part) <= @tree.clock }
+
+// Whether each handle that was spent still is.
+pub spec fn Form.frees_no_handle(self, earlier: Form<Value, Rule, Error>) -> Bool {
+  @tree.clock >= earlier.tree.clock
+}
+
+// Whether each spent handle that found nothing still finds nothing.
+pub spec fn Form.revives_no_part(self, earlier: Form<Value, Rule, Error>) -> Bool {
+  opaque
+  every part: Part {
+    if earlier.has_spent(part) and @tree.has(part) { earlier.tree.has(part) }
+  }
+}
+
 // Whether a part is new, is switched on, and is directly inside the holder.
 pub spec fn Form.has_added(
   self,
@@ -71,7 +87,10 @@ pub spec fn Form.has_added(
   part: Part,
   holder: Part,
 ) -> Bool {
-  not earlier.has(part) and @is_enabled(part) and @parent(part) == holder
+  not earlier.has(part)
+    and not earlier.has_spent(part)
+    and @is_enabled(part)
+    and @parent(part) == holder
 }
 
 // Whether each pass, error and ticket that counted still does, apart from those of some checks,
