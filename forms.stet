@@ -152,7 +152,8 @@ pub fn Form.move_row(edit self, row: Group, to: Int) fails Refusal {
   @tree.move_row(row, to)
 }
 
-// Removes a row or any other part, with all that's in it. Their handles never find anything again.
+// Removes a row or any other part, with all that's in it. Their handles then find nothing, unless a
+// copy that has them is restored.
 pub fn Form.remove(edit self, handle: any Handle) fails Refusal {
   claim succeeds == ((old self).has(handle) and handle.part() != :group(root))
   claim if succeeds {
@@ -325,14 +326,18 @@ pub fn Form.reset_fields(edit self, handle: any Handle) fails Refusal {
 // Undo and redo
 
 // Goes back, or forward, to any copy of this form. Every check is then unchecked, and every ticket
-// so far is stale for good.
+// so far is stale for good. A handle finds its own part if the copy has it, and otherwise nothing.
 pub fn Form.restore(edit self, take kept: Form<Value, Rule, Error>) {
   claim @tree.has_parts_of(kept.tree)
   claim @has_checks_of(kept) and @is_unchecked()
 
-  @tree = kept.tree
-  @checks = kept.checks
+  // The copy doesn't know which handles and ticket numbers have been given out since it was made.
+  clock = @tree.clock
+  @tree = take kept.tree
+  @tree.advance_to(clock)
   @tickets_issued = max(@tickets_issued, kept.tickets_issued)
+
+  @checks = take kept.checks
   for _, edit owned in @checks { checks.forget_all(edit owned) }
 }
 

@@ -104,7 +104,7 @@ fn Basis.read_field<Value: Owned + Copy + Equal>(
       == ((old self).has(aspect) or (tree.has(:field(field)) and aspect == :content(:field(field))))
   }
 
-  // A part that's gone never comes back, so there's nothing to watch.
+  // A part that's gone needn't be watched. Only a restore brings it back, and that voids this run.
   if tree.has(:field(field)) { @contents.push(:field(field)) }
   tree.active_value(field)
 }

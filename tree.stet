@@ -61,6 +61,9 @@ pub fn Tree.new() -> Tree<Value> {
   Tree { nodes: Map.of_pairs([(Part.group(root), top)]), clock: 0 }
 }
 
+// Moves the clock on if it's behind this time, so that new parts get later ids.
+pub fn Tree.advance_to(edit self, time: Int) { @clock = max(@clock, time) }
+
 pub fn Tree.has(self, part: Part) -> Bool { @nodes.has(part) }
 
 pub fn Tree.is_enabled(self, part: Part) -> Bool {
