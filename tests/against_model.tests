@@ -21,6 +21,12 @@ type Action =
   | settle
   | cancel
   | recheck
+  | keep
+  | restore
+
+// A restore drops every result, so the sessions that are about keeping results leave it out.
+const without_undo: List<Action> =
+  Action.all.list().filter(action => action is not :keep | :restore)
 
 // The numbers choose what the action applies to, and with what.
 data Step { action: Action, a: u8, b: u8, c: u8 }
@@ -31,6 +37,7 @@ type Pair {
   model: Model = Model {},
   handles: List<Part> = [Part.group(root)],
   tickets: List<Ticket<Int, Int>> = [],
+  copies: List<(Form<Int, Int, Int>, Model)> = [],
 }
 
 const member_names: List<Text> = ["x", "y", "z"]
@@ -131,7 +138,10 @@ fn Pair.validate(edit self, step: Step) {
 
   for rule in 0..@model.checks.size {
     check = @model.checks[rule]
-    if check.state != :unchecked or not @model.is_active(check.owner) { continue }
+    if check.is_undone or check.state != :unchecked or not @model.is_active(check.owner) {
+      continue
+    }
+
     expected[rule] = check.reads.map(source => match source {
       :field(at) => Input.field(@model.active_value(at))
       :column(at, names, is_ordered) => Input.column(@model.column(at, names, is_ordered))
@@ -178,6 +188,13 @@ fn Pair.move(edit self, step: Step) {
   order.insert(to, row)
   :group(handle) = @handles[row] else panic("a row is a group")
   @form.move_row(handle, to)
+}
+
+fn Pair.restore(edit self, step: Step) {
+  if @copies.is_empty() { return }
+  (kept_form, kept_model) = @copies[Int(step.a) % @copies.size]
+  @form.restore(kept_form)
+  @model.restore(kept_model)
 }
 
 fn Pair.apply(edit self, step: Step) {
@@ -236,6 +253,8 @@ fn Pair.apply(edit self, step: Step) {
         if inside.has(check.owner) { check.state = :unchecked }
       }
     }
+    :keep => @copies.push((@form, @model))
+    :restore => @restore(step)
   }
 }
 
@@ -243,7 +262,7 @@ fn Pair.expected_obstacles(self, top: Int) -> List<Obstacle<Int, Int>> {
   var found = List<Obstacle<Int, Int>>()
   for at in @model.within(top).filter(at => @model.is_active(at)) {
     for rule, check in @model.checks {
-      if check.owner != at { continue }
+      if check.is_undone or check.owner != at { continue }
       reason: Reason<Int> = match check.state {
         :passed => continue
         :unchecked => :unchecked
@@ -329,6 +348,9 @@ fn Pair.compare(self) {
     expect @form.is_waiting_for(ticket) == (@model.checks[ticket.rule].state == :pending(at))
   }
 
+  expect Set.of(@handles).size == @handles.size
+  expect Set.of(@tickets.map(ticket => ticket.number)).size == @tickets.size
+
   @compare_result()
   obstacles = @expected_obstacles(0)
   expect @form.can_submit() == obstacles.is_empty()
@@ -373,7 +395,7 @@ test "a form agrees with the model through long sessions" {
     :add_check,
   ]
   using: List<Action> =
-    Action.all.list() + [:validate, :validate, :validate, :settle, :settle, :set, :move]
+    without_undo + [:validate, :validate, :validate, :settle, :settle, :set, :move]
   for seed in 0..150 {
     var rng = random.new(u64(seed))
     play(List.filled_by(120, at => random_step(edit rng, if at < 40 { building } else { using })))
@@ -406,7 +428,7 @@ fn with_every_column() -> Pair {
 
 test "checks on columns agree with the model as their rows change" {
   set_time_limit(120s)
-  changes: List<Action> = Action.all.list() + [:set, :set, :set, :move, :move, :switch, :settle]
+  changes: List<Action> = without_undo + [:set, :set, :set, :move, :move, :switch, :settle]
   for seed in 0..60 {
     var rng = random.new(u64(seed))
     play(
@@ -415,6 +437,19 @@ test "checks on columns agree with the model as their rows change" {
         if at % 3 == 0 { Step { ..step, action: :validate } } else { step }
       }),
       with_every_column(),
+    )
+  }
+}
+
+test "a form agrees with the model through undos and redos" {
+  set_time_limit(120s)
+  actions: List<Action> =
+    Action.all.list() + [:keep, :restore, :validate, :validate, :settle, :add_row, :add_field]
+  for seed in 0..60 {
+    var rng = random.new(u64(seed))
+    play(
+      List.filled_by(80, _ => random_step(edit rng, actions)),
+      if seed % 2 == 0 { with_every_column() } else { Pair {} },
     )
   }
 }

@@ -22,7 +22,7 @@ pub data Item {
   saved_is_on: Bool = true,
 }
 
-pub data Test { owner: Int, reads: List<Read>, state: State = :unchecked }
+pub data Test { owner: Int, reads: List<Read>, state: State = :unchecked, is_undone: Bool = false }
 
 pub data Model {
   items: List<Item> = [Item { kind: :group, parent: none, name: "" }],
@@ -61,6 +61,18 @@ pub fn Model.path(self, at: Int) -> Text {
 pub fn Model.add(edit self, kind: Kind, parent: Int, name: Str) {
   @items[parent].children.push(@items.size)
   @items.push(Item { kind, parent, name })
+}
+
+// What was added after the copy was made keeps its position, but is gone.
+pub fn Model.restore(edit self, kept: Model) {
+  for at, edit item in @items {
+    if at < kept.items.size { item = kept.items[at] } else { item.is_removed = true }
+  }
+
+  for at, edit check in @checks {
+    check.is_undone = at >= kept.checks.size or kept.checks[at].is_undone
+    check.state = :unchecked
+  }
 }
 
 pub fn Model.is_dirty(self, at: Int) -> Bool {
