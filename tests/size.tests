@@ -34,3 +34,21 @@ test "a switch reaches a field that's a thousand groups deep" {
   form.remove(outermost)
   expect not form.has(field)
 }
+
+test "ten thousand removed rows come back, and each asks again" {
+  var form = TextForm.new()
+  items = form.add_rows(root, "items")
+  for number in 0..10_000 {
+    _ = form.add_field(form.add_row(items), "code", "{number}", [:ask_server])
+  }
+
+  earlier = form.validate(judge)
+  kept = copy form
+  form.remove(items)
+
+  form.restore(kept)
+  later = form.validate(judge)
+  expect earlier.all(ticket => not form.settle(ticket, :passed))
+  expect later.size == 10_000 and later.all(ticket => form.settle(ticket, :passed))
+  expect form.can_submit()
+}
