@@ -52,7 +52,7 @@ fn main() {
 demo/main.stet is a checkout with an optional billing address, a row for each item and a late answer from the bank. Build it with `stet build demo/main.stet -o tmp/checkout`, and run tmp/checkout.
 
 ## Parts
-A part is addressed by its handle, which is a `Field`, a `Group` or a `Rows`. A row is a `Group`, and a `Part` is any of the three. A handle stays with its part when it moves, and finds nothing once it's removed. Use it only with the form that it came from. To reuse a section, write a function that adds it, as the demo does for addresses.
+A part is addressed by its handle, which is a `Field`, a `Group` or a `Rows`. A row is a `Group`, and a `Part` is any of the three. A handle stays with its part when it moves, and finds nothing once it's removed, unless that's undone. Use it only with the form that it came from. To reuse a section, write a function that adds it, as the demo does for addresses.
 
 | Call | What it does |
 |-|-|
@@ -89,13 +89,46 @@ A call that can't be done, such as setting a removed field, fails with a `Refusa
 
 `build` gets a `Values`, which shows only what's active. Its `get(field)` and `get_in(row, name)` are optional, and `value` and `value_in` fail with `Absent` instead. It also has `rows`, `find_group`, `find_rows` and `is_active`.
 
-## Undo and floats
-A form is a value, so you can keep a copy for undo. Going back to it is like starting another form: it may give out the same handles and ticket numbers again. It then tells an old ticket from its own by comparing their values with `==`, which can't tell apart two records or lists that each hold a NaN. If your values can be like that, give their type an `equals` that compares the floats' `bits()`, as tests/floats.tests does. Or drop the old tickets, and call `recheck(root)`.
+## Undo and redo
+A form is a value, so keep a copy, and go back to it with `form.restore(kept)`. Any copy of the form will do, from before or after other restores, and as often as you like.
+
+```stet
+import me/forms { Form, root }
+
+fn main() {
+  var form = Form<Text, Text, Text>.new()
+  card = form.add_field(root, "card", "4242", ["ask the bank"])
+  before = copy form
+  form.set(card, "5555")
+  undone = form.validate((_, _) => :deferred)[0]
+  after = copy form
+
+  // Undo. Validate afterward, as after any change.
+  form.restore(before)
+  fresh = form.validate((_, _) => :deferred)[0]
+  Console.print("{form.settle(undone, :passed)}")  // false
+  Console.print("{form.settle(fresh, :passed)}")  // true
+
+  // Redo. The card has to be checked again.
+  form.restore(after)
+  Console.print(form.value(card) else "no card")  // 5555
+  Console.print("{form.can_submit()}")  // false
+}
+```
+
+- The form gets the copy's parts, names, values, order of rows, switches, visits, edits, saved state and checks.
+- Every check is then unchecked, whatever result it had in either, and every ticket that the form has issued is stale for good.
+- No later ticket repeats a number, and no later part repeats a handle.
+- A handle finds its own part if the copy has it, even one that was removed since. Otherwise it acts as a removed part's handle does.
+
+**A form can't always tell another form's tickets and handles from its own.** A copy that's edited or validated separately is another form, and assigning a copy, as in `form = kept`, starts another form too. So only undo with `restore`. Another form's handle may find an unrelated part. Its ticket is taken if it has the same number, check, rule and values as the one that's awaited, and two values that each hold a NaN count as the same there. To tell those apart, give their type an `equals` that compares the floats' `bits()`, as tests/floats.tests does.
 
 ## Speed
 `set` takes constant time. `validate` and `submit` look at every check and all that it reads, which took about 0.1 s for 200,000 fields. So a check on a column in each of its rows is quadratic: 2,000 such rows took 0.5 s for each call. In a long list, put one check on the list instead.
 
 Moving or removing a part, or finding a row's `path`, takes time in proportion to its list or group. The paths of all of 200,000 rows took 2.4 s.
+
+Copying a form, or restoring one, takes time in proportion to its size. For 200,000 rows, a copy took 0.1 s and `restore` 0.2 s.
 
 ## What's proved
 These are proved for fields that hold Text, and for checks on fields and on columns alike. What's said of saving and resetting is proved for floats too. What's said of a judge or a builder is proved for those in demo/ and proved.stet.
@@ -105,15 +138,21 @@ These are proved for fields that hold Text, and for checks on fields and on colu
 - A verdict only counts if its ticket holds the check's own rule and present inputs, whichever form it came from. It's then recorded on that check, and only once. It changes no value and no other check's result.
 - While a check is pending, its ticket's verdict counts.
 
+**Undo and redo**
+- `restore` gives the form just the copy's parts, with all that's recorded about them, and just the copy's checks, all unchecked.
+- No verdict that was asked for before a `restore` counts after it, whatever else happens. That's proved for a record that can hold a NaN too.
+- After a `restore`, nothing is pending until `validate`, and the form then only waits for the tickets that it returns. None has an earlier ticket's number.
+- No new part gets a handle that any part of the form has had. A part that's removed or undone stays gone until a copy that has it is restored.
+
 **Submitting**
-- `add_field` adds a check for each of its rules. `add_check` keeps the rule and the sources that it's given, and only refuses a missing part or a check on the order of rows from inside them. A check lasts as long as its owner.
+- `add_field` adds a check for each of its rules. `add_check` keeps the rule and the sources that it's given, and only refuses a missing part or a check on the order of rows from inside them. A check lasts as long as its owner, unless `restore` undoes it.
 - `validate` gives each active unchecked check the judge's answer, and returns the ticket of each that's deferred. No other call but `settle` gives a check a result.
 - `submit` gives a result exactly when every active check has passed and nothing that it depends on has changed since. Each of those checks was given the values and the columns that the form has now.
 - Otherwise `:blocked` lists every active check that hasn't passed, with its part, its rule and its reason, and lists nothing else. So does `obstacles` within a part, and `errors` and `is_pending` agree with it.
 
 **Parts, visits and saving**
 - A new part is switched on, and is in the group or the list that it was added to. `remove` takes away just the part and all that's in it.
-- Only `set`, `reset_fields` and `remove` change or lose a field's value, and `remove` changes none that's left.
+- Only `set`, `reset_fields`, `remove` and `restore` change or lose a field's value, and `remove` changes none that's left.
 - After `visit`, every part within is visited, even an empty list. After `mark_saved`, the part is neither dirty nor edited. After `recheck`, every check within is unchecked.
 
 **Sections**
@@ -130,9 +169,10 @@ The proofs take what a column holds, and what it depends on, from the definition
 
 ## What's only tested
 The tests are examples, and random sessions that are compared with a plain model after each step. They alone cover:
-- Values other than Text, including floats and NaNs, apart from saving and resetting floats.
+- Values other than Text, apart from what's said above of floats and NaNs.
 - The order of obstacles, errors and a result's rows, and that no obstacle is listed twice.
 - A new part's name and position, and when `add_group`, `add_rows`, `add_row`, `move_row` and `reset_fields` are refused.
+- That the tickets from one call of `validate` have different numbers.
 - That `Values` finds an active group or list.
 - What makes a part edited or dirty, that nothing but a visit makes it visited, what a reset puts back, and paths.
 

@@ -67,7 +67,7 @@ test "another form's verdict about a number isn't taken for one about a NaN" {
   expect not meters[0].settle(about_two, :passed) and not meters[1].settle(about_nan, :passed)
 }
 
-// README.md recommends this for a value that has a NaN beside other data.
+// README.md recommends this for telling two forms' tickets apart when a value holds a NaN.
 type Reading { volts: F64, range: Int }
 
 Reading is Equal {
@@ -76,7 +76,7 @@ Reading is Equal {
   }
 }
 
-test "after an undo, a record that compares its floats by their bits only takes its own verdict" {
+test "an assigned copy only takes its own verdict, if its values compare floats by their bits" {
   var form = Form<Reading, Int, Text>.new()
   probe = form.add_field(root, "probe", Reading { volts: 1.0, range: 1 }, [0])
   earlier = copy form
