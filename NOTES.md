@@ -11,7 +11,7 @@ None.
 3. When I can't submit, I'm told everything that's in the way, and when nothing is, I can submit.
 4. Moving a row never loses or mixes up anyone's values, errors or tickets.
 5. A section that's switched off neither blocks my submission nor leaks into it, and what I typed
-   there is still there when it comes back.
+   there is still there when it comes back, unless I undo it.
 6. An answer that's still good is never thrown away because I edited something else. An undo or a
    redo isn't such an edit.
 7. No answer that I asked for before an undo or a redo ever counts after it, even for values that
