@@ -1,24 +1,33 @@
 # Notes
 
 ## Open questions about the spec
-None.
+- Should an earlier acceptance still count for a part that the latest one lacked? Say that a field
+  is accepted and removed, a second send is accepted, and then a copy from before both is restored.
+  Only the latest acceptance comes again, so the field has the copy's saved state, and may look
+  clean although it differs from the first send.
+- Is a field edited if a redo brings back changes that were undone before the send? It's taken to
+  be, since it has to be dirty if they leave it with another value.
 
 ## Rules that must always hold
 1. A late answer never counts. Once a field that a ticket depended on has changed or disappeared,
    its verdict changes nothing, even if the field was put back as it was.
 2. I never get a submitted value while an active check has failed, is pending, or hasn't seen the
-   values as they are now.
+   values as they are now, or while an objection stands. The same goes for a sent value.
 3. When I can't submit, I'm told everything that's in the way, and when nothing is, I can submit.
 4. Moving a row never loses or mixes up anyone's values, errors or tickets.
 5. A section that's switched off neither blocks my submission nor leaks into it, and what I typed
    there is still there when it comes back, unless I undo it.
 6. An answer that's still good is never thrown away because I edited something else. An undo or a
    redo isn't such an edit.
-7. No answer that I asked for before an undo or a redo ever counts after it, even for values that
-   hold a NaN.
-8. After an undo or a redo, the form never waits for an answer until `validate` has given me a new
+7. No verdict that I asked for before an undo or a redo ever counts after it, even for values that
+   hold a NaN. That covers every ticket, but a receipt can still be answered.
+8. After an undo or a redo, the form never waits for a verdict until `validate` has given me a new
    ticket for it.
 9. However I undo and redo, a handle finds its own part or nothing.
+10. Two sends are never out at once, however I undo.
+11. After an acceptance, a value, switch or list that differs from what it was at that send is dirty
+    until it's saved again, however I undo.
+12. An objection never shows on a part that has changed since it was sent.
 
 ## Other rules that a user would notice
 - Values are compared with `==`. Setting a field to an equal value isn't a change, so 0.0 doesn't
@@ -42,7 +51,13 @@ None.
 - Names are unique within a group, and can be any text, so two parts can have the same `path` if a
   name is empty or has a dot or a bracket. The root can't be removed or switched off.
 - An undo or a redo is a call of `restore`. The form gets all that the copy has, except that every
-  check is unchecked, and it never repeats a ticket's number or a handle.
+  check is unchecked, and it never repeats a ticket's number or a handle. It also keeps its own send
+  and not the copy's, has no objections, and takes the latest acceptance again if the copy is older.
 - Assigning a copy over a form starts another form, and so does editing or validating a copy
   separately. A form takes another form's ticket if it has the same number, check, rule and values
   as the one that's awaited. Two values that each hold a NaN count as the same there.
+- A form takes another form's receipt if it has the same number, and the same parts, names, switches,
+  order of rows and values, as the one that's out.
+- Only `recheck` asks for a part to be checked again. Canceling a ticket lifts no objection.
+- A reset that changes a field after a send is a change made after the send, so the field is edited
+  once that send is accepted.
