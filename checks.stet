@@ -1,6 +1,7 @@
 // One check, and how it stands.
 
 import ./parts { Part }
+import ./sameness { is_same }
 import ./sources { Basis, Input, Source }
 import ./tree { Aspect, Tree }
 
@@ -40,9 +41,6 @@ fn is_same_input<Value: Owned + Copy + Equal>(a: Input<Value>, b: Input<Value>) 
     else => false
   }
 }
-
-// A value that holds a NaN doesn't equal itself, and its ticket still has to be answered.
-fn is_same<T: Equal>(a: T, b: T) -> Bool { a == b or (a != a and b != b) }
 
 // Why a check hasn't passed. It's unchecked if it hasn't run on the values as they are now.
 pub type Reason<Error: Owned + Copy> = unchecked | pending | failed(Error)

@@ -4,7 +4,9 @@ pub module
 
 import ./checks { Check }
 import ./parts
+import ./receipts
 import ./refusal
+import ./sends { Sends }
 import ./sources
 import ./tree { Aspect, Tree }
 import ./values
@@ -34,6 +36,14 @@ pub type Submission<Result, Rule: Owned + Copy + Equal, Error: Owned + Copy> =
   | ready(Result)
   | blocked(List<Obstacle<Rule, Error>>)
 
+pub type Receipt<Value: Owned + Copy + Equal> = receipts.Receipt<Value>
+
+// What came of a call of `send`.
+pub type Dispatch<Result, Value: Owned + Copy + Equal, Rule: Owned + Copy + Equal, Error: Owned + Copy> =
+  | sent(Result, Receipt<Value>)
+  | blocked(List<Obstacle<Rule, Error>>)
+  | busy
+
 // The group that every form starts with.
 pub const root: Group = parts.root
 
@@ -43,6 +53,7 @@ pub type Form<Value: Owned + Copy + Equal, Rule: Owned + Copy + Equal, Error: Ow
   // The checks that were added to each part.
   checks: Map<Part, List<Check<Value, Rule, Error>>>,
   tickets_issued: Int = 0,
+  sends: Sends<Value>,
 }
   // No result that still counts is about values that have since changed.
   claim all_in_step(@checks, @tree)
@@ -65,7 +76,9 @@ pub type Form<Value: Owned + Copy + Equal, Rule: Owned + Copy + Equal, Error: Ow
   // Only an undo or a redo brings a part back.
   claim every pub method except [restore] { @revives_no_part(old self) }
 
-pub fn Form.new() -> Form<Value, Rule, Error> { Form { tree: Tree.new(), checks: Map() } }
+pub fn Form.new() -> Form<Value, Rule, Error> {
+  Form { tree: Tree.new(), checks: Map(), sends: Sends.new() }
+}
 
 // Layout
 
@@ -609,4 +622,36 @@ pub fn Form.submit<Value, Rule, Error, Result, E>(
 
   if not @can_submit() { return :blocked(@obstacles(root)) }
   :ready(build(values.of_tree(@tree)))
+}
+
+// Sending
+
+// Like `submit`, but also gives a receipt. Until that's accepted or rejected, another send is busy.
+pub fn Form.send<Value, Rule, Error, Result: Owned, E>(
+  edit self,
+  build: fn(Values<Value>) -> Result fails E,
+) -> Dispatch<Result, Value, Rule, Error> fails E {
+  if @is_sending() { return :busy }
+  match take @submit(build) {
+    :ready(built) => :sent(built, @sends.start(@tree))
+    :blocked(obstacles) => :blocked(obstacles)
+  }
+}
+
+// Whether a send has yet to be answered.
+pub fn Form.is_sending(self) -> Bool { @sends.is_out }
+
+// Ends a send. If the receipt isn't the one that's out, this changes nothing and returns false.
+pub fn Form.accept(edit self, receipt: Receipt<Value>) -> ignorable Bool {
+  if not @sends.is_waiting_for(receipt) { return false }
+  @sends.accept()
+  true
+}
+
+// Ends a send, and saves nothing. If the receipt isn't the one that's out, this changes nothing and
+// returns false.
+pub fn Form.reject(edit self, receipt: Receipt<Value>) -> ignorable Bool {
+  if not @sends.is_waiting_for(receipt) { return false }
+  @sends.reject()
+  true
 }

@@ -2,6 +2,7 @@
 
 import ./parts { Field, Group, Part, Rows, root }
 import ./refusal { Refusal }
+import ./sameness { is_same }
 
 part tracking, history, shape
 
@@ -196,6 +197,21 @@ pub fn Tree.path(self, part: Part) -> Text? {
 
 fn Tree.position(self, rows: Rows, row: Group) -> Int {
   @rows(rows).find(row) else panic("a row is listed by its parent")
+}
+
+// Whether two trees have the same parts, with the same names, switches, order of rows and values.
+pub fn Tree.looks_like(self, other: Tree<Value>) -> Bool {
+  @nodes.size == other.nodes.size
+    and @nodes.all((part, node) => other.nodes.get(part) is some(twin) and node.looks_like(twin))
+}
+
+fn Node.looks_like(self, other: Node<Value>) -> Bool {
+  @is_enabled == other.is_enabled and match (@content, other.content) {
+    (:field(ours), :field(theirs)) => is_same(ours.value, theirs.value)
+    (:group(ours), :group(theirs)) => ours == theirs
+    (:rows(ours), :rows(theirs)) => ours.order == theirs.order
+    else => false
+  }
 }
 
 pub fn Tree.add_field(edit self, parent: Group, name: Str, take value: Value) -> Field

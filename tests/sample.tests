@@ -1,6 +1,6 @@
 // The rules that the tests' forms use.
 
-import forms { Form, Input, Outcome, Ticket, root }
+import forms { Form, Input, Outcome, Receipt, Ticket, root }
 
 pub type Rule = required | min_size(Int) | equal | one_given | unique | rising | ask_server
 pub type TextForm = Form<Text, Rule, Text>
@@ -22,6 +22,12 @@ pub fn judge(rule: Rule, inputs: [Input<Text>]) -> Outcome<Text> {
 pub fn only_ticket(edit form: TextForm) -> Ticket<Text, Rule> {
   [ticket] = form.validate(judge) else panic("expected one ticket")
   ticket
+}
+
+// Sends a form, and expects that to give a receipt.
+pub fn send<Value: Owned + Copy + Equal>(edit form: Form<Value, Rule, Text>) -> Receipt<Value> {
+  :sent(_, receipt) = form.send(_ => 1) else panic("expected a receipt")
+  receipt
 }
 
 pub fn expect_ignored(edit form: TextForm, ticket: Ticket<Text, Rule>) {
