@@ -1,5 +1,6 @@
 // What a form was like when it was sent.
 
+import ./parts { Field, Group, Part, Rows }
 import ./tree { Tree }
 
 // Stands for one send. Its copies share what was sent, so they're cheap.
@@ -9,7 +10,11 @@ pub type Receipt<Value: Owned + Copy + Equal> {
   sent: Frozen<Snapshot<Value>>,
 }
 
-type Snapshot<Value: Owned + Copy + Equal> { tree: Tree<Value> }
+type Snapshot<Value: Owned + Copy + Equal> {
+  tree: Tree<Value>,
+  // Each active row by its list and its position among the active ones, to save a search.
+  active_rows: Map<(Rows, Int), Group>,
+}
 
 // As with a ticket, a number isn't enough, since a form that replaces another starts its numbers
 // again.
@@ -20,5 +25,37 @@ pub Receipt<Value: Owned + Copy + Equal> is Equal {
 }
 
 pub fn of_tree<Value: Owned + Copy + Equal>(tree: Tree<Value>, number: Int) -> Receipt<Value> {
-  Receipt { number, sent: Frozen.of(Snapshot { tree }) }
+  var active_rows = Map<(Rows, Int), Group>()
+  for part in tree.active_parts() {
+    :rows(rows) = part else continue
+    for position, row in tree.rows(rows).filter(listed => tree.is_enabled(:group(listed))) {
+      active_rows[(rows, position)] = row
+    }
+  }
+
+  Receipt { number, sent: Frozen.of(Snapshot { tree, active_rows }) }
+}
+
+// Each of these finds a part by where it was at the send, and only if it was active then.
+
+pub fn Receipt.find_field(self, parent: Group, name: Str) -> Field? {
+  if @active_child(parent, name) is some(:field(field)) { field } else { none }
+}
+
+pub fn Receipt.find_group(self, parent: Group, name: Str) -> Group? {
+  if @active_child(parent, name) is some(:group(group)) { group } else { none }
+}
+
+pub fn Receipt.find_rows(self, parent: Group, name: Str) -> Rows? {
+  if @active_child(parent, name) is some(:rows(rows)) { rows } else { none }
+}
+
+// The position counts only the rows that were active, from 0.
+pub fn Receipt.find_row(self, rows: Rows, position: Int) -> Group? {
+  try @sent.active_rows.get((rows, position))
+}
+
+fn Receipt.active_child(self, parent: Group, name: Str) -> Part? {
+  child = try @sent.tree.child(parent, name)
+  if @sent.tree.is_active(child) { child } else { none }
 }

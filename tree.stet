@@ -75,6 +75,8 @@ pub fn Tree.is_active(self, part: Part) -> Bool {
   @nodes.get(part) is some(node) and node.lineage.all(step => @is_enabled(step))
 }
 
+pub fn Tree.active_parts(self) -> List<Part> { @nodes.keys().filter(part => @is_active(part)) }
+
 pub fn Tree.value(self, field: Field) -> read Value? {
   :field(entry) = (try @nodes.get(:field(field))).content else return none
   entry.value

@@ -80,3 +80,32 @@ test "another form's receipt isn't taken if it's for something else" {
   expect own.number == foreign.number
   expect not form.accept(foreign) and not form.reject(foreign) and form.accept(own)
 }
+
+test "a receipt finds what was active at the send, by its name and position then" {
+  var form = TextForm.new()
+  billing = form.add_group(root, "billing")
+  city = form.add_field(billing, "city", "Oslo")
+  gift = form.add_group(root, "gift")
+  _ = form.add_field(gift, "message", "")
+  cards = form.add_rows(gift, "cards")
+  _ = form.add_row(cards)
+  items = form.add_rows(root, "items")
+  (tea, oats, jam) = (form.add_row(items), form.add_row(items), form.add_row(items))
+  form.set_enabled(gift, false)
+  form.set_enabled(oats, false)
+  receipt = send(edit form)
+
+  form.remove(billing)
+  _ = form.add_field(root, "note", "")
+  form.set_enabled(gift, true)
+  form.move_row(jam, 0)
+  if each(false, true) { form.accept(receipt) }
+
+  expect receipt.find_group(root, "billing") == billing
+  expect receipt.find_field(billing, "city") == city and receipt.find_rows(root, "items") == items
+  expect receipt.find_row(items, 0) == tea and receipt.find_row(items, 1) == jam
+  expect receipt.find_row(items, 2) is none and receipt.find_row(items, -1) is none
+  expect receipt.find_field(root, "note") is none and receipt.find_field(root, "items") is none
+  expect receipt.find_group(root, "gift") is none and receipt.find_field(gift, "message") is none
+  expect receipt.find_rows(gift, "cards") is none and receipt.find_row(cards, 0) is none
+}
