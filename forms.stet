@@ -641,10 +641,12 @@ pub fn Form.send<Value, Rule, Error, Result: Owned, E>(
 // Whether a send has yet to be answered.
 pub fn Form.is_sending(self) -> Bool { @sends.is_out }
 
-// Ends a send. If the receipt isn't the one that's out, this changes nothing and returns false.
+// Ends a send, and takes the form as it was then for the saved state. If the receipt isn't the one
+// that's out, this changes nothing and returns false.
 pub fn Form.accept(edit self, receipt: Receipt<Value>) -> ignorable Bool {
   if not @sends.is_waiting_for(receipt) { return false }
   @sends.accept()
+  @tree.save_as(receipt.tree())
   true
 }
 

@@ -36,6 +36,8 @@ pub fn of_tree<Value: Owned + Copy + Equal>(tree: Tree<Value>, number: Int) -> R
   Receipt { number, sent: Frozen.of(Snapshot { tree, active_rows }) }
 }
 
+internal fn Receipt.tree(self) -> read Tree<Value> { @sent.tree }
+
 // Each of these finds a part by where it was at the send, and only if it was active then.
 
 pub fn Receipt.find_field(self, parent: Group, name: Str) -> Field? {

@@ -101,6 +101,30 @@ fn Node.mark_saved(edit self) {
   }
 }
 
+// Each part that the sent tree has takes its saved state from how it was there.
+pub fn Tree.save_as(edit self, sent: Tree<Value>) {
+  for part, edit node in @nodes {
+    if sent.nodes.get(part) is some(was) { node.save_as(was) }
+  }
+}
+
+fn Node.save_as(edit self, sent: Node<Value>) {
+  @saved_is_enabled = sent.is_enabled
+
+  // No two changes have the same time. An undo can make this one earlier than it was at the send.
+  has_changed = @changed_at != sent.changed_at
+  match edit @content {
+    :field(entry) => if sent.content is :field(was) {
+      entry.saved_value = was.value
+
+      // A copy that was edited separately may have used the same time for another value.
+      entry.is_edited = has_changed or not is_same(entry.value, was.value)
+    }
+    :group(_) => {}
+    :rows(list) => if sent.content is :rows(was) { list.saved_order = was.order }
+  }
+}
+
 pub fn Tree.reset_fields(edit self, top: Part) fails Refusal {
   claim every aspect: Aspect {
     if @has_touched(old self, aspect) {
