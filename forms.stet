@@ -340,6 +340,8 @@ pub fn Form.reset_fields(edit self, handle: any Handle) fails Refusal {
 
 // Goes back, or forward, to any copy of this form. Every check is then unchecked, and every ticket
 // so far is stale for good. A handle finds its own part if the copy has it, and otherwise nothing.
+// What the server has can't be recalled, so a send that's out stays out, and the latest acceptance
+// comes again if the copy is from before it.
 pub fn Form.restore(edit self, take kept: Form<Value, Rule, Error>) {
   claim @tree.has_parts_of(kept.tree)
   claim @has_checks_of(kept) and @is_unchecked()
@@ -352,6 +354,10 @@ pub fn Form.restore(edit self, take kept: Form<Value, Rule, Error>) {
 
   @checks = take kept.checks
   for _, edit owned in @checks { checks.forget_all(edit owned) }
+
+  if @sends.last_accepted is some(receipt) and kept.sends.is_before_acceptance(receipt) {
+    @tree.save_as(receipt.tree())
+  }
 }
 
 // Checks

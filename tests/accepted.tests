@@ -65,3 +65,70 @@ test "a rejection saves nothing, and neither does a second answer" {
   expect form.reject(receipt) and not form.accept(receipt)
   expect form.is_dirty(note) and form.is_edited(note)
 }
+
+test "a copy from before an acceptance is compared with what was accepted" {
+  var form = Meter.new()
+  volts = form.add_field(root, "volts", 1.0)
+  amps = form.add_field(root, "amps", 1.0)
+  before = copy form
+  form.set(volts, 2.0)
+  receipt = send(edit form)
+  during = copy form
+
+  form.restore(before)
+  expect form.is_sending() and form.send(_ => 1) == :busy
+  expect form.accept(receipt) and form.value(volts) == 1.0 and form.is_dirty(volts)
+
+  form.restore(during)
+  expect form.value(volts) == 2.0 and not form.is_sending()
+  expect not form.is_dirty(root) and not form.is_edited(root) and not form.accept(receipt)
+
+  form.restore(before)
+  expect form.value(volts) == 1.0 and form.is_dirty(volts) and form.is_edited(volts)
+  expect not form.is_dirty(amps) and not form.is_edited(amps)
+}
+
+test "a copy keeps its own saved state until there's a later acceptance" {
+  var form = Meter.new()
+  volts = form.add_field(root, "volts", 1.0)
+  form.accept(send(edit form))
+  form.set(volts, 2.0)
+  form.mark_saved(root)
+  kept = copy form
+
+  form.set(volts, 3.0)
+  form.reject(send(edit form))
+  form.restore(kept)
+  expect not form.is_dirty(volts) and not form.is_edited(volts)
+
+  form.set(volts, 4.0)
+  form.accept(send(edit form))
+  form.restore(kept)
+  form.reset_fields(root)
+  expect form.value(volts) == 4.0
+}
+
+test "a part that was gone at the acceptance gets its saved state when it comes back" {
+  var form = Meter.new()
+  volts = form.add_field(root, "volts", 1.0)
+  kept = copy form
+  form.set(volts, 2.0)
+  receipt = send(edit form)
+  form.remove(volts)
+  form.accept(receipt)
+
+  form.restore(kept)
+  expect form.value(volts) == 1.0 and form.is_dirty(volts)
+}
+
+test "a copy that was edited separately doesn't pass for what was accepted" {
+  var form = Meter.new()
+  volts = form.add_field(root, "volts", 1.0)
+  var draft = copy form
+  draft.set(volts, 3.0)
+  form.set(volts, 2.0)
+  form.accept(send(edit form))
+
+  form.restore(draft)
+  expect form.is_dirty(volts)
+}
