@@ -37,6 +37,7 @@ pub type Submission<Result, Rule: Owned + Copy + Equal, Error: Owned + Copy> =
   | blocked(List<Obstacle<Rule, Error>>)
 
 pub type Receipt<Value: Owned + Copy + Equal> = receipts.Receipt<Value>
+pub type Objection<Rule: Owned + Copy + Equal, Error: Owned + Copy> = sends.Objection<Rule, Error>
 
 // What came of a call of `send`.
 pub type Dispatch<Result, Value: Owned + Copy + Equal, Rule: Owned + Copy + Equal, Error: Owned + Copy> =
@@ -53,7 +54,7 @@ pub type Form<Value: Owned + Copy + Equal, Rule: Owned + Copy + Equal, Error: Ow
   // The checks that were added to each part.
   checks: Map<Part, List<Check<Value, Rule, Error>>>,
   tickets_issued: Int = 0,
-  sends: Sends<Value>,
+  sends: Sends<Value, Rule, Error>,
 }
   // No result that still counts is about values that have since changed.
   claim all_in_step(@checks, @tree)
@@ -341,7 +342,7 @@ pub fn Form.reset_fields(edit self, handle: any Handle) fails Refusal {
 // Goes back, or forward, to any copy of this form. Every check is then unchecked, and every ticket
 // so far is stale for good. A handle finds its own part if the copy has it, and otherwise nothing.
 // What the server has can't be recalled, so a send that's out stays out, and the latest acceptance
-// comes again if the copy is from before it.
+// comes again if the copy is from before it. Every objection is lifted.
 pub fn Form.restore(edit self, take kept: Form<Value, Rule, Error>) {
   claim @tree.has_parts_of(kept.tree)
   claim @has_checks_of(kept) and @is_unchecked()
@@ -355,6 +356,7 @@ pub fn Form.restore(edit self, take kept: Form<Value, Rule, Error>) {
   @checks = take kept.checks
   for _, edit owned in @checks { checks.forget_all(edit owned) }
 
+  @sends.lift_all()
   if @sends.last_accepted is some(receipt) and kept.sends.is_before_acceptance(receipt) {
     @tree.save_as(receipt.tree())
   }
@@ -460,7 +462,8 @@ pub fn Form.validate(
 }
 
 // Makes every check in a part, or on it, unchecked, and voids their tickets. It's for when
-// something outside the form has changed, such as what's in stock.
+// something outside the form has changed, such as what's in stock. It lifts the objections there
+// too.
 pub fn Form.recheck(edit self, handle: any Handle) fails Refusal {
   claim succeeds == (old self).has(handle)
   claim if succeeds {
@@ -491,9 +494,11 @@ pub fn Form.recheck(edit self, handle: any Handle) fails Refusal {
     edit owned = @checks.get(part) else continue
     checks.forget_all(edit owned)
   }
+
+  @sends.lift(inside)
 }
 
-// Returns the errors of the checks that were added to this very part, if it's active.
+// Returns the errors of this very part's checks, and then of its objections, if it's active.
 pub fn Form.errors(self, handle: any Handle) -> List<Error> {
   claim every error in result { @has_error(handle.part(), error) }
   claim every error: Error {
@@ -516,7 +521,8 @@ pub fn Form.is_pending(self, handle: any Handle) -> Bool {
   @obstacles(handle).any(obstacle => obstacle.reason is :pending)
 }
 
-// Returns the active checks in a part, or on it, that haven't passed, in the form's order.
+// Returns the active checks in a part, or on it, that haven't passed, in the form's order. Each
+// part's objections come after its checks.
 pub fn Form.obstacles(self, handle: any Handle) -> List<Obstacle<Rule, Error>> {
   claim @lists_obstacles(result, handle.part())
 
@@ -524,6 +530,13 @@ pub fn Form.obstacles(self, handle: any Handle) -> List<Obstacle<Rule, Error>> {
 }
 
 fn Form.own_obstacles(self, part: Part) -> List<Obstacle<Rule, Error>> {
+  var found = @unpassed_checks(part)
+  found.append(@sends.standing(@tree, part)
+    .map(objection => Obstacle { part, rule: objection.rule, reason: :failed(objection.error) }))
+  found
+}
+
+fn Form.unpassed_checks(self, part: Part) -> List<Obstacle<Rule, Error>> {
   claim every obstacle in result { obstacle.part == part and @has_obstacle(obstacle) }
   claim if @tree.is_active(part) and @checks.get(part) is some(own) {
     every check in own { check.is_listed(result, part, @tree) }
@@ -594,17 +607,17 @@ pub fn Form.cancel(edit self, ticket: Ticket<Value, Rule>) -> ignorable Bool {
 
 // Submission
 
-// Whether every active check has passed on the values as they are now.
+// Whether every active check has passed on the values as they are now, and no objection stands.
 pub fn Form.can_submit(self) -> Bool {
   claim result == @has_passed()
 
   @checks.all(
     (owner, owned) => not @tree.is_active(owner) or owned.all(check => check.reason(@tree) is none)
-  )
+  ) and not @sends.has_standing(@tree)
 }
 
-// Builds the result if every active check has passed, and otherwise says what's in the way. It runs
-// no checks itself, so that tickets only ever come from `validate`.
+// Builds the result if nothing is in the way, and otherwise says what is. It ignores a send that's
+// out. It runs no checks itself, so that tickets only ever come from `validate`.
 pub fn Form.submit<Value, Rule, Error, Result, E>(
   self,
   build: fn(Values<Value>) -> Result fails E,
@@ -656,10 +669,15 @@ pub fn Form.accept(edit self, receipt: Receipt<Value>) -> ignorable Bool {
   true
 }
 
-// Ends a send, and saves nothing. If the receipt isn't the one that's out, this changes nothing and
-// returns false.
-pub fn Form.reject(edit self, receipt: Receipt<Value>) -> ignorable Bool {
+// Ends a send, and puts each objection on its part, unless that was inactive at the send, or has
+// since been changed, rechecked or restored. If the receipt isn't the one that's out, this changes
+// nothing and returns false.
+pub fn Form.reject(
+  edit self,
+  receipt: Receipt<Value>,
+  objections: [Objection<Rule, Error>] = [],
+) -> ignorable Bool {
   if not @sends.is_waiting_for(receipt) { return false }
-  @sends.reject()
+  @sends.reject(objections)
   true
 }

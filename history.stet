@@ -19,6 +19,13 @@ pub fn Tree.was_reordered_since(self, rows: Rows, time: Int) -> Bool {
   node.reordered_at() > time or @was_switched_since(:rows(rows), time)
 }
 
+// Whether the part has been switched or removed after this time, or anything in it has changed.
+pub fn Tree.was_disturbed_since(self, top: Part, time: Int) -> Bool {
+  @was_switched_since(top, time) or @subtree(top).any(part => @nodes[part].touched_at() > time)
+}
+
+fn Node.touched_at(self) -> Int { max(@switched_at, max(@changed_at, @reordered_at())) }
+
 // Something about a part that can change, and that a check may depend on.
 pub spec type Aspect = switch(Part) | content(Part) | order(Rows)
 

@@ -1,21 +1,34 @@
 // What a form has sent, and what the server has said of it.
 
+import ./parts { Part }
 import ./receipts { Receipt }
 import ./tree { Tree }
 
-pub type Sends<Value: Owned + Copy + Equal> {
+// What the server has against a part. It acts as a failed check on that part.
+pub data Objection<Rule: Owned + Copy + Equal, Error: Owned + Copy> {
+  part: Part,
+  rule: Rule,
+  error: Error,
+}
+
+pub type Sends<Value: Owned + Copy + Equal, Rule: Owned + Copy + Equal, Error: Owned + Copy> {
   latest: Receipt<Value>? = none,
   // Whether the latest send has yet to be answered.
   pub readonly is_out: Bool = false,
   pub readonly last_accepted: Receipt<Value>? = none,
+  // Has an entry for each part that was active at the latest send, until a recheck or a restore
+  // lifts it. A change to the tree removes none, since the tree's own times show that.
+  objections: Map<Part, List<Objection<Rule, Error>>> = Map(),
 }
 
-pub fn Sends.new() -> Sends<Value> { Sends {} }
+pub fn Sends.new() -> Sends<Value, Rule, Error> { Sends {} }
 
 pub fn Sends.start(edit self, tree: Tree<Value>) -> Receipt<Value> {
   receipt = receipts.of_tree(tree, (@latest?.number else 0) + 1)
   @latest = receipt
   @is_out = true
+  @objections = Map()
+  for part in tree.active_parts() { @objections[part] = [] }
   receipt
 }
 
@@ -26,6 +39,7 @@ pub fn Sends.is_waiting_for(self, receipt: Receipt<Value>) -> Bool {
 pub fn Sends.accept(edit self) {
   @is_out = false
   @last_accepted = @latest
+  @lift_all()
 }
 
 // Whether neither this send nor a later one has been accepted.
@@ -33,4 +47,31 @@ pub fn Sends.is_before_acceptance(self, receipt: Receipt<Value>) -> Bool {
   not (@last_accepted is some(accepted) and accepted.number >= receipt.number)
 }
 
-pub fn Sends.reject(edit self) { @is_out = false }
+pub fn Sends.reject(edit self, objections: [Objection<Rule, Error>]) {
+  @is_out = false
+  for objection in objections {
+    if edit @objections.get(objection.part) is some(raised) { raised.push(objection) }
+  }
+}
+
+// Lifts the objections to these parts, including any that are still to come.
+pub fn Sends.lift(edit self, lifted: [Part]) {
+  if not @objections.is_empty() { parts.remove_all(edit @objections, lifted) }
+}
+
+pub fn Sends.lift_all(edit self) { @objections = Map() }
+
+// Returns the objections to this very part that haven't been lifted.
+pub fn Sends.standing(self, tree: Tree<Value>, part: Part) -> [Objection<Rule, Error>] {
+  receipt = @latest else return []
+  raised = @objections.get(part) else return []
+  if raised.is_empty() or tree.was_disturbed_since(part, receipt.tree().clock) {
+    []
+  } else {
+    raised
+  }
+}
+
+pub fn Sends.has_standing(self, tree: Tree<Value>) -> Bool {
+  @objections.any((part, raised) => not raised.is_empty() and not @standing(tree, part).is_empty())
+}
