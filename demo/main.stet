@@ -1,11 +1,11 @@
 // A checkout page, with a scripted shopper. It has two addresses, of which one is optional, a row
-// for each item, and a card that the bank has to approve.
+// for each item, a card that the bank has to approve, and an order that the shop may turn down.
 
-import forms { Field, Form, Group, Input, Outcome, Rows, Ticket, Values, root }
+import forms { Field, Form, Group, Input, Objection, Outcome, Receipt, Rows, Ticket, Values, root }
 
 // The types that the shop brings. Its fields hold Text, as it was typed.
-type Rule = required | quantity | not_empty | not_repeated | card_approved
-type Problem = blank | not_a_quantity | no_items | repeated | declined
+type Rule = required | quantity | not_empty | not_repeated | card_approved | in_stock
+type Problem = blank | not_a_quantity | no_items | repeated | declined | sold_out
 type ShopForm = Form<Text, Rule, Problem>
 
 data Address { street: Text, city: Text }
@@ -63,6 +63,7 @@ fn judge(rule: Rule, inputs: [Input<Text>]) -> Outcome<Problem> {
 
     // The bank is only asked once there's something to ask about.
     :card_approved => if is_filled(inputs[0]) { :deferred } else { :failed(:blank) }
+    :in_stock => panic("only an objection has this rule, and those aren't judged")
   }
 }
 
@@ -92,14 +93,17 @@ fn build_address(fields: AddressFields, values: Values<Text>) -> Address {
   Address { street: values.value(fields.street), city: values.value(fields.city) }
 }
 
-fn press_pay(edit form: ShopForm, page: Page) {
+// Returns a receipt if an order was sent.
+fn press_pay(edit form: ShopForm, page: Page) -> ignorable Receipt<Text>? {
   // An error only shows once its part has been visited, and now they should all show.
   form.visit(root)
-  match form.submit(values => build_order(page, values)) {
-    :ready(order) => {
+  match form.send(values => build_order(page, values)) {
+    :sent(order, receipt) => {
       items = order.items.map(item => "{item.quantity} {item.product}").join(" and ")
       Console.print("  ordered {items} to {order.shipping.city}, on card {order.card}")
+      return receipt
     }
+    :busy => Console.print("  the order is already on its way")
     :blocked(obstacles) => for obstacle in obstacles {
       if not form.is_visited(obstacle.part) { continue }
       why = match obstacle.reason {
@@ -111,6 +115,8 @@ fn press_pay(edit form: ShopForm, page: Page) {
       Console.print("  {form.path(obstacle.part) else panic("an obstacle is in the form")}: {why}")
     }
   }
+
+  none
 }
 
 // A real page would send each ticket's inputs to the bank, and call this when the reply comes.
@@ -121,6 +127,17 @@ fn hear_from_bank(edit form: ShopForm, tickets: [Ticket<Text, Rule>]) {
       form.settle(ticket, if card.starts_with("4") { :passed } else { :failed(:declined) })
     Console.print("  the answer about {card} {if was_taken { "counts" } else { "is ignored" }}")
   }
+}
+
+// The shop names an item by its position in the order that it got, wherever the row is now.
+fn hear_sold_out(edit form: ShopForm, page: Page, receipt: Receipt<Text>, position: Int) {
+  var objections = List<Objection<Rule, Problem>>()
+  if receipt.find_row(page.items, position) is some(row)
+      and receipt.find_field(row, "quantity") is some(quantity) {
+    objections.push(Objection { part: :field(quantity), rule: :in_stock, error: :sold_out })
+  }
+
+  form.reject(receipt, objections)
 }
 
 fn main() {
@@ -145,7 +162,8 @@ fn main() {
   Console.print("Paying after moving the jam to the top:")
   press_pay(edit form, page)
 
-  form.set(form.find_field(jam, "quantity") else panic("an item has a quantity"), "3")
+  jars = form.find_field(jam, "quantity") else panic("an item has a quantity")
+  form.set(jars, "3")
   form.remove(oats)
   form.set(page.card, "4242")
   tickets.append(form.validate(judge))
@@ -153,5 +171,21 @@ fn main() {
   hear_from_bank(edit form, tickets)
 
   Console.print("Paying again:")
+  first = press_pay(edit form, page) else panic("nothing is in the way")
+  Console.print("Pressing Pay a second time:")
   press_pay(edit form, page)
+
+  form.move_row(jam, 1)
+  hear_sold_out(edit form, page, first, 0)
+  Console.print("Paying after the jam has moved down, and the shop has objected:")
+  press_pay(edit form, page)
+
+  form.set(jars, "1")
+  hear_from_bank(edit form, form.validate(judge))
+  Console.print("Paying for less jam, and typing before the shop accepts:")
+  second = press_pay(edit form, page) else panic("the objection has been lifted")
+  form.set(page.shipping.city, "Bergen")
+  form.accept(second)
+  Console.print("  items are dirty: {form.is_dirty(page.items)}")
+  Console.print("  shipping is dirty: {form.is_dirty(page.shipping.section)}")
 }

@@ -19,5 +19,13 @@ test "the shopper gets through the checkout" {
     "  the answer about 4242 counts",
     "Paying again:",
     "  ordered 3 jam and 2 tea to Oslo, on card 4242",
+    "Pressing Pay a second time:",
+    "  the order is already on its way",
+    "Paying after the jam has moved down, and the shop has objected:",
+    "  items[1].quantity: sold_out",
+    "Paying for less jam, and typing before the shop accepts:",
+    "  ordered 2 tea and 1 jam to Oslo, on card 4242",
+    "  items are dirty: false",
+    "  shipping is dirty: true",
   ]
 }
