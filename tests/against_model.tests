@@ -1,8 +1,11 @@
 // Takes the same steps in a form and in the model, and compares all that can be seen after each.
 
-import forms { Form, Input, Obstacle, Outcome, Part, Reason, Rows, Source, Ticket, Values, root }
+import forms {
+  Form, Input, Objection, Obstacle, Outcome, Part, Reason, Receipt, Rows, Source, Ticket, Values,
+  root,
+}
 import random
-import ./model { Kind, Model, Read, State, Test }
+import ./model { Complaint, Kind, Model, Read, State, Test }
 
 type Action =
   | add_field
@@ -23,10 +26,15 @@ type Action =
   | recheck
   | keep
   | restore
+  | send
+  | accept
+  | reject
+
+const without_sends: List<Action> =
+  Action.all.list().filter(action => action is not :send | :accept | :reject)
 
 // A restore drops every result, so the sessions that are about keeping results leave it out.
-const without_undo: List<Action> =
-  Action.all.list().filter(action => action is not :keep | :restore)
+const without_undo: List<Action> = without_sends.filter(action => action is not :keep | :restore)
 
 // The numbers choose what the action applies to, and with what.
 data Step { action: Action, a: u8, b: u8, c: u8 }
@@ -37,6 +45,7 @@ type Pair {
   model: Model = Model {},
   handles: List<Part> = [Part.group(root)],
   tickets: List<Ticket<Int, Int>> = [],
+  receipts: List<Receipt<Int>> = [],
   copies: List<(Form<Int, Int, Int>, Model)> = [],
 }
 
@@ -197,6 +206,77 @@ fn Pair.restore(edit self, step: Step) {
   @model.restore(kept_model)
 }
 
+fn Pair.send(edit self) {
+  obstacles = @expected_obstacles(0)
+  match @form.send(_ => 1) {
+    :busy => expect @model.is_sending
+    :blocked(listed) => expect not @model.is_sending and listed == obstacles and listed.size > 0
+    :sent(_, receipt) => {
+      expect not @model.is_sending and obstacles.is_empty()
+      @receipts.push(receipt)
+      @model.send()
+    }
+  }
+}
+
+fn Pair.answer_receipt(edit self, step: Step) {
+  if @receipts.is_empty() { return }
+  send = if step.a % 4 == 0 { Int(step.b) % @receipts.size } else { @receipts.size - 1 }
+  @compare_receipt(send)
+  is_out = @model.is_sending and send == @receipts.size - 1
+  if is_out { @model.is_sending = false }
+
+  if step.action == :accept {
+    expect @form.accept(@receipts[send]) == is_out
+    if not is_out { return }
+    @model.accepted_sends.push(send)
+    @model.save_accepted()
+    return
+  }
+
+  // These can name a part twice, or one that's inactive or gone.
+  var rng = random.new(u64(step.c))
+  complaints = List.filled_by(step.b % 12, error => Complaint {
+    item: rng.below(@handles.size),
+    rule: -1 - error,
+    error,
+  })
+
+  objections = complaints.map(made => Objection {
+    part: @handles[made.item],
+    rule: made.rule,
+    error: made.error,
+  })
+
+  expect @form.reject(@receipts[send], objections) == is_out
+  if is_out {
+    @model.complaints.append(complaints.filter(made => @model.unlifted.has(made.item)))
+  }
+}
+
+fn Pair.compare_receipt(self, send: Int) {
+  receipt = @receipts[send]
+  sent = @model.as_sent(send)
+  for at, item in sent.items {
+    active = item.children.filter(child => sent.is_active(child))
+    match @handles[at] {
+      :field(_) => {}
+      :rows(rows) => for position in -1..=item.children.size {
+        expect receipt.find_row(rows, position).map(Part.group)
+          == active.get(position).map(row => @handles[row])
+      }
+      :group(group) => for name in member_names {
+        found = receipt.find_field(group, name).map(Part.field)
+          else receipt.find_group(group, name).map(Part.group)
+          else receipt.find_rows(group, name).map(Part.rows)
+        expect found == active
+          .first_where(child => sent.items[child].name == name)
+          .map(child => @handles[child])
+      }
+    }
+  }
+}
+
 fn Pair.apply(edit self, step: Step) {
   at = @pick(step.a) else panic("the root is always there")
   match step.action {
@@ -217,9 +297,7 @@ fn Pair.apply(edit self, step: Step) {
     }
     :set => if @pick(step.a, some(:field)) is some(chosen) and @handles[chosen] is :field(field) {
       @form.set(field, step.b % 3)
-      edit item = @model.items[chosen]
-      item.is_edited = item.is_edited or item.value != step.b % 3
-      item.value = step.b % 3
+      @model.set(chosen, step.b % 3)
     }
     :visit => {
       @form.visit(@handles[at])
@@ -238,8 +316,8 @@ fn Pair.apply(edit self, step: Step) {
     :reset => {
       @form.reset_fields(@handles[at])
       for inner in @model.within(at) {
+        @model.set(inner, @model.items[inner].saved_value)
         edit item = @model.items[inner]
-        item.value = item.saved_value
         item.is_edited = false
         item.is_visited = false
       }
@@ -249,12 +327,15 @@ fn Pair.apply(edit self, step: Step) {
     :recheck => {
       @form.recheck(@handles[at])
       inside = @model.within(at)
+      @model.lift(inside)
       for edit check in @model.checks {
         if inside.has(check.owner) { check.state = :unchecked }
       }
     }
     :keep => @copies.push((@form, @model))
     :restore => @restore(step)
+    :send => @send()
+    :accept | :reject => @answer_receipt(step)
   }
 }
 
@@ -271,6 +352,14 @@ fn Pair.expected_obstacles(self, top: Int) -> List<Obstacle<Int, Int>> {
       }
 
       found.push(Obstacle { part: @handles[at], rule, reason })
+    }
+
+    for complaint in @model.complaints.filter(made => made.item == at) {
+      found.push(Obstacle {
+        part: @handles[at],
+        rule: complaint.rule,
+        reason: :failed(complaint.error),
+      })
     }
   }
 
@@ -360,7 +449,12 @@ fn Pair.compare(self) {
 fn play(steps: [Step], take pair: Pair = Pair {}) {
   for step in steps {
     before = pair.model.checks.map(check => pair.model.dependencies(check))
+    contents = pair.model.unlifted.map(at => (at, pair.model.contents(at)))
     pair.apply(step)
+    for (at, held) in contents {
+      if not pair.model.is_active(at) or pair.model.contents(at) != held { pair.model.lift([at]) }
+    }
+
     for rule, dependencies in before {
       if pair.model.dependencies(pair.model.checks[rule]) != dependencies {
         pair.model.checks[rule].state = :unchecked
@@ -444,12 +538,28 @@ test "checks on columns agree with the model as their rows change" {
 test "a form agrees with the model through undos and redos" {
   set_time_limit(120s)
   actions: List<Action> =
-    Action.all.list() + [:keep, :restore, :validate, :validate, :settle, :add_row, :add_field]
+    without_sends + [:keep, :restore, :validate, :validate, :settle, :add_row, :add_field]
   for seed in 0..60 {
     var rng = random.new(u64(seed))
     play(
       List.filled_by(80, _ => random_step(edit rng, actions)),
       if seed % 2 == 0 { with_every_column() } else { Pair {} },
     )
+  }
+}
+
+test "a form agrees with the model through sends, answers and undos" {
+  set_time_limit(120s)
+  building: List<Action> = [:add_field, :add_field, :add_group, :add_rows, :add_row, :add_row]
+  using: List<Action> = Action.all.list().filter(action => action != :add_check)
+    + [:send, :send, :send, :accept, :reject, :keep, :restore, :set, :set, :set, :move]
+  for seed in 0..200 {
+    var rng = random.new(u64(seed))
+    play(List.filled_by(120, at => {
+      step = random_step(edit rng, if at < 20 { building } else { using })
+
+      // Most sessions give their fields no rules, so that most sends go out.
+      if step.action == :add_field and seed % 4 > 0 { Step { ..step, c: 0 } } else { step }
+    }))
   }
 }

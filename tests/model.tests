@@ -15,6 +15,8 @@ pub data Item {
   is_removed: Bool = false,
   is_on: Bool = true,
   value: Int = 0,
+  // A number for each change to the value, apart from those that an undo has taken back.
+  changes: List<Int> = [],
   is_edited: Bool = false,
   is_visited: Bool = false,
   saved_value: Int = 0,
@@ -24,9 +26,19 @@ pub data Item {
 
 pub data Test { owner: Int, reads: List<Read>, state: State = :unchecked, is_undone: Bool = false }
 
+pub data Complaint { item: Int, rule: Int, error: Int }
+
 pub data Model {
   items: List<Item> = [Item { kind: :group, parent: none, name: "" }],
   checks: List<Test> = [],
+  change_count: Int = 0,
+  // The items as they were at each send.
+  sends: List<List<Item>> = [],
+  is_sending: Bool = false,
+  accepted_sends: List<Int> = [],
+  // The items that were active at the latest send, and have had nothing lift their objections.
+  unlifted: List<Int> = [],
+  complaints: List<Complaint> = [],
 }
 
 pub fn Model.exists(self, at: Int) -> Bool {
@@ -73,6 +85,47 @@ pub fn Model.restore(edit self, kept: Model) {
     check.is_undone = at >= kept.checks.size or kept.checks[at].is_undone
     check.state = :unchecked
   }
+
+  @lift(@unlifted)
+  if kept.accepted_sends != @accepted_sends { @save_accepted() }
+}
+
+pub fn Model.set(edit self, at: Int, value: Int) {
+  if @items[at].value == value { return }
+  @change_count += 1
+  @items[at].changes.push(@change_count)
+  @items[at].value = value
+  @items[at].is_edited = true
+}
+
+pub fn Model.send(edit self) {
+  @sends.push(@items)
+  @is_sending = true
+  @unlifted = @within(0).filter(at => @is_active(at))
+}
+
+pub fn Model.save_accepted(edit self) {
+  accepted = @as_sent(@accepted_sends.last() else panic("a send was accepted"))
+  for at, sent in accepted.items {
+    if not accepted.exists(at) { continue }
+    edit item = @items[at]
+    item.saved_value = sent.value
+    item.saved_children = sent.children
+    item.saved_is_on = sent.is_on
+    item.is_edited = item.changes != sent.changes
+  }
+}
+
+pub fn Model.as_sent(self, send: Int) -> Model { Model { items: @sends[send] } }
+
+pub fn Model.lift(edit self, lifted: [Int]) {
+  @unlifted.retain(at => not lifted.has(at))
+  @complaints.retain(complaint => not lifted.has(complaint.item))
+}
+
+// Writes out all that's in an item, active or not.
+pub fn Model.contents(self, top: Int) -> List<(Int, Bool, Int)> {
+  @within(top).map(at => (at, @items[at].is_on, @items[at].value))
 }
 
 pub fn Model.is_dirty(self, at: Int) -> Bool {
