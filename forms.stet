@@ -76,6 +76,8 @@ pub type Form<Value: Owned + Copy + Equal, Rule: Owned + Copy + Equal, Error: Ow
   claim every pub method { @frees_no_handle(old self) }
   // Only an undo or a redo brings a part back.
   claim every pub method except [restore] { @revives_no_part(old self) }
+  // No other call starts, ends or brings back a send, or forgets an acceptance.
+  claim every pub method except [send, accept, reject] { @sends.has_receipts_of(old @sends) }
 
 pub fn Form.new() -> Form<Value, Rule, Error> {
   Form { tree: Tree.new(), checks: Map(), sends: Sends.new() }
@@ -344,7 +346,13 @@ pub fn Form.reset_fields(edit self, handle: any Handle) fails Refusal {
 // What the server has can't be recalled, so a send that's out stays out, and the latest acceptance
 // comes again if the copy is from before it. Every objection is lifted.
 pub fn Form.restore(edit self, take kept: Form<Value, Rule, Error>) {
-  claim @tree.has_parts_of(kept.tree)
+  claim if old @sends.last_accepted is some(receipt) and kept.sends.is_before_acceptance(receipt) {
+    @tree.has_taken_saved_state(kept.tree, receipt.tree())
+  } else {
+    @tree.has_parts_of(kept.tree)
+  }
+
+  claim not @has_objections()
   claim @has_checks_of(kept) and @is_unchecked()
 
   // The copy doesn't know which handles and ticket numbers have been given out since it was made.
@@ -530,6 +538,13 @@ pub fn Form.obstacles(self, handle: any Handle) -> List<Obstacle<Rule, Error>> {
 }
 
 fn Form.own_obstacles(self, part: Part) -> List<Obstacle<Rule, Error>> {
+  claim every obstacle in result { obstacle.part == part and @has_obstacle(obstacle) }
+  claim if @tree.is_active(part) and @checks.get(part) is some(own) {
+    every check in own { check.is_listed(result, part, @tree) }
+  }
+
+  claim @lists_objections(result, part)
+
   var found = @unpassed_checks(part)
   found.append(@sends.standing(@tree, part)
     .map(objection => Obstacle { part, rule: objection.rule, reason: :failed(objection.error) }))
@@ -609,7 +624,7 @@ pub fn Form.cancel(edit self, ticket: Ticket<Value, Rule>) -> ignorable Bool {
 
 // Whether every active check has passed on the values as they are now, and no objection stands.
 pub fn Form.can_submit(self) -> Bool {
-  claim result == @has_passed()
+  claim result == @is_ready()
 
   @checks.all(
     (owner, owned) => not @tree.is_active(owner) or owned.all(check => check.reason(@tree) is none)
@@ -622,11 +637,7 @@ pub fn Form.submit<Value, Rule, Error, Result, E>(
   self,
   build: fn(Values<Value>) -> Result fails E,
 ) -> Submission<Result, Rule, Error> fails E {
-  claim if @has_passed() {
-    fails or result is :ready(_)
-  } else {
-    succeeds and result is :blocked(_)
-  }
+  claim if @is_ready() { fails or result is :ready(_) } else { succeeds and result is :blocked(_) }
 
   claim if succeeds and result is :blocked(obstacles) {
     not obstacles.is_empty() and @lists_obstacles(obstacles, :group(root))
@@ -637,6 +648,13 @@ pub fn Form.submit<Value, Rule, Error, Result, E>(
     if @tree.is_active(owner) { @tree.is_within(owner, :group(root)) }
   } by {
     tree.nests(@tree, owner, owner)
+  }
+
+  // Nor is any objection.
+  prove every part: Part {
+    if @tree.has(part) { @tree.is_within(part, :group(root)) }
+  } by {
+    tree.nests(@tree, part, part)
   }
 
   if not @can_submit() { return :blocked(@obstacles(root)) }
@@ -650,6 +668,23 @@ pub fn Form.send<Value, Rule, Error, Result: Owned, E>(
   edit self,
   build: fn(Values<Value>) -> Result fails E,
 ) -> Dispatch<Result, Value, Rule, Error> fails E {
+  claim if (old self).is_sending() {
+    succeeds and result is :busy
+  } else if (old self).is_ready() {
+    fails or result is :sent(_, _)
+  } else {
+    succeeds
+      and result is :blocked(obstacles)
+      and (old self).lists_obstacles(obstacles, :group(root))
+  }
+
+  claim identical(self, Form { ..old self, sends: @sends })
+  claim if succeeds and result is :sent(_, receipt) {
+    @sends.has_started(old @sends, receipt) and identical(receipt.tree(), @tree)
+  } else {
+    identical(self, old self)
+  }
+
   if @is_sending() { return :busy }
   match take @submit(build) {
     :ready(built) => :sent(built, @sends.start(@tree))
@@ -663,6 +698,11 @@ pub fn Form.is_sending(self) -> Bool { @sends.is_out }
 // Ends a send, and takes the form as it was then for the saved state. If the receipt isn't the one
 // that's out, this changes nothing and returns false.
 pub fn Form.accept(edit self, receipt: Receipt<Value>) -> ignorable Bool {
+  claim result == (old @sends).is_waiting_for(receipt)
+  claim if result { not @is_sending() } else { identical(self, old self) }
+  claim if result { @tree.has_taken_saved_state(old @tree, receipt.tree()) }
+  claim @keeps_results(old self, (_, _) => false)
+
   if not @sends.is_waiting_for(receipt) { return false }
   @sends.accept()
   @tree.save_as(receipt.tree())
@@ -677,6 +717,10 @@ pub fn Form.reject(
   receipt: Receipt<Value>,
   objections: [Objection<Rule, Error>] = [],
 ) -> ignorable Bool {
+  claim result == (old @sends).is_waiting_for(receipt)
+  claim if result { not @is_sending() } else { identical(self, old self) }
+  claim identical(self, Form { ..old self, sends: @sends })
+
   if not @sends.is_waiting_for(receipt) { return false }
   @sends.reject(objections)
   true

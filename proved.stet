@@ -1,6 +1,8 @@
 // Laws about several calls. This file is only here for its proofs, and users can't import it.
 
-import ./forms { Field, Form, Group, Outcome, Part, Rows, Source, Submission, Ticket, Verdict }
+import ./forms {
+  Field, Form, Group, Objection, Outcome, Part, Receipt, Rows, Source, Submission, Ticket, Verdict,
+}
 
 pub type AnyForm = Form<Text, Int, Int>
 
@@ -28,6 +30,9 @@ pub type Step<Value: Owned + Copy + Equal> =
   // Holds a position among the copies. The laws let those be any forms, so they cover a copy that's
   // made at any time, even partway through the steps.
   | restore(Int)
+  | send
+  | accept(Receipt<Value>)
+  | reject(Receipt<Value>, List<Objection<Int, Int>>)
 
 // Returns the part that the step added, if it added one.
 fn apply<Value: Owned + Copy + Equal>(
@@ -59,6 +64,9 @@ fn apply<Value: Owned + Copy + Equal>(
     :settle(ticket, verdict) => form.settle(ticket, verdict)
     :cancel(ticket) => form.cancel(ticket)
     :restore(at) => if copies.get(at) is some(kept) { form.restore(kept) }
+    :send => _ = form.send(_ => 0)
+    :accept(receipt) => form.accept(receipt)
+    :reject(receipt, objections) => form.reject(receipt, objections)
   }
 
   none
@@ -263,9 +271,10 @@ pub fn settle_after_move(
   form.settle(ticket, verdict)
 }
 
-// A result is only built once every active check has passed, and from no inactive field.
+// A result is only built once every active check has passed and no objection stands, and from no
+// inactive field.
 pub fn submit_one_field(form: AnyForm, field: Field) -> Submission<Text?, Int, Int> {
-  claim (result is :ready(_)) == form.has_passed()
+  claim (result is :ready(_)) == (form.has_passed() and not form.has_objections())
   claim if result is :ready(value) { value == active_value(form, field) }
 
   form.submit(values => values.get(field))

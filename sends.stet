@@ -1,5 +1,6 @@
 // What a form has sent, and what the server has said of it.
 
+import ./checks { Obstacle }
 import ./parts { Part }
 import ./receipts { Receipt }
 import ./tree { Tree }
@@ -73,5 +74,29 @@ pub fn Sends.standing(self, tree: Tree<Value>, part: Part) -> [Objection<Rule, E
 }
 
 pub fn Sends.has_standing(self, tree: Tree<Value>) -> Bool {
+  claim result == any part: Part { not @standing(tree, part).is_empty() }
+
   @objections.any((part, raised) => not raised.is_empty() and not @standing(tree, part).is_empty())
+}
+
+pub spec fn Objection.is_shown_by(self, obstacle: Obstacle<Rule, Error>) -> Bool {
+  identical(obstacle.rule, @rule) and obstacle.reason is :failed(error) and identical(error, @error)
+}
+
+// Whether nothing has been sent or answered in between.
+pub spec fn Sends.has_receipts_of(self, earlier: Sends<Value, Rule, Error>) -> Bool {
+  @is_out == earlier.is_out
+    and identical(@latest, earlier.latest)
+    and identical(@last_accepted, earlier.last_accepted)
+}
+
+// Whether this receipt is the one that's out, and has a new number.
+pub spec fn Sends.has_started(
+  self,
+  earlier: Sends<Value, Rule, Error>,
+  receipt: Receipt<Value>,
+) -> Bool {
+  @is_out
+    and identical(@latest, some(receipt))
+    and if earlier.latest is some(before) { receipt.number > before.number }
 }

@@ -129,6 +129,16 @@ pub spec fn Form.has_passed(self) -> Bool {
   }
 }
 
+pub spec fn Form.objections_to(self, part: Part) -> [Objection<Rule, Error>] {
+  @sends.standing(@tree, part)
+}
+
+pub spec fn Form.has_objections(self) -> Bool {
+  any part: Part { not @objections_to(part).is_empty() }
+}
+
+pub spec fn Form.is_ready(self) -> Bool { @has_passed() and not @has_objections() }
+
 pub spec fn Form.is_within(self, part: Part, top: Part) -> Bool { @tree.is_within(part, top) }
 
 pub spec fn Form.is_in_list_of(self, part: Part, row: Group) -> Bool {
@@ -139,8 +149,13 @@ pub spec fn Form.is_active_in(self, part: Part, top: Part) -> Bool {
   @tree.is_active(part) and @tree.is_within(part, top)
 }
 
-// Whether the obstacle is the rule and the standing of one of its part's active checks.
+// Whether the obstacle is the rule and the standing of one of its part's active checks, or is one
+// of its objections.
 pub spec fn Form.has_obstacle(self, obstacle: Obstacle<Rule, Error>) -> Bool {
+  if any objection in @objections_to(obstacle.part) { objection.is_shown_by(obstacle) } {
+    return true
+  }
+
   @tree.is_active(obstacle.part)
     and @checks.get(obstacle.part) is some(owned)
     and any check in owned {
@@ -149,12 +164,20 @@ pub spec fn Form.has_obstacle(self, obstacle: Obstacle<Rule, Error>) -> Bool {
 }
 
 pub spec fn Form.has_error(self, part: Part, error: Error) -> Bool {
+  if any objection in @objections_to(part) { identical(objection.error, error) } { return true }
   @tree.is_active(part)
     and @checks.get(part) is some(owned)
     and any check in owned { check.stands(@tree, :failed(error)) }
 }
 
-// Whether a list has each active check within the top that hasn't passed, and nothing else.
+pub spec fn Form.lists_objections(self, listed: [Obstacle<Rule, Error>], part: Part) -> Bool {
+  every objection in @objections_to(part) {
+    any obstacle in listed { obstacle.part == part and objection.is_shown_by(obstacle) }
+  }
+}
+
+// Whether a list has each active check within the top that hasn't passed, each objection there, and
+// nothing else.
 pub spec fn Form.lists_obstacles(self, listed: [Obstacle<Rule, Error>], top: Part) -> Bool {
   (every obstacle in listed {
     @tree.is_within(obstacle.part, top) and @has_obstacle(obstacle)
@@ -163,6 +186,9 @@ pub spec fn Form.lists_obstacles(self, listed: [Obstacle<Rule, Error>], top: Par
       if @is_active_in(owner, top) {
         every check in owned { check.is_listed(listed, owner, @tree) }
       }
+    }
+    and every part: Part {
+      if @is_within(part, top) { @lists_objections(listed, part) }
     }
 }
 

@@ -103,12 +103,58 @@ fn Node.mark_saved(edit self) {
 
 // Each part that the sent tree has takes its saved state from how it was there.
 pub fn Tree.save_as(edit self, sent: Tree<Value>) {
+  claim every aspect: Aspect { not @has_touched(old self, aspect) }
+  claim @has_taken_saved_state(old self, sent)
+
   for part, edit node in @nodes {
+    invariant every other: Part { @nodes.has(other) == (old @nodes).has(other) }
+    invariant every other, done in @nodes { done.is_undisturbed((old @nodes)[other]) }
+    invariant every other, done in @nodes {
+      if not _rest.has(other) and sent.nodes.get(other) is some(then) {
+        done.has_taken_saved_state((old @nodes)[other], then)
+      } else {
+        identical(done, (old @nodes)[other])
+      }
+    }
+
     if sent.nodes.get(part) is some(was) { node.save_as(was) }
   }
 }
 
+// Whether each part that was sent has that for its saved state, and all else is as it was.
+pub spec fn Tree.has_taken_saved_state(self, earlier: Tree<Value>, sent: Tree<Value>) -> Bool {
+  (every part: Part { @nodes.has(part) == earlier.nodes.has(part) })
+    and every part, node in @nodes {
+      earlier.nodes.get(part) is some(was)
+        and if sent.nodes.get(part) is some(then) {
+          node.has_taken_saved_state(was, then)
+        } else {
+          identical(node, was)
+        }
+    }
+}
+
+spec fn Node.has_taken_saved_state(self, was: Node<Value>, sent: Node<Value>) -> Bool {
+  @is_undisturbed(was)
+    and @name == was.name
+    and @is_visited == was.is_visited
+    and @is_saved_as(sent)
+}
+
+// Whether the saved state is what was sent, and a field that holds anything else is edited.
+spec fn Node.is_saved_as(self, sent: Node<Value>) -> Bool {
+  opaque
+  @saved_is_enabled == sent.is_enabled and match (@content, sent.content) {
+    (:field(now), :field(then)) =>
+      identical(now.saved_value, then.value) and (now.is_edited or is_same(now.value, then.value))
+    (:rows(now), :rows(then)) => identical(now.saved_order, then.order)
+    else => true
+  }
+}
+
 fn Node.save_as(edit self, sent: Node<Value>) {
+  claim @has_taken_saved_state(old self, sent)
+
   @saved_is_enabled = sent.is_enabled
 
   // No two changes have the same time. An undo can make this one earlier than it was at the send.
