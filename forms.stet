@@ -700,12 +700,15 @@ pub fn Form.is_sending(self) -> Bool { @sends.is_out }
 pub fn Form.accept(edit self, receipt: Receipt<Value>) -> ignorable Bool {
   claim result == (old @sends).is_waiting_for(receipt)
   claim if result { not @is_sending() } else { identical(self, old self) }
-  claim if result { @tree.has_taken_saved_state(old @tree, receipt.tree()) }
+  claim if result {
+    old @sends.latest is some(sent) and @tree.has_taken_saved_state(old @tree, sent.tree())
+  }
+
   claim @keeps_results(old self, (_, _) => false)
 
   if not @sends.is_waiting_for(receipt) { return false }
-  @sends.accept()
-  @tree.save_as(receipt.tree())
+  accepted = @sends.accept()
+  @tree.save_as(accepted.tree())
   true
 }
 

@@ -13,7 +13,7 @@ pub data Objection<Rule: Owned + Copy + Equal, Error: Owned + Copy> {
 }
 
 pub type Sends<Value: Owned + Copy + Equal, Rule: Owned + Copy + Equal, Error: Owned + Copy> {
-  latest: Receipt<Value>? = none,
+  pub readonly latest: Receipt<Value>? = none,
   // Whether the latest send has yet to be answered.
   pub readonly is_out: Bool = false,
   pub readonly last_accepted: Receipt<Value>? = none,
@@ -37,10 +37,12 @@ pub fn Sends.is_waiting_for(self, receipt: Receipt<Value>) -> Bool {
   @is_out and @latest is some(latest) and latest == receipt
 }
 
-pub fn Sends.accept(edit self) {
+// Returns the form's own receipt. Another form's may equal it, and yet have other times.
+pub fn Sends.accept(edit self) -> Receipt<Value> {
   @is_out = false
   @last_accepted = @latest
   @lift_all()
+  @latest else panic("only a send that's out is accepted")
 }
 
 // Whether neither this send nor a later one has been accepted.

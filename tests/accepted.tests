@@ -132,3 +132,13 @@ test "a copy that was edited separately doesn't pass for what was accepted" {
   form.restore(draft)
   expect form.is_dirty(volts)
 }
+
+test "a twin form's receipt is taken, and accepts this form's own send" {
+  var form = Meter.new()
+  volts = form.add_field(root, "volts", 1.0)
+  var twin = copy form
+  twin.set(volts, 3.0)
+  twin.set(volts, 1.0)
+  _ = send(edit form)
+  expect form.accept(send(edit twin)) and not form.is_edited(volts)
+}
