@@ -76,6 +76,8 @@ pub type Form<Value: Owned + Copy + Equal, Rule: Owned + Copy + Equal, Error: Ow
   claim every pub method { @frees_no_handle(old self) }
   // Only an undo or a redo brings a part back.
   claim every pub method except [restore] { @revives_no_part(old self) }
+  // The tree's times show every change since the send that the objections are about.
+  claim objections_in_step(@sends, @tree)
   // No other call starts, ends or brings back a send, or forgets an acceptance.
   claim every pub method except [send, accept, reject] { @sends.has_receipts_of(old @sends) }
 

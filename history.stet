@@ -21,7 +21,30 @@ pub fn Tree.was_reordered_since(self, rows: Rows, time: Int) -> Bool {
 
 // Whether the part has been switched or removed after this time, or anything in it has changed.
 pub fn Tree.was_disturbed_since(self, top: Part, time: Int) -> Bool {
+  claim result == (@was_switched_since(top, time) or not @is_quiet_since(top, time))
+
   @was_switched_since(top, time) or @subtree(top).any(part => @nodes[part].touched_at() > time)
+}
+
+pub spec fn Tree.is_quiet_since(self, top: Part, time: Int) -> Bool {
+  opaque
+  every part, node in @nodes {
+    if @is_within(part, top) { node.touched_at() <= time }
+  }
+}
+
+// Whether the top has just the parts in it that it had, with the same values, switches and order.
+pub spec fn Tree.is_unchanged_in(self, earlier: Tree<Value>, top: Part) -> Bool {
+  opaque
+  (every part: Part { @is_within(part, top) == earlier.is_within(part, top) })
+    and every part, node in @nodes {
+      if @is_within(part, top) {
+        earlier.nodes.get(part) is some(was)
+          and node.is_enabled == was.is_enabled
+          and node.has_content_of(was)
+          and node.has_order_of(was)
+      }
+    }
 }
 
 fn Node.touched_at(self) -> Int { max(@switched_at, max(@changed_at, @reordered_at())) }
@@ -165,6 +188,69 @@ pub proof fn layout_changes_show<Value: Owned + Copy + Equal>(
           identical(later.rows(rows), earlier.rows(rows))
         }
     }
+  }
+}
+
+// Nor is a change anywhere inside a part.
+pub proof fn inner_changes_show<Value: Owned + Copy + Equal>(
+  earlier: Tree<Value>,
+  later: Tree<Value>,
+  top: Part,
+) {
+  require later.follows(earlier), later.has(top), later.is_quiet_since(top, earlier.clock)
+
+  claim later.is_unchanged_in(earlier, top)
+
+  prove every part: Part {
+    if earlier.is_within(part, top) { later.is_within(part, top) }
+  } by {
+    removal_shows(earlier, later, top, part)
+  }
+}
+
+proof fn removal_shows<Value: Owned + Copy + Equal>(
+  earlier: Tree<Value>,
+  later: Tree<Value>,
+  top: Part,
+  part: Part,
+) {
+  require later.follows(earlier), later.has(top), later.is_quiet_since(top, earlier.clock)
+  require earlier.is_within(part, top)
+  decreases earlier.depth(part)
+
+  claim later.is_within(part, top)
+
+  parent_holds(earlier, part)
+  if part != top and earlier.parent(part) is some(outer) {
+    child_is_within(earlier, outer, part)
+    removal_shows(earlier, later, top, outer)
+    prove later.nodes[outer].has_content_of(earlier.nodes[outer])
+      and later.nodes[outer].has_order_of(earlier.nodes[outer])
+    child_is_within(later, outer, part)
+  }
+}
+
+pub proof fn follows_on<Value: Owned + Copy + Equal>(
+  first: Tree<Value>,
+  second: Tree<Value>,
+  third: Tree<Value>,
+) {
+  require second.follows(first), third.follows(second)
+
+  claim third.follows(first)
+
+  prove every part, node in third.nodes {
+    if first.nodes.get(part) is some(was) { second.has(part) and node.follows(was, first.clock) }
+  }
+
+  prove every _, was in first.nodes {
+    if was.content is :group(members) {
+      every _, member in members { was.holds(member) and first.has(member) }
+    }
+  }
+
+  prove every part, node in third.nodes {
+    if first.nodes.get(part) is some(was) { third.keeps_names(node, was) }
   }
 }
 

@@ -25,6 +25,8 @@ pub type Sends<Value: Owned + Copy + Equal, Rule: Owned + Copy + Equal, Error: O
 pub fn Sends.new() -> Sends<Value, Rule, Error> { Sends {} }
 
 pub fn Sends.start(edit self, tree: Tree<Value>) -> Receipt<Value> {
+  claim @is_in_step(tree)
+
   receipt = receipts.of_tree(tree, (@latest?.number else 0) + 1)
   @latest = receipt
   @is_out = true
@@ -101,4 +103,12 @@ pub spec fn Sends.has_started(
   @is_out
     and identical(@latest, some(receipt))
     and if earlier.latest is some(before) { receipt.number > before.number }
+}
+
+// Whether each part that can have an objection was active at the send, and the tree is a later
+// state of the one that was sent.
+pub spec fn Sends.is_in_step(self, tree: Tree<Value>) -> Bool {
+  every part, _ in @objections {
+    @latest is some(receipt) and receipt.tree().is_active(part) and tree.follows(receipt.tree())
+  }
 }

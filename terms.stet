@@ -13,6 +13,14 @@ spec fn all_in_step<Value: Owned + Copy + Equal, Rule: Owned + Copy + Equal, Err
   }
 }
 
+spec fn objections_in_step<Value: Owned + Copy + Equal, Rule: Owned + Copy + Equal, Error: Owned + Copy>(
+  sent: Sends<Value, Rule, Error>,
+  at: Tree<Value>,
+) -> Bool {
+  opaque
+  sent.is_in_step(at)
+}
+
 internal spec fn Form.checks_on(self, owner: Part) -> [Check<Value, Rule, Error>] {
   if @checks.get(owner) is some(owned) { owned } else { [] }
 }
@@ -130,7 +138,17 @@ pub spec fn Form.has_passed(self) -> Bool {
 }
 
 pub spec fn Form.objections_to(self, part: Part) -> [Objection<Rule, Error>] {
+  // An objection never shows on a part that's inactive, or has changed since it was sent.
+  claim if not result.is_empty() { @tree.is_active(part) and @is_as_sent(part) } by {
+    objected_part_is_as_sent(self, part)
+  }
+
   @sends.standing(@tree, part)
+}
+
+pub spec fn Form.is_as_sent(self, part: Part) -> Bool {
+  opaque
+  @sends.latest is some(receipt) and @tree.is_unchanged_in(receipt.tree(), part)
 }
 
 pub spec fn Form.has_objections(self) -> Bool {

@@ -80,3 +80,34 @@ proof fn rows_read_no_order<Value: Owned + Copy + Equal, Rule: Owned + Copy + Eq
     }
   }
 }
+
+proof fn keep_objections_in_step<Value: Owned + Copy + Equal, Rule: Owned + Copy + Equal, Error: Owned + Copy>(
+  sent: Sends<Value, Rule, Error>,
+  earlier: Tree<Value>,
+  later: Tree<Value>,
+) {
+  require later.follows(earlier), objections_in_step(sent, earlier)
+
+  about later.follows(earlier), objections_in_step(sent, later)
+
+  claim objections_in_step(sent, later)
+
+  if sent.latest is some(receipt) and earlier.follows(receipt.tree()) {
+    tree.follows_on(receipt.tree(), earlier, later)
+  }
+}
+
+proof fn objected_part_is_as_sent<Value: Owned + Copy + Equal, Rule: Owned + Copy + Equal, Error: Owned + Copy>(
+  form: Form<Value, Rule, Error>,
+  part: Part,
+) {
+  claim if not form.sends.standing(form.tree, part).is_empty() {
+    form.tree.is_active(part) and form.is_as_sent(part)
+  }
+
+  if not form.sends.standing(form.tree, part).is_empty() and form.sends.latest is some(receipt) {
+    prove receipt.tree().is_active(part) and form.tree.follows(receipt.tree())
+    tree.layout_changes_show(receipt.tree(), form.tree, receipt.tree().clock)
+    tree.inner_changes_show(receipt.tree(), form.tree, part)
+  }
+}
