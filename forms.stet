@@ -80,6 +80,13 @@ pub type Form<Value: Owned + Copy + Equal, Rule: Owned + Copy + Equal, Error: Ow
   claim objections_in_step(@sends, @tree)
   // No other call starts, ends or brings back a send, or forgets an acceptance.
   claim every pub method except [send, accept, reject] { @sends.has_receipts_of(old @sends) }
+  // No new part can be mistaken for one that was sent.
+  claim if @sends.latest is some(receipt) { receipt.tree().clock <= @tree.clock }
+  claim if @sends.last_accepted is some(receipt) { receipt.tree().clock <= @tree.clock }
+  // What was accepted stays the saved state until something is saved, or a copy is restored.
+  claim every pub method except [mark_saved, restore] {
+    if (old self).is_saved_as_accepted() { @is_saved_as_accepted() }
+  }
 
 pub fn Form.new() -> Form<Value, Rule, Error> {
   Form { tree: Tree.new(), checks: Map(), sends: Sends.new() }
@@ -304,7 +311,13 @@ pub fn Form.is_visited(self, handle: any Handle) -> Bool { @tree.is_visited(hand
 pub fn Form.is_edited(self, handle: any Handle) -> Bool { @tree.is_edited(handle.part()) }
 
 // Whether any value, switch or list of rows differs from what was saved.
-pub fn Form.is_dirty(self, handle: any Handle) -> Bool { @tree.is_dirty(handle.part()) }
+pub fn Form.is_dirty(self, handle: any Handle) -> Bool {
+  claim if @is_saved_as_accepted() and @sends.last_accepted is some(receipt) {
+    if @tree.differs_at(receipt.tree(), handle.part()) { result }
+  }
+
+  @tree.is_dirty(handle.part())
+}
 
 // Takes things as they are for the saved state, so that nothing is dirty or edited. Call it after
 // saving, and after laying out a form that starts with rows or with a section switched off.
@@ -354,6 +367,7 @@ pub fn Form.restore(edit self, take kept: Form<Value, Rule, Error>) {
     @tree.has_parts_of(kept.tree)
   }
 
+  claim if (old self).has_no_later_save_in(kept) { @is_saved_as_accepted() }
   claim not @has_objections()
   claim @has_checks_of(kept) and @is_unchecked()
 
@@ -706,6 +720,7 @@ pub fn Form.accept(edit self, receipt: Receipt<Value>) -> ignorable Bool {
     old @sends.latest is some(sent) and @tree.has_taken_saved_state(old @tree, sent.tree())
   }
 
+  claim if result { @is_saved_as_accepted() }
   claim @keeps_results(old self, (_, _) => false)
 
   if not @sends.is_waiting_for(receipt) { return false }

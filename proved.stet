@@ -44,6 +44,9 @@ fn apply<Value: Owned + Copy + Equal>(
   claim if (old form).is_unchecked() and step is not :validate(_) { form.is_unchecked() }
   claim form.frees_no_handle(old form) and only_revives_from(form, old form, copies)
   claim if succeeds and result is some(added) { not (old form).has_spent(added) }
+  claim form.revives_no_receipt(old form)
+  claim if (old form).is_sending() and step is not :accept(_) | :reject(_, _) { form.is_sending() }
+  claim if step is not :accept(_) | :mark_saved(_) { keeps_acceptance(form, old form, copies) }
 
   match step {
     :add_field(parent, name, value, rules) =>
@@ -80,6 +83,9 @@ fn apply_all<Value: Owned + Copy + Equal>(
   claim form.revives_no_ticket(old form)
   claim if (old form).is_unchecked() and never_validates(steps) { form.is_unchecked() }
   claim form.frees_no_handle(old form) and only_revives_from(form, old form, copies)
+  claim form.revives_no_receipt(old form)
+  claim if (old form).is_sending() and never_answers(steps) { form.is_sending() }
+  claim if never_saves(steps) { keeps_acceptance(form, old form, copies) }
 
   for step in steps {
     apply(edit form, step, copies) catch _ {}
@@ -88,6 +94,27 @@ fn apply_all<Value: Owned + Copy + Equal>(
 
 spec fn never_validates<Value: Owned + Copy + Equal>(steps: [Step<Value>]) -> Bool {
   every step in steps { step is not :validate(_) }
+}
+
+spec fn never_answers<Value: Owned + Copy + Equal>(steps: [Step<Value>]) -> Bool {
+  every step in steps { step is not :accept(_) | :reject(_, _) }
+}
+
+spec fn never_saves<Value: Owned + Copy + Equal>(steps: [Step<Value>]) -> Bool {
+  every step in steps { step is not :accept(_) | :mark_saved(_) }
+}
+
+// Whether what was accepted is still the saved state, unless one of the copies was saved after it.
+spec fn keeps_acceptance<Value: Owned + Copy + Equal>(
+  form: Form<Value, Int, Int>,
+  earlier: Form<Value, Int, Int>,
+  copies: [Form<Value, Int, Int>],
+) -> Bool {
+  identical(form.last_accepted(), earlier.last_accepted())
+    and if earlier.is_saved_as_accepted()
+        and every kept in copies { earlier.has_no_later_save_in(kept) } {
+          form.is_saved_as_accepted()
+        }
 }
 
 // Whether each spent handle that finds a part found it before, or finds it in one of the copies.
@@ -299,6 +326,55 @@ pub fn submit_without(
 
   form.set_enabled(section, false)
   form.submit(values => (values.get(field), values.rows(rows)))
+}
+
+// Two sends are never out at once. Until the first is answered, another is busy, whatever is
+// undone.
+pub fn second_send_is_busy(edit form: AnyForm, steps: [Step<Text>], copies: [AnyForm]) -> Bool {
+  claim if never_answers(steps) { result }
+
+  if form.send(_ => 0) is not :sent(_, _) { return true }
+  apply_all(edit form, steps, copies)
+  form.send(_ => 0) is :busy
+}
+
+// A receipt is only answered once, so it can't end a later send.
+pub fn second_answer_is_ignored(
+  edit form: AnyForm,
+  receipt: Receipt<Text>,
+  is_accepted: Bool,
+  steps: [Step<Text>],
+  copies: [AnyForm],
+) -> Bool {
+  claim result
+
+  was_taken = if is_accepted { form.accept(receipt) } else { form.reject(receipt) }
+  if not was_taken { return true }
+  apply_all(edit form, steps, copies)
+  not form.accept(receipt) and not form.reject(receipt)
+}
+
+// After an acceptance, whatever differs from what was sent is dirty until it's saved again.
+pub fn unsent_change_is_dirty(
+  edit form: AnyForm,
+  steps: [Step<Text>],
+  later_steps: [Step<Text>],
+  copies: [AnyForm],
+  part: Part,
+) -> ProofOnly<Bool> {
+  claim result
+
+  spec sent = form
+  :sent(_, receipt) = form.send(_ => 0) else return proof_only(true)
+  apply_all(edit form, steps, copies)
+  if not form.accept(receipt) { return proof_only(true) }
+  prove identical(form.last_accepted(), some(receipt)) and form.is_saved_as_accepted()
+  spec is_never_saved = never_saves(later_steps)
+    and every kept in copies { form.has_no_later_save_in(kept) }
+  apply_all(edit form, later_steps, copies)
+
+  is_dirty = form.is_dirty(part)
+  proof_only(if is_never_saved and form.differs_at(sent, part) { is_dirty })
 }
 
 // This is here so that the claims on saving and resetting are proved for floats too, where a NaN

@@ -112,3 +112,12 @@ pub spec fn Sends.is_in_step(self, tree: Tree<Value>) -> Bool {
     @latest is some(receipt) and receipt.tree().is_active(part) and tree.follows(receipt.tree())
   }
 }
+
+// Whether the latest receipt is a newer one, or else is the same one and hasn't gone out again.
+pub spec fn Sends.follows(self, earlier: Sends<Value, Rule, Error>) -> Bool {
+  if earlier.latest is some(before) {
+    @latest is some(now)
+      and (now.number > before.number
+        or (identical(now, before) and (earlier.is_out or not @is_out)))
+  }
+}

@@ -155,6 +155,32 @@ pub spec fn Form.has_objections(self) -> Bool {
   any part: Part { not @objections_to(part).is_empty() }
 }
 
+pub spec fn Form.is_saved_as_accepted(self) -> Bool {
+  if @sends.last_accepted is some(receipt) { saved_as(@tree, receipt.tree()) }
+}
+
+spec fn saved_as<Value: Owned + Copy + Equal>(now: Tree<Value>, sent: Tree<Value>) -> Bool {
+  opaque
+  now.is_saved_as(sent)
+}
+
+// Whether a copy is from before the latest acceptance, or still has that for its saved state.
+pub spec fn Form.has_no_later_save_in(self, kept: Form<Value, Rule, Error>) -> Bool {
+  if @sends.last_accepted is some(receipt) {
+    kept.sends.is_before_acceptance(receipt) or saved_as(kept.tree, receipt.tree())
+  }
+}
+
+pub spec fn Form.last_accepted(self) -> Receipt<Value>? { @sends.last_accepted }
+
+pub spec fn Form.differs_at(self, other: Form<Value, Rule, Error>, part: Part) -> Bool {
+  @tree.differs_at(other.tree, part)
+}
+
+pub spec fn Form.revives_no_receipt(self, earlier: Form<Value, Rule, Error>) -> Bool {
+  @sends.follows(earlier.sends)
+}
+
 pub spec fn Form.is_ready(self) -> Bool { @has_passed() and not @has_objections() }
 
 pub spec fn Form.is_within(self, part: Part, top: Part) -> Bool { @tree.is_within(part, top) }

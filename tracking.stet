@@ -145,8 +145,7 @@ spec fn Node.has_taken_saved_state(self, was: Node<Value>, sent: Node<Value>) ->
 spec fn Node.is_saved_as(self, sent: Node<Value>) -> Bool {
   opaque
   @saved_is_enabled == sent.is_enabled and match (@content, sent.content) {
-    (:field(now), :field(then)) =>
-      identical(now.saved_value, then.value) and (now.is_edited or is_same(now.value, then.value))
+    (:field(now), :field(then)) => identical(now.saved_value, then.value) and now.hides_no_edit()
     (:rows(now), :rows(then)) => identical(now.saved_order, then.order)
     else => true
   }
@@ -189,6 +188,7 @@ pub fn Tree.reset_fields(edit self, top: Part) fails Refusal {
       )
     }
 
+    invariant every other, node in @nodes { node.keeps_saved_state((old @nodes)[other]) }
     invariant every field: Field {
       if @is_edited_in(field, top) { (old self).is_edited_in(field, top) }
     }
@@ -218,4 +218,54 @@ spec fn Node.is_reset_of(self, was: Node<Value>, time: Int, had_edit: Bool) -> B
     } else {
       @changed_at == was.changed_at and identical(@content, was.content)
     }
+}
+
+// Whether each part that was sent, and is still here, has what was sent for its saved state.
+pub spec fn Tree.is_saved_as(self, sent: Tree<Value>) -> Bool {
+  opaque
+  sent.clock <= @clock and every part, node in @nodes {
+    if sent.nodes.get(part) is some(then) { node.is_saved_as(then) }
+  }
+}
+
+// Whether no saved state has changed, and no field has left its saved value without being edited.
+pub spec fn Tree.keeps_saved_state(self, earlier: Tree<Value>) -> Bool {
+  opaque
+  every part, node in @nodes {
+    if earlier.nodes.get(part) is some(was) { node.keeps_saved_state(was) }
+  }
+}
+
+spec fn Node.keeps_saved_state(self, was: Node<Value>) -> Bool {
+  @saved_is_enabled == was.saved_is_enabled and match (@content, was.content) {
+    (:field(now), :field(before)) => identical(now.saved_value, before.saved_value)
+      and if before.hides_no_edit() { now.hides_no_edit() }
+    (:group(_), :group(_)) => true
+    (:rows(now), :rows(before)) => identical(now.saved_order, before.saved_order)
+    else => false
+  }
+}
+
+spec fn Entry.hides_no_edit(self) -> Bool { @is_edited or is_same(@value, @saved_value) }
+
+pub proof fn stays_saved_as<Value: Owned + Copy + Equal>(
+  sent: Tree<Value>,
+  earlier: Tree<Value>,
+  later: Tree<Value>,
+) {
+  require earlier.is_saved_as(sent), later.follows(earlier), later.keeps_saved_state(earlier)
+
+  claim later.is_saved_as(sent)
+}
+
+// Whether both trees have the part, but with a different value, switch or list of rows.
+pub spec fn Tree.differs_at(self, other: Tree<Value>, part: Part) -> Bool {
+  @has(part)
+    and other.has(part)
+    and (@is_enabled(part) != other.is_enabled(part)
+      or match (@nodes[part].content, other.nodes[part].content) {
+        (:field(ours), :field(theirs)) => not is_same(ours.value, theirs.value)
+        (:rows(ours), :rows(theirs)) => ours.order != theirs.order
+        else => false
+      })
 }

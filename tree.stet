@@ -21,6 +21,7 @@ pub type Tree<Value: Owned + Copy + Equal> {
   claim links_down(@nodes)
   claim links_up(@nodes)
   claim every pub method { @follows(old self) }
+  claim every pub method except [mark_saved, save_as] { @keeps_saved_state(old self) }
 
 type Node<Value: Owned + Copy + Equal> {
   // The parts that lead from the root to this one, including both.

@@ -111,3 +111,17 @@ proof fn objected_part_is_as_sent<Value: Owned + Copy + Equal, Rule: Owned + Cop
     tree.inner_changes_show(receipt.tree(), form.tree, part)
   }
 }
+
+proof fn keep_saved_as<Value: Owned + Copy + Equal>(
+  sent: Tree<Value>,
+  earlier: Tree<Value>,
+  later: Tree<Value>,
+) {
+  require saved_as(earlier, sent), later.follows(earlier), later.keeps_saved_state(earlier)
+
+  about later.follows(earlier), saved_as(later, sent)
+
+  claim saved_as(later, sent)
+
+  tree.stays_saved_as(sent, earlier, later)
+}
