@@ -68,6 +68,8 @@ pub fn Sends.lift_all(edit self) { @objections = Map() }
 
 // Returns the objections to this very part that haven't been lifted.
 pub fn Sends.standing(self, tree: Tree<Value>, part: Part) -> [Objection<Rule, Error>] {
+  claim identical(result, @unlifted(tree, part))
+
   receipt = @latest else return []
   raised = @objections.get(part) else return []
   if raised.is_empty() or tree.was_disturbed_since(part, receipt.tree().clock) {
@@ -78,9 +80,20 @@ pub fn Sends.standing(self, tree: Tree<Value>, part: Part) -> [Objection<Rule, E
 }
 
 pub fn Sends.has_standing(self, tree: Tree<Value>) -> Bool {
-  claim result == any part: Part { not @standing(tree, part).is_empty() }
+  claim result == any part: Part { not @unlifted(tree, part).is_empty() }
 
   @objections.any((part, raised) => not raised.is_empty() and not @standing(tree, part).is_empty())
+}
+
+pub spec fn Sends.unlifted(self, tree: Tree<Value>, part: Part) -> [Objection<Rule, Error>] {
+  if @objections.get(part) is some(raised)
+      and @latest is some(receipt)
+      and not tree.was_switched_since(part, receipt.tree().clock)
+      and tree.is_quiet_since(part, receipt.tree().clock) {
+    raised
+  } else {
+    []
+  }
 }
 
 pub spec fn Objection.is_shown_by(self, obstacle: Obstacle<Rule, Error>) -> Bool {

@@ -143,7 +143,7 @@ pub spec fn Form.objections_to(self, part: Part) -> [Objection<Rule, Error>] {
     objected_part_is_as_sent(self, part)
   }
 
-  @sends.standing(@tree, part)
+  @sends.unlifted(@tree, part)
 }
 
 pub spec fn Form.is_as_sent(self, part: Part) -> Bool {

@@ -101,11 +101,11 @@ proof fn objected_part_is_as_sent<Value: Owned + Copy + Equal, Rule: Owned + Cop
   form: Form<Value, Rule, Error>,
   part: Part,
 ) {
-  claim if not form.sends.standing(form.tree, part).is_empty() {
+  claim if not form.sends.unlifted(form.tree, part).is_empty() {
     form.tree.is_active(part) and form.is_as_sent(part)
   }
 
-  if not form.sends.standing(form.tree, part).is_empty() and form.sends.latest is some(receipt) {
+  if not form.sends.unlifted(form.tree, part).is_empty() and form.sends.latest is some(receipt) {
     prove receipt.tree().is_active(part) and form.tree.follows(receipt.tree())
     tree.layout_changes_show(receipt.tree(), form.tree, receipt.tree().clock)
     tree.inner_changes_show(receipt.tree(), form.tree, part)
