@@ -1,5 +1,5 @@
-import forms { root }
-import ./sample { TextForm, judge }
+import forms { Objection, root }
+import ./sample { Rule, TextForm, judge, send }
 
 test "ten thousand rows each get their own verdict after a move and a removal" {
   var form = TextForm.new()
@@ -51,4 +51,24 @@ test "ten thousand removed rows come back, and each asks again" {
   expect earlier.all(ticket => not form.settle(ticket, :passed))
   expect later.size == 10_000 and later.all(ticket => form.settle(ticket, :passed))
   expect form.can_submit()
+}
+
+test "ten thousand rows each get an objection, and their list gets as many" {
+  var form = TextForm.new()
+  items = form.add_rows(root, "items")
+  for number in 0..10_000 { _ = form.add_field(form.add_row(items), "code", "{number}") }
+  receipt = send(edit form)
+
+  var objections = List<Objection<Rule, Text>>()
+  for position in 0..10_000 {
+    row = receipt.find_row(items, position) else panic("every row was sent")
+    objections.push(Objection { part: :group(row), rule: :ask_server, error: "sold out" })
+    objections.push(Objection { part: :rows(items), rule: :ask_server, error: "too heavy" })
+  }
+
+  expect form.reject(receipt, objections) and form.obstacles(root).size == 20_000
+  form.remove(form.rows(items)[5_000])
+  expect form.obstacles(root).size == 9_999
+  form.recheck(items)
+  expect form.accept(send(edit form)) and not form.is_dirty(root)
 }
