@@ -1,5 +1,5 @@
 # forms
-Holds a form while someone fills it in. It tracks edits, visits and errors across fields, groups and repeating rows, ignores answers that come too late, and gives you a typed value only when every active check has passed. It draws nothing and does no input or output, so it suits a page, a terminal or a server.
+Holds a form while someone fills it in. It tracks edits, visits and errors across fields, groups and repeating rows, ignores answers that come too late, and gives you a typed value only when every active check has passed. It can then follow that value until the server has answered. It draws nothing and does no input or output, so it suits a page, a terminal or a server.
 
 Add it to your program with `stet add PATH/TO/THIS/FOLDER me/forms`.
 
@@ -49,7 +49,7 @@ fn main() {
 }
 ```
 
-demo/main.stet is a checkout with an optional billing address, a row for each item and a late answer from the bank. Build it with `stet build demo/main.stet -o tmp/checkout`, and run tmp/checkout.
+demo/main.stet is a checkout with an optional billing address, a row for each item, a late answer from the bank, and an order that's rejected and then accepted. Build it with `stet build demo/main.stet -o tmp/checkout`, and run tmp/checkout.
 
 ## Parts
 A part is addressed by its handle, which is a `Field`, a `Group` or a `Rows`. A row is a `Group`, and a `Part` is any of the three. A handle stays with its part when it moves, and finds nothing once it's removed, unless that's undone. Use it only with the form that it came from. To reuse a section, write a function that adds it, as the demo does for addresses.
@@ -89,6 +89,53 @@ A call that can't be done, such as setting a removed field, fails with a `Refusa
 
 `build` gets a `Values`, which shows only what's active. Its `get(field)` and `get_in(row, name)` are optional, and `value` and `value_in` fail with `Absent` instead. It also has `rows`, `find_group`, `find_rows` and `is_active`.
 
+## Sending
+`send` is `submit` for a value that goes to a server. The form then follows it until you give the server's answer, and can be edited meanwhile.
+
+```stet
+import me/forms { Form, Objection, root }
+
+fn main() {
+  var form = Form<Text, Text, Text>.new()
+  quantity = form.add_field(root, "quantity", "9")
+  :sent(_, first) = form.send(values => values.value(quantity)) else return
+  Console.print("{form.send(values => values.value(quantity)) is :busy}")  // true
+
+  // The server names a field, and the receipt says which one that was. Answer even if it finds none.
+  var objections = List<Objection<Text, Text>>()
+  if first.find_field(root, "quantity") is some(field) {
+    objections.push(Objection { part: :field(field), rule: "in stock", error: "sold out" })
+  }
+
+  form.reject(first, objections)
+  Console.print(form.errors(quantity).join(", "))  // sold out
+
+  // A change lifts the objection. Send 2, and type 3 before the server agrees.
+  form.set(quantity, "2")
+  :sent(_, second) = form.send(values => values.value(quantity)) else return
+  form.set(quantity, "3")
+  form.accept(second)
+  Console.print("{form.is_dirty(quantity)}")  // true
+}
+```
+
+| Call | What it does |
+|-|-|
+| `send(build)` | Returns a `Dispatch`, which is `:busy` if a send is out, and otherwise `:blocked(obstacles)` or `:sent(result, receipt)`. Only the last changes the form. `submit` and `can_submit` ignore a send that's out. |
+| `is_sending()` | Says whether a send has yet to be answered. |
+| `accept(receipt)` | Ends the send. Each part that the form had then, active or not, takes the value, switch and order of rows that it had as its saved state. A field is edited if it has changed since, which an undo can do too. |
+| `reject(receipt, objections)` | Ends the send, and leaves the saved state alone. After a timeout, give no objections. |
+| A `Receipt`'s `find_field`, `find_group`, `find_rows` and `find_row(rows, position)` | Finds a part that was active at the send, by the name or position that it had then. Positions count only active rows, from 0. |
+
+`accept` and `reject` return true, unless the receipt has already been answered. Then they change nothing.
+
+An `Objection` acts as a failed check on its part. It's among the errors and the obstacles, after the part's checks, and blocks both `submit` and `send`. It's lifted for good when:
+- its part is removed or stops being active;
+- anything in its part changes, active or not: a value, a switch, which parts there are, or the order of a list's rows;
+- you `recheck` its part or one around it, or `restore` any copy.
+
+So a row keeps its objections when it moves. An objection is ignored if any of those has happened since the send, even if it was put back, or if its part wasn't active at the send.
+
 ## Undo and redo
 A form is a value, so keep a copy, and go back to it with `form.restore(kept)`. Any copy of the form will do, from before or after other restores, and as often as you like.
 
@@ -121,7 +168,11 @@ fn main() {
 - No later ticket repeats a number, and no later part repeats a handle.
 - A handle finds its own part if the copy has it, even one that was removed since. Otherwise it acts as a removed part's handle does.
 
-**A form can't always tell another form's tickets and handles from its own.** A copy that's edited or validated separately is another form, and assigning a copy, as in `form = kept`, starts another form too. So only undo with `restore`. Another form's handle may find an unrelated part. Its ticket is taken if it has the same number, check, rule and values as the one that's awaited, and two values that each hold a NaN count as the same there. To tell those apart, give their type an `equals` that compares the floats' `bits()`, as tests/floats.tests does.
+An undo can't recall what the server has.
+- A send that's out stays out, and its receipt can still be answered. A copy never brings a send or an objection back.
+- If the copy is from before the latest acceptance, that acceptance comes again just afterward, and replaces the copy's saved state and edits.
+
+**A form can't always tell another form's tickets, receipts and handles from its own.** A copy that's edited or validated separately is another form, and assigning a copy, as in `form = kept`, starts another form too. So only undo with `restore`. Another form's handle may find an unrelated part. Its ticket is taken if it has the same number, check, rule and values as the one that's awaited, and its receipt if it has the same number, parts, switches, order of rows and values as the one that's out. Two values that each hold a NaN count as the same there. To tell those apart, give their type an `equals` that compares the floats' `bits()`, as tests/floats.tests does.
 
 ## Speed
 `set` takes constant time. `validate` and `submit` look at every check and all that it reads, which took about 0.1 s for 200,000 fields. So a check on a column in each of its rows is quadratic: 2,000 such rows took 0.5 s for each call. In a long list, put one check on the list instead.
@@ -129,6 +180,10 @@ fn main() {
 Moving or removing a part, or finding a row's `path`, takes time in proportion to its list or group. The paths of all of 200,000 rows took 2.4 s.
 
 Copying a form, or restoring one, takes time in proportion to its size. For 200,000 rows, a copy took 0.1 s and `restore` 0.2 s.
+
+Sending and answering take time in proportion to the form and the objections. For 200,000 rows, `send` took 0.3 s, and `accept` or a `reject` with 400,000 objections under 0.1 s. The form keeps its latest send and its latest accepted one, which its copies and receipts share. Reading the errors of a part that the latest rejection objected to looks at all that's in that part.
+
+Each part lists the parts that it's inside, so deep nesting adds to a form's size. Sending 1,000 nested groups took 0.01 s, and 4,000 took 0.2 s.
 
 ## What's proved
 These are proved for fields that hold Text, and for checks on fields and on columns alike. What's said of saving and resetting is proved for floats too. What's said of a judge or a builder is proved for those in demo/ and proved.stet.
@@ -139,7 +194,7 @@ These are proved for fields that hold Text, and for checks on fields and on colu
 - While a check is pending, its ticket's verdict counts.
 
 **Undo and redo**
-- `restore` gives the form just the copy's parts, with all that's recorded about them, and just the copy's checks, all unchecked.
+- `restore` gives the form just the copy's parts, with all that's recorded about them, and just the copy's checks, all unchecked. Only the saved state and the edits can differ, and only when the latest acceptance comes again.
 - No verdict that was asked for before a `restore` counts after it, whatever else happens. That's proved for a record that can hold a NaN too.
 - After a `restore`, nothing is pending until `validate`, and the form then only waits for the tickets that it returns. None has an earlier ticket's number.
 - No new part gets a handle that any part of the form has had. A part that's removed or undone stays gone until a copy that has it is restored.
@@ -147,8 +202,16 @@ These are proved for fields that hold Text, and for checks on fields and on colu
 **Submitting**
 - `add_field` adds a check for each of its rules. `add_check` keeps the rule and the sources that it's given, and only refuses a missing part or a check on the order of rows from inside them. A check lasts as long as its owner, unless `restore` undoes it.
 - `validate` gives each active unchecked check the judge's answer, and returns the ticket of each that's deferred. No other call but `settle` gives a check a result.
-- `submit` gives a result exactly when every active check has passed and nothing that it depends on has changed since. Each of those checks was given the values and the columns that the form has now.
-- Otherwise `:blocked` lists every active check that hasn't passed, with its part, its rule and its reason, and lists nothing else. So does `obstacles` within a part, and `errors` and `is_pending` agree with it.
+- `submit` gives a result exactly when no objection stands, and every active check has passed and nothing that it depends on has changed since. Each of those checks was given the values and the columns that the form has now.
+- Otherwise `:blocked` lists every active check that hasn't passed, with its part, its rule and its reason, and every objection that stands. It lists nothing else. So does `obstacles` within a part, and `errors` and `is_pending` agree with it.
+
+**Sending**
+- Two sends are never out at once. Until the first is answered, another is busy, whatever is edited or restored. Only `send` starts one, and a receipt is only answered once.
+- With no send out, `send` is blocked just when `submit` is. If it's blocked or busy, or its builder fails, it changes nothing.
+- Sending and answering change no value, switch, row, visit, result or ticket. `send` and `reject` change no saved state.
+- `accept` gives each part that was sent its value, switch and order of rows at the send as its saved state, and leaves the other parts alone.
+- After that, a value, switch or list that differs from what it was at the send is dirty, whatever is edited or restored. That lasts until `mark_saved`, another acceptance, or a restore of a later copy that has another saved state. Telling a later copy from an earlier one is only tested.
+- An objection only shows on a part that's active, and has just the parts, values, switches and order of rows that it had at the latest send. None stands just after a `restore`.
 
 **Parts, visits and saving**
 - A new part is switched on, and is in the group or the list that it was added to. `remove` takes away just the part and all that's in it.
@@ -174,6 +237,8 @@ The tests are examples, and random sessions that are compared with a plain model
 - A new part's name and position, and when `add_group`, `add_rows`, `add_row`, `move_row` and `reset_fields` are refused.
 - That the tickets from one call of `validate` have different numbers.
 - That `Values` finds an active group or list.
+- What a receipt finds, that the form takes the receipt that it has just given out, and when it takes another form's.
+- That a rejection's objections do show until they're lifted, and that one is lifted or ignored for good after a `recheck`, a `restore` or a change that's put back.
 - What makes a part edited or dirty, that nothing but a visit makes it visited, what a reset puts back, and paths.
 
 Calling `value()` on a column's input, or `entries()` on a field's, is checked at run time, and panics. It's only tested that no other call panics, and that every call ends.

@@ -19,4 +19,5 @@ expect_example() {
 }
 
 expect_example 1 "welcome, ann"
-expect_example 2 false true 5555 false
+expect_example 2 true "sold out" true
+expect_example 3 false true 5555 false
