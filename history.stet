@@ -222,11 +222,9 @@ proof fn removal_shows<Value: Owned + Copy + Equal>(
 
   parent_holds(earlier, part)
   if part != top and earlier.parent(part) is some(outer) {
-    child_is_within(earlier, outer, part)
     removal_shows(earlier, later, top, outer)
     prove later.nodes[outer].has_content_of(earlier.nodes[outer])
       and later.nodes[outer].has_order_of(earlier.nodes[outer])
-    child_is_within(later, outer, part)
   }
 }
 
