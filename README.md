@@ -121,7 +121,7 @@ fn main() {
 
 | Call | What it does |
 |-|-|
-| `send(build)` | Returns a `Dispatch`, which is `:busy` if a send is out, and otherwise `:blocked(obstacles)` or `:sent(result, receipt)`. Only the last changes the form. `submit` and `can_submit` ignore a send that's out. |
+| `send(build)` | Returns a `Dispatch`, which is `:busy` if a send is out, and otherwise `:blocked(obstacles)` or `:sent(result, receipt)`. Only the last changes the form. The result has to own what it holds. `submit` and `can_submit` ignore a send that's out. |
 | `is_sending()` | Says whether a send has yet to be answered. |
 | `accept(receipt)` | Ends the send. Each part that the form had then, active or not, takes the value, switch and order of rows that it had as its saved state. A field is edited if it has changed since, which an undo can do too. |
 | `reject(receipt, objections)` | Ends the send, and leaves the saved state alone. After a timeout, give no objections. |
