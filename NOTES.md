@@ -1,12 +1,13 @@
 # Notes
 
 ## Open questions about the spec
-- Should an earlier acceptance still count for a part that the latest one lacked? Say that a field
-  is accepted and removed, a second send is accepted, and then a copy from before both is restored.
-  Only the latest acceptance comes again, so the field has the copy's saved state, and may look
-  clean although it differs from the first send.
-- Is a field edited if a redo brings back changes that were undone before the send? It's taken to
-  be, since it has to be dirty if they leave it with another value.
+- Should a suggestion be dirty once the server has accepted another value for its field? The ticket
+  says that suggestions don't make a page dirty, but it doesn't name rule 11, which is kept. So the
+  field takes the suggestion and isn't edited, but it's dirty, and a reset puts the accepted value
+  back. The same goes for one that's taken while a send is out, once that send is accepted.
+- Is it an edit to undo or redo a suggestion across an accepted send? It's taken not to be, since
+  nobody typed, so the field is only dirty. But a field that's edited in the copy stays edited, so
+  that a suggestion can't overwrite the typing that an undo has brought back.
 
 ## Rules that must always hold
 1. A late answer never counts. Once a field that a ticket depended on has changed or disappeared,
@@ -28,6 +29,7 @@
 11. After an acceptance, a value, switch or list that differs from what it was at that send is dirty
     until it's saved again, however I undo.
 12. An objection never shows on a part that has changed since it was sent.
+13. A suggestion never changes a field that's edited, or the value of any other field.
 
 ## Other rules that a user would notice
 - Values are compared with `==`. Setting a field to an equal value isn't a change, so 0.0 doesn't
@@ -61,3 +63,11 @@
 - Only `recheck` asks for a part to be checked again. Canceling a ticket lifts no objection.
 - A reset that changes a field after a send is a change made after the send, so the field is edited
   once that send is accepted.
+- A redo of changes that were undone before a send counts as an edit once that send is accepted.
+- Only the latest acceptance comes again on a restore, so rule 11 is about that one. A part that it
+  lacked keeps the copy's saved state.
+- A suggestion becomes its field's saved value, unless that came from an acceptance and `mark_saved`
+  hasn't replaced it since.
+- A suggestion is compared with `==` too, so one that holds a NaN is always a change. A change by a
+  suggestion voids tickets and lifts objections, as any other does.
+- Saving, resetting or an acceptance can leave a field unedited, and it then takes suggestions again.
