@@ -170,7 +170,8 @@ fn main() {
 
 An undo can't recall what the server has.
 - A send that's out stays out, and its receipt can still be answered. A copy never brings a send or an objection back.
-- If the copy is from before the latest acceptance, that acceptance comes again just afterward, and replaces the copy's saved state and edits.
+- If the copy is from before the latest acceptance, that acceptance comes again just afterward, and replaces the copy's saved state and edits. A redo of changes that were undone before that send counts as an edit.
+- Only the latest acceptance comes again. A part that it lacked keeps the copy's saved state, so it may look clean although it differs from what an earlier send had accepted.
 
 **A form can't always tell another form's tickets, receipts and handles from its own.** A copy that's edited or validated separately is another form, and assigning a copy, as in `form = kept`, starts another form too. So only undo with `restore`. Another form's handle may find an unrelated part. Its ticket is taken if it has the same number, check, rule and values as the one that's awaited, and its receipt if it has the same number, parts, switches, order of rows and values as the one that's out. Two values that each hold a NaN count as the same there. To tell those apart, give their type an `equals` that compares the floats' `bits()`, as tests/floats.tests does.
 

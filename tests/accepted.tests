@@ -121,6 +121,33 @@ test "a part that was gone at the acceptance gets its saved state when it comes 
   expect form.value(volts) == 1.0 and form.is_dirty(volts)
 }
 
+test "a part that the latest acceptance lacked keeps the copy's saved state" {
+  var form = Meter.new()
+  volts = form.add_field(root, "volts", 1.0)
+  kept = copy form
+  form.set(volts, 2.0)
+  form.accept(send(edit form))
+  form.remove(volts)
+  form.accept(send(edit form))
+
+  form.restore(kept)
+  expect form.value(volts) == 1.0 and not form.is_dirty(volts) and not form.is_edited(volts)
+}
+
+test "a redo of changes that were undone before the send is an edit" {
+  var form = Meter.new()
+  volts = form.add_field(root, "volts", 1.0)
+  before = copy form
+  form.set(volts, 2.0)
+  form.set(volts, 1.0)
+  after = copy form
+  form.restore(before)
+  form.accept(send(edit form))
+
+  form.restore(after)
+  expect form.is_edited(volts) and not form.is_dirty(volts)
+}
+
 test "a copy that was edited separately doesn't pass for what was accepted" {
   var form = Meter.new()
   volts = form.add_field(root, "volts", 1.0)
