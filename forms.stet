@@ -288,6 +288,12 @@ pub fn Form.set(edit self, field: Field, take value: Value) fails Refusal {
   @tree.set(field, value)
 }
 
+// Fills in a field without counting it as an edit or a visit. If the field is edited, this changes
+// nothing and returns false. The value becomes the saved one too.
+pub fn Form.suggest(edit self, field: Field, take value: Value) -> ignorable Bool fails Refusal {
+  @tree.suggest(field, value)
+}
+
 // Edits and visits. For a group or a list, each of these is about all that's in it, active or not.
 
 // Records that the person has been in a part. Visit the root to reveal every error at once.

@@ -414,3 +414,17 @@ pub fn Tree.set(edit self, field: Field, take value: Value) fails Refusal {
   entry.is_edited = true
   node.changed_at = @clock
 }
+
+// Returns whether the field took the value.
+pub fn Tree.suggest(edit self, field: Field, take value: Value) -> Bool fails Refusal {
+  edit node = @nodes.get(:field(field)) else fail :no_such_part
+  :field(entry) = edit node.content else panic("a Field's node holds a field")
+  if entry.is_edited { return false }
+  if entry.value == value { return true }
+
+  @clock += 1
+  entry.value = value
+  entry.saved_value = entry.value
+  node.changed_at = @clock
+  true
+}

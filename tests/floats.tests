@@ -50,6 +50,16 @@ test "zero doesn't replace minus zero, so its ticket is still good" {
   expect not form.is_edited(offset) and form.settle(ticket, :passed)
 }
 
+test "a suggested NaN is a change that isn't dirty, and a suggested zero leaves minus zero" {
+  var form = Meter.new()
+  gain = form.add_field(root, "gain", nan, [1.0])
+  offset = form.add_field(root, "offset", -0.0)
+  ticket = form.validate((_, _) => :deferred)[0]
+  expect form.suggest(gain, nan) and form.suggest(offset, 0.0)
+  expect form.value(offset) is some(kept) and kept.bits() == (-0.0).bits()
+  expect not form.is_dirty(root) and not form.is_edited(root) and not form.settle(ticket, :passed)
+}
+
 test "a NaN in a column or a rule doesn't leave a check pending for good" {
   var form = Meter.new()
   steps = form.add_rows(root, "steps")
