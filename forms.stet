@@ -289,7 +289,8 @@ pub fn Form.set(edit self, field: Field, take value: Value) fails Refusal {
 }
 
 // Fills in a field without counting it as an edit or a visit. If the field is edited, this changes
-// nothing and returns false. The value becomes the saved one too.
+// nothing and returns false. The value becomes the saved one too, unless that came from an
+// acceptance. The server then has another value, so the field is dirty.
 pub fn Form.suggest(edit self, field: Field, take value: Value) -> ignorable Bool fails Refusal {
   @tree.suggest(field, value)
 }
@@ -313,7 +314,8 @@ pub fn Form.visit(edit self, handle: any Handle) fails Refusal {
 // Whether the part, or anything in it, has been visited.
 pub fn Form.is_visited(self, handle: any Handle) -> Bool { @tree.is_visited(handle.part()) }
 
-// Whether any field's value has changed since it was saved, even if it has been changed back.
+// Whether any field's value has changed since it was saved, even if it has been changed back. A
+// suggestion doesn't count.
 pub fn Form.is_edited(self, handle: any Handle) -> Bool { @tree.is_edited(handle.part()) }
 
 // Whether any value, switch or list of rows differs from what was saved.

@@ -7,14 +7,14 @@ pub fn Tree.is_visited(self, top: Part) -> Bool {
 }
 
 pub fn Tree.is_edited(self, top: Part) -> Bool {
-  @subtree(top).any(part => @nodes[part].content is :field(entry) and entry.is_edited)
+  @subtree(top).any(part => @nodes[part].content is :field(entry) and entry.change == :edited)
 }
 
 // Whether a field is within the top, and has been edited.
 pub spec fn Tree.is_edited_in(self, field: Field, top: Part) -> Bool {
   @is_within(:field(field), top)
     and @nodes[:field(field)].content is :field(entry)
-    and entry.is_edited
+    and entry.change == :edited
 }
 
 pub fn Tree.is_dirty(self, top: Part) -> Bool { @subtree(top).any(part => @nodes[part].is_dirty()) }
@@ -28,8 +28,8 @@ fn Node.is_dirty(self) -> Bool {
   }
 }
 
-// Only an edited value is compared, since one that holds a NaN doesn't equal its own saved copy.
-fn Entry.is_dirty(self) -> Bool { @is_edited and @value != @saved_value }
+// Only a changed value is compared, since one that holds a NaN doesn't equal its own saved copy.
+fn Entry.is_dirty(self) -> Bool { @change != :unchanged and @value != @saved_value }
 
 pub fn Tree.visit(edit self, top: Part) fails Refusal {
   claim every aspect: Aspect { not @has_touched(old self, aspect) }
@@ -75,7 +75,7 @@ pub fn Tree.mark_saved(edit self, top: Part) fails Refusal {
 }
 
 spec fn Node.is_saved(self) -> Bool {
-  not @is_dirty() and if @content is :field(entry) { not entry.is_edited }
+  not @is_dirty() and if @content is :field(entry) { entry.change == :unchanged }
 }
 
 // Whether a node is as it was in all that a check could depend on.
@@ -94,7 +94,8 @@ fn Node.mark_saved(edit self) {
   match edit @content {
     :field(entry) => {
       entry.saved_value = entry.value
-      entry.is_edited = false
+      entry.is_accepted = false
+      entry.change = :unchanged
     }
     :group(_) => {}
     :rows(list) => list.saved_order = list.order
@@ -158,12 +159,21 @@ fn Node.save_as(edit self, sent: Node<Value>) {
 
   // No two changes have the same time. An undo can make this one earlier than it was at the send.
   has_changed = @changed_at != sent.changed_at
+  latest_change = max(@changed_at, sent.changed_at)
   match edit @content {
     :field(entry) => if sent.content is :field(was) {
       entry.saved_value = was.value
+      entry.is_accepted = true
 
       // A copy that was edited separately may have used the same time for another value.
-      entry.is_edited = has_changed or not is_same(entry.value, was.value)
+      entry.change = if not has_changed and is_same(entry.value, was.value) {
+        :unchanged
+      } else if entry.edited_at == was.edited_at and latest_change > was.edited_at {
+        // Only suggestions lie between the two. Undoing one may have brought an edit back, though.
+        if entry.change == :edited { :edited } else { :suggested }
+      } else {
+        :edited
+      }
     }
     :group(_) => {}
     :rows(list) => if sent.content is :rows(was) { list.saved_order = was.order }
@@ -202,11 +212,12 @@ fn Tree.reset_part(edit self, part: Part) {
   node.is_visited = false
   :field(entry) = edit node.content else return
   was_dirty = entry.is_dirty()
-  entry.is_edited = false
+  entry.change = :unchanged
   if not was_dirty { return }
 
   @clock += 1
   entry.value = entry.saved_value
+  entry.edited_at = @clock
   node.changed_at = @clock
 }
 
@@ -246,7 +257,7 @@ spec fn Node.keeps_saved_state(self, was: Node<Value>) -> Bool {
   }
 }
 
-spec fn Entry.hides_no_edit(self) -> Bool { @is_edited or is_same(@value, @saved_value) }
+spec fn Entry.hides_no_edit(self) -> Bool { @change != :unchanged or is_same(@value, @saved_value) }
 
 pub proof fn stays_saved_as<Value: Owned + Copy + Equal>(
   sent: Tree<Value>,

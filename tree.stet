@@ -45,8 +45,15 @@ type Content<Value: Owned + Copy + Equal> =
 type Entry<Value: Owned + Copy + Equal> {
   value: Value,
   saved_value: Value,
-  is_edited: Bool = false,
+  // Whether the saved value is one that the server accepted, which no suggestion may replace.
+  is_accepted: Bool = false,
+  change: Change = :unchanged,
+  // When a `set` or a reset last changed the value. Any later change was a suggestion.
+  edited_at: Int = 0,
 }
+
+// What has happened to a field's value since it was saved. An edit outranks a suggestion.
+type Change = unchanged | suggested | edited
 
 type RowList {
   order: List<Group> = [],
@@ -411,7 +418,8 @@ pub fn Tree.set(edit self, field: Field, take value: Value) fails Refusal {
 
   @clock += 1
   entry.value = value
-  entry.is_edited = true
+  entry.change = :edited
+  entry.edited_at = @clock
   node.changed_at = @clock
 }
 
@@ -419,12 +427,12 @@ pub fn Tree.set(edit self, field: Field, take value: Value) fails Refusal {
 pub fn Tree.suggest(edit self, field: Field, take value: Value) -> Bool fails Refusal {
   edit node = @nodes.get(:field(field)) else fail :no_such_part
   :field(entry) = edit node.content else panic("a Field's node holds a field")
-  if entry.is_edited { return false }
+  if entry.change == :edited { return false }
   if entry.value == value { return true }
 
   @clock += 1
   entry.value = value
-  entry.saved_value = entry.value
+  if entry.is_accepted { entry.change = :suggested } else { entry.saved_value = entry.value }
   node.changed_at = @clock
   true
 }

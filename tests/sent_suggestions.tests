@@ -1,0 +1,102 @@
+// A suggestion is never an edit, but it mustn't hide that the server has another value.
+
+import forms { Form, root }
+import ./sample { Rule, TextForm, send }
+
+test "a suggestion that differs from what was accepted is dirty, but isn't edited" {
+  var form = TextForm.new()
+  city = form.add_field(root, "city", "")
+  form.set(city, "Oslo")
+  form.accept(send(edit form))
+
+  expect form.suggest(city, "Bergen") and form.value(city) == "Bergen"
+  expect form.is_dirty(city) and not form.is_edited(city)
+  expect form.suggest(city, "Oslo") and not form.is_dirty(city)
+}
+
+test "a reset puts the accepted value back in place of a suggestion" {
+  var form = TextForm.new()
+  city = form.add_field(root, "city", "Oslo")
+  form.accept(send(edit form))
+  form.suggest(city, "Bergen")
+  if each(false, true) { form.set(city, "Molde") }
+
+  form.reset_fields(root)
+  expect form.value(city) == "Oslo" and not form.is_dirty(root)
+}
+
+test "a suggestion is clean in a field that's been saved or added since the acceptance" {
+  var form = TextForm.new()
+  name = form.add_field(root, "name", "")
+  city = form.add_field(root, "city", "")
+  form.accept(send(edit form))
+  form.mark_saved(city)
+  note = form.add_field(root, "note", "")
+
+  for field in [name, city, note] { form.suggest(field, "x") }
+  expect form.is_dirty(name) and not form.is_dirty(city) and not form.is_dirty(note)
+}
+
+test "a suggestion that comes while a send is out is only dirty if that's accepted" {
+  var form = TextForm.new()
+  city = form.add_field(root, "city", "")
+  receipt = send(edit form)
+  expect form.suggest(city, "Oslo") and not form.is_dirty(city)
+
+  is_accepted = each(false, true)
+  expect if is_accepted { form.accept(receipt) } else { form.reject(receipt) }
+  expect form.value(city) == "Oslo" and form.is_dirty(city) == is_accepted
+  expect not form.is_edited(city) and form.suggest(city, "Bergen")
+}
+
+test "a suggestion doesn't hide an edit that was made after the send" {
+  var form = TextForm.new()
+  city = form.add_field(root, "city", "")
+  receipt = send(edit form)
+  form.set(city, "Bergen")
+  if each(false, true) { form.mark_saved(root) } else { form.reset_fields(root) }
+  expect form.suggest(city, "Oslo")
+  expect form.accept(receipt) and form.is_edited(city) and form.is_dirty(city)
+}
+
+test "undoing or redoing a suggestion across an acceptance is dirty, but isn't an edit" {
+  var form = TextForm.new()
+  city = form.add_field(root, "city", "")
+  before = copy form
+  form.suggest(city, "Oslo")
+  after = copy form
+  (sent, other) = if each(false, true) { (before, after) } else { (after, before) }
+  form.restore(sent)
+  form.accept(send(edit form))
+
+  form.restore(other)
+  expect form.is_dirty(city) and not form.is_edited(city)
+  form.restore(sent)
+  expect not form.is_dirty(city) and not form.is_edited(city)
+  expect form.suggest(city, "Bergen") and form.is_dirty(city)
+}
+
+test "typing that an undo brings back in place of an accepted suggestion is safe from others" {
+  var form = TextForm.new()
+  name = form.add_field(root, "name", "")
+  form.set(name, "Bo")
+  typed = copy form
+  form.mark_saved(root)
+  form.suggest(name, "Ann")
+  form.accept(send(edit form))
+
+  form.restore(typed)
+  expect not form.suggest(name, "Ann") and form.value(name) == "Bo" and form.is_dirty(name)
+}
+
+test "a suggestion is dirty even if both it and the accepted value hold a NaN" {
+  var form = Form<(F64, Int), Rule, Text>.new()
+  probe = form.add_field(root, "probe", (0.0 / 0.0, 1))
+  receipt = send(edit form)
+  if each(false, true) { form.accept(receipt) }
+  form.suggest(probe, (0.0 / 0.0, 10))
+  form.accept(receipt)
+
+  expect form.value(probe) is some((_, 10))
+  expect form.is_dirty(probe) and not form.is_edited(probe)
+}
