@@ -29,9 +29,12 @@ type Action =
   | send
   | accept
   | reject
+  | suggest
+
+const without_suggestions: List<Action> = Action.all.list().filter(action => action != :suggest)
 
 const without_sends: List<Action> =
-  Action.all.list().filter(action => action is not :send | :accept | :reject)
+  without_suggestions.filter(action => action is not :send | :accept | :reject)
 
 // A restore drops every result, so the sessions that are about keeping results leave it out.
 const without_undo: List<Action> = without_sends.filter(action => action is not :keep | :restore)
@@ -199,6 +202,12 @@ fn Pair.move(edit self, step: Step) {
   @form.move_row(handle, to)
 }
 
+fn Pair.suggest(edit self, step: Step) {
+  at = @pick(step.a, some(:field)) else return
+  :field(field) = @handles[at] else panic("picked a field")
+  expect @form.suggest(field, step.b % 3) == @model.suggest(at, step.b % 3)
+}
+
 fn Pair.restore(edit self, step: Step) {
   if @copies.is_empty() { return }
   (kept_form, kept_model) = @copies[Int(step.a) % @copies.size]
@@ -299,6 +308,7 @@ fn Pair.apply(edit self, step: Step) {
       @form.set(field, step.b % 3)
       @model.set(chosen, step.b % 3)
     }
+    :suggest => @suggest(step)
     :visit => {
       @form.visit(@handles[at])
       for inner in @model.within(at) { @model.items[inner].is_visited = true }
@@ -310,6 +320,7 @@ fn Pair.apply(edit self, step: Step) {
         item.saved_value = item.value
         item.saved_children = item.children
         item.saved_is_on = item.is_on
+        item.was_saved_by_server = false
         item.is_edited = false
       }
     }
@@ -551,7 +562,7 @@ test "a form agrees with the model through undos and redos" {
 test "a form agrees with the model through sends, answers and undos" {
   set_time_limit(120s)
   building: List<Action> = [:add_field, :add_field, :add_group, :add_rows, :add_row, :add_row]
-  using: List<Action> = Action.all.list().filter(action => action != :add_check)
+  using: List<Action> = without_suggestions.filter(action => action != :add_check)
     + [:send, :send, :send, :accept, :reject, :keep, :restore, :set, :set, :set, :move]
   for seed in 0..200 {
     var rng = random.new(u64(seed))
@@ -561,5 +572,27 @@ test "a form agrees with the model through sends, answers and undos" {
       // Most sessions give their fields no rules, so that most sends go out.
       if step.action == :add_field and seed % 4 > 0 { Step { ..step, c: 0 } } else { step }
     }))
+  }
+}
+
+test "checks on fields and columns agree with the model as suggestions come" {
+  set_time_limit(120s)
+  actions: List<Action> =
+    Action.all.list() + [:suggest, :suggest, :suggest, :validate, :validate, :validate, :settle]
+  for seed in 0..30 {
+    var rng = random.new(u64(seed))
+    play(List.filled_by(60, _ => random_step(edit rng, actions)), with_every_column())
+  }
+}
+
+// With just two fields, each goes through a long history of its own.
+test "suggestions agree with the model through edits, saves, sends and undos" {
+  set_time_limit(120s)
+  actions: List<Action> = [:suggest, :suggest, :suggest, :set, :save, :reset, :keep, :restore]
+    + [:send, :send, :accept, :accept, :reject]
+  for seed in 0..400 {
+    var rng = random.new(u64(seed)), pair = Pair {}
+    for name in ["x", "y"] { _ = pair.add_part(:field, 0, name) }
+    play(List.filled_by(60, _ => random_step(edit rng, actions)), pair)
   }
 }

@@ -15,13 +15,16 @@ pub data Item {
   is_removed: Bool = false,
   is_on: Bool = true,
   value: Int = 0,
-  // A number for each change to the value, apart from those that an undo has taken back.
+  // A number for each change to the value, apart from those that an undo has taken back. Those that
+  // suggestions made are listed separately.
   changes: List<Int> = [],
+  suggestions: List<Int> = [],
   is_edited: Bool = false,
   is_visited: Bool = false,
   saved_value: Int = 0,
   saved_children: List<Int> = [],
   saved_is_on: Bool = true,
+  was_saved_by_server: Bool = false,
 }
 
 pub data Test { owner: Int, reads: List<Read>, state: State = :unchecked, is_undone: Bool = false }
@@ -98,6 +101,16 @@ pub fn Model.set(edit self, at: Int, value: Int) {
   @items[at].is_edited = true
 }
 
+pub fn Model.suggest(edit self, at: Int, value: Int) -> Bool {
+  if @items[at].is_edited { return false }
+  if @items[at].value == value { return true }
+  @change_count += 1
+  @items[at].suggestions.push(@change_count)
+  @items[at].value = value
+  if not @items[at].was_saved_by_server { @items[at].saved_value = value }
+  true
+}
+
 pub fn Model.send(edit self) {
   @sends.push(@items)
   @is_sending = true
@@ -112,7 +125,9 @@ pub fn Model.save_accepted(edit self) {
     item.saved_value = sent.value
     item.saved_children = sent.children
     item.saved_is_on = sent.is_on
-    item.is_edited = item.changes != sent.changes
+    item.was_saved_by_server = true
+    item.is_edited =
+      item.changes != sent.changes or (item.is_edited and item.suggestions != sent.suggestions)
   }
 }
 
