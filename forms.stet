@@ -65,7 +65,10 @@ pub type Form<Value: Owned + Copy + Equal, Rule: Owned + Copy + Equal, Error: Ow
   // Only a judge or a verdict can pass a check, fail it or leave it pending.
   claim every pub method except [validate, settle] { @gains_no_result(old self) }
   // What was typed stays there, active or not, until it's set, reset, removed or undone.
-  claim every pub method except [set, reset_fields, remove, restore] { @keeps_values(old self) }
+  // `suggest` has its own claims, since it can only change a field that isn't edited.
+  claim every pub method except [set, suggest, reset_fields, remove, restore] {
+    @keeps_values(old self)
+  }
   // A call that's refused changes nothing.
   claim every pub method {
     if fails { identical(self, old self) }
@@ -292,6 +295,30 @@ pub fn Form.set(edit self, field: Field, take value: Value) fails Refusal {
 // nothing and returns false. The value becomes the saved one too, unless that came from an
 // acceptance. The server then has another value, so the field is dirty.
 pub fn Form.suggest(edit self, field: Field, take value: Value) -> ignorable Bool fails Refusal {
+  // A suggestion never changes a field that's edited, or the value of any other field.
+  claim if (old self).is_edited(field) { identical(self, old self) }
+  claim every other: Field {
+    other == field or identical(@value(other), (old self).value(other))
+  }
+
+  claim succeeds == (old self).has(field)
+  claim if succeeds { result == not (old self).is_edited(field) }
+  claim if succeeds and result and (old self).value(field) != value {
+    identical(@value(field), some(value))
+  } else {
+    identical(self, old self)
+  }
+
+  // It never looks as if the person had done anything.
+  claim every part: Part { @is_edited(part) == (old self).is_edited(part) }
+  claim every part: Part { @is_visited(part) == (old self).is_visited(part) }
+  claim every part: Part {
+    if @is_dirty(part) { (old self).is_dirty(part) or (old @tree).is_accepted(field) }
+  }
+
+  claim identical(@checks, old @checks)
+  claim @keeps_results(old self, (_, reads) => sources.reads_field(old @tree, reads, field))
+
   @tree.suggest(field, value)
 }
 
@@ -340,9 +367,9 @@ pub fn Form.mark_saved(edit self, handle: any Handle) fails Refusal {
 // Puts the saved value back in each field, and forgets all edits and visits. Rows and switches stay
 // as they are.
 pub fn Form.reset_fields(edit self, handle: any Handle) fails Refusal {
-  // Only a check that reads one of the part's edited fields is disturbed.
+  // Only a check that reads one of the part's edited or dirty values is disturbed.
   claim @keeps_results(old self, (_, reads) => any field: Field {
-    (old @tree).is_edited_in(field, handle.part()) and sources.reads_field(old @tree, reads, field)
+    (old @tree).is_unsaved_in(field, handle.part()) and sources.reads_field(old @tree, reads, field)
   })
 
   @tree.reset_fields(handle.part())
@@ -358,7 +385,7 @@ pub fn Form.reset_fields(edit self, handle: any Handle) fails Refusal {
     }
   }
 
-  // So a result that's lost was about an edited one.
+  // So a result that's lost was about one of those.
   proof keep_in_step(@checks, old @tree, @tree)
 }
 

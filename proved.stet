@@ -20,6 +20,7 @@ pub type Step<Value: Owned + Copy + Equal> =
   | remove(Part)
   | set_enabled(Part, Bool)
   | set(Field, Value)
+  | suggest(Field, Value)
   | visit(Part)
   | mark_saved(Part)
   | reset_fields(Part)
@@ -59,6 +60,7 @@ fn apply<Value: Owned + Copy + Equal>(
     :remove(part) => form.remove(part)
     :set_enabled(part, is_enabled) => form.set_enabled(part, is_enabled)
     :set(field, value) => form.set(field, value)
+    :suggest(field, value) => form.suggest(field, value)
     :visit(part) => form.visit(part)
     :mark_saved(part) => form.mark_saved(part)
     :reset_fields(part) => form.reset_fields(part)

@@ -122,6 +122,18 @@ pub proof fn nests<Value: Owned + Copy + Equal>(tree: Tree<Value>, part: Part, m
   if tree.parent(part) is some(outer) { nests(tree, outer, middle) }
 }
 
+proof fn field_holds_nothing<Value: Owned + Copy + Equal>(
+  tree: Tree<Value>,
+  field: Field,
+  part: Part,
+) {
+  decreases tree.depth(part)
+
+  claim if tree.is_within(part, :field(field)) { part == :field(field) }
+
+  if tree.parent(part) is some(outer) { field_holds_nothing(tree, field, outer) }
+}
+
 // A list that has the top, and each child of whatever it has, has all that's within the top.
 proof fn reaches<Value: Owned + Copy + Equal>(
   tree: Tree<Value>,

@@ -10,11 +10,16 @@ pub fn Tree.is_edited(self, top: Part) -> Bool {
   @subtree(top).any(part => @nodes[part].content is :field(entry) and entry.change == :edited)
 }
 
-// Whether a field is within the top, and has been edited.
-pub spec fn Tree.is_edited_in(self, field: Field, top: Part) -> Bool {
+// Whether a field is within the top, and is edited or holds a suggestion that's dirty.
+pub spec fn Tree.is_unsaved_in(self, field: Field, top: Part) -> Bool {
   @is_within(:field(field), top)
     and @nodes[:field(field)].content is :field(entry)
-    and entry.change == :edited
+    and (entry.change == :edited or entry.is_dirty())
+}
+
+// Whether a field's saved value came from an acceptance.
+pub spec fn Tree.is_accepted(self, field: Field) -> Bool {
+  @nodes.get(:field(field)) is some(node) and node.content is :field(entry) and entry.is_accepted
 }
 
 pub fn Tree.is_dirty(self, top: Part) -> Bool { @subtree(top).any(part => @nodes[part].is_dirty()) }
@@ -140,13 +145,21 @@ spec fn Node.has_taken_saved_state(self, was: Node<Value>, sent: Node<Value>) ->
     and @name == was.name
     and @is_visited == was.is_visited
     and @is_saved_as(sent)
+    and if (@content, was.content, sent.content) is (:field(now), :field(before), :field(then)) {
+      // Only a suggestion can leave a field unedited with a value that wasn't sent, and then only
+      // if it already was.
+      now.hides_no_edit()
+        or (before.change != :edited
+          and (was.changed_at > before.edited_at or sent.changed_at > then.edited_at))
+    }
 }
 
-// Whether the saved state is what was sent, and a field that holds anything else is edited.
+// Whether the saved state is what was sent, and a field that holds anything else is dirty.
 spec fn Node.is_saved_as(self, sent: Node<Value>) -> Bool {
   opaque
   @saved_is_enabled == sent.is_enabled and match (@content, sent.content) {
-    (:field(now), :field(then)) => identical(now.saved_value, then.value) and now.hides_no_edit()
+    (:field(now), :field(then)) =>
+      identical(now.saved_value, then.value) and now.is_accepted and now.hides_no_change()
     (:rows(now), :rows(then)) => identical(now.saved_order, then.order)
     else => true
   }
@@ -183,7 +196,7 @@ fn Node.save_as(edit self, sent: Node<Value>) {
 pub fn Tree.reset_fields(edit self, top: Part) fails Refusal {
   claim every aspect: Aspect {
     if @has_touched(old self, aspect) {
-      aspect is :content(:field(field)) and (old self).is_edited_in(field, top)
+      aspect is :content(:field(field)) and (old self).is_unsaved_in(field, top)
     }
   }
 
@@ -194,13 +207,13 @@ pub fn Tree.reset_fields(edit self, top: Part) fails Refusal {
       node.is_reset_of(
         (old @nodes)[other],
         old @clock,
-        other is :field(field) and (old self).is_edited_in(field, top),
+        other is :field(field) and (old self).is_unsaved_in(field, top),
       )
     }
 
     invariant every other, node in @nodes { node.keeps_saved_state((old @nodes)[other]) }
     invariant every field: Field {
-      if @is_edited_in(field, top) { (old self).is_edited_in(field, top) }
+      if @is_unsaved_in(field, top) { (old self).is_unsaved_in(field, top) }
     }
 
     @reset_part(part)
@@ -250,14 +263,20 @@ pub spec fn Tree.keeps_saved_state(self, earlier: Tree<Value>) -> Bool {
 spec fn Node.keeps_saved_state(self, was: Node<Value>) -> Bool {
   @saved_is_enabled == was.saved_is_enabled and match (@content, was.content) {
     (:field(now), :field(before)) => identical(now.saved_value, before.saved_value)
-      and if before.hides_no_edit() { now.hides_no_edit() }
+      and now.is_accepted == before.is_accepted
+      and (if before.hides_no_edit() { now.hides_no_edit() })
+      and (if before.hides_no_change() { now.hides_no_change() })
     (:group(_), :group(_)) => true
     (:rows(now), :rows(before)) => identical(now.saved_order, before.saved_order)
     else => false
   }
 }
 
-spec fn Entry.hides_no_edit(self) -> Bool { @change != :unchanged or is_same(@value, @saved_value) }
+spec fn Entry.hides_no_edit(self) -> Bool { @change == :edited or is_same(@value, @saved_value) }
+
+spec fn Entry.hides_no_change(self) -> Bool {
+  @change != :unchanged or is_same(@value, @saved_value)
+}
 
 pub proof fn stays_saved_as<Value: Owned + Copy + Equal>(
   sent: Tree<Value>,

@@ -21,7 +21,7 @@ pub type Tree<Value: Owned + Copy + Equal> {
   claim links_down(@nodes)
   claim links_up(@nodes)
   claim every pub method { @follows(old self) }
-  claim every pub method except [mark_saved, save_as] { @keeps_saved_state(old self) }
+  claim every pub method except [mark_saved, save_as, suggest] { @keeps_saved_state(old self) }
 
 type Node<Value: Owned + Copy + Equal> {
   // The parts that lead from the root to this one, including both.
@@ -51,6 +51,8 @@ type Entry<Value: Owned + Copy + Equal> {
   // When a `set` or a reset last changed the value. Any later change was a suggestion.
   edited_at: Int = 0,
 }
+  // In any other field, a suggestion becomes the saved value.
+  claim if @change == :suggested { @is_accepted }
 
 // What has happened to a field's value since it was saved. An edit outranks a suggestion.
 type Change = unchanged | suggested | edited
@@ -325,6 +327,11 @@ pub fn Tree.move_row(edit self, row: Group, to: Int) fails Refusal {
   @clock += 1
   list.order.insert(to, list.order.remove(current))
   list.reordered_at = @clock
+
+  // The list holds the same rows, so every part is still linked to its holder.
+  prove every child: Part {
+    @holds(:rows(rows), child) == (old self).holds(:rows(rows), child)
+  }
 }
 
 // Returns all the parts that went with it.
@@ -425,6 +432,27 @@ pub fn Tree.set(edit self, field: Field, take value: Value) fails Refusal {
 
 // Returns whether the field took the value.
 pub fn Tree.suggest(edit self, field: Field, take value: Value) -> Bool fails Refusal {
+  claim every aspect: Aspect {
+    if @has_touched(old self, aspect) { aspect == :content(:field(field)) }
+  }
+
+  claim every sent: Tree<Value> {
+    if (old self).is_saved_as(sent) { @is_saved_as(sent) }
+  }
+
+  claim if succeeds { result == not (old self).is_edited(:field(field)) }
+  claim every part: Part { @is_edited(part) == (old self).is_edited(part) }
+  claim every part: Part { @is_visited(part) == (old self).is_visited(part) }
+  claim every part: Part {
+    if @is_dirty(part) { (old self).is_dirty(part) or (old self).is_accepted(field) }
+  }
+
+  prove every part: Part {
+    if @is_within(part, :field(field)) { part == :field(field) }
+  } by {
+    field_holds_nothing(self, field, part)
+  }
+
   edit node = @nodes.get(:field(field)) else fail :no_such_part
   :field(entry) = edit node.content else panic("a Field's node holds a field")
   if entry.change == :edited { return false }
