@@ -62,11 +62,42 @@ A part is addressed by its handle, which is a `Field`, a `Group` or a `Rows`. A 
 | `set_enabled`, `is_enabled`, `is_active` | Switches a part. All that's in a part that's off is *inactive*: it keeps its values, but its checks don't count and the result can't see it. |
 | `find_field`, `find_group`, `find_rows`, `has`, `parent`, `children`, `path` | Finds parts, and says where one is, as in `items[2].quantity`. |
 | `value`, `set` | Reads or changes a field. |
+| `suggest` | Fills in a field unless it's edited, and returns whether it did. See [Suggestions](#suggestions). |
 | `visit`, `is_visited` | Tracks where the person has been. A visit to a part is one to all that's in it. Show a part's errors once it's visited, and visit `root` when they try to submit. |
-| `is_edited`, `is_dirty` | Says whether a value has changed at all since it was saved, and whether anything differs from what was saved. |
+| `is_edited`, `is_dirty` | Says whether a value has changed at all since it was saved, other than by a suggestion, and whether anything differs from what was saved. |
 | `mark_saved`, `reset_fields` | Takes the present state as saved, or puts the saved values back. |
 
 A call that can't be done, such as setting a removed field, fails with a `Refusal` and changes nothing.
+
+## Suggestions
+`suggest(field, value)` is for a value that your page fills in itself, such as a name from a profile. It can come late, since it never overwrites an edit.
+
+```stet
+import me/forms { Form, root }
+
+fn main() {
+  var form = Form<Text, Text, Text>.new()
+  name = form.add_field(root, "name", "")
+  city = form.add_field(root, "city", "")
+
+  // The shopper starts typing before their profile arrives.
+  form.set(name, "Bo")
+  Console.print("{form.suggest(name, "Ann")}")  // false
+  Console.print("{form.suggest(city, "Oslo")}")  // true
+  Console.print("{form.is_edited(city) or form.is_dirty(city)}")  // false
+
+  form.set(city, "Bergen")
+  form.reset_fields(root)
+  Console.print(form.value(city) else "no city")  // Oslo
+}
+```
+
+- An edited field never takes a suggestion, even if it was typed back to what it held. The call then changes nothing, and returns false.
+- Any other field takes it, even one that's inactive or visited. That's neither an edit nor a visit, so a later suggestion can replace it. A removed field refuses it, as it does `set`.
+- Checks, tickets, objections and the result treat it like any other change of value. Suggesting a value that equals the one that an unedited field holds returns true, and changes nothing.
+- It becomes the field's saved value, so it isn't dirty, and a reset puts it back.
+
+**A suggestion never replaces a saved value that the server has accepted.** The field still takes it and isn't edited, but it's dirty while the two differ, and a reset puts the accepted value back. That lasts until you `mark_saved` the field. The same goes for a suggestion that's taken while a send is out, once that send is accepted.
 
 ## Checks
 `add_check(owner, rule, sources)` adds a check. The rule is your own data, which your judge matches on. The error shows on the owner, and the check counts while the owner is active. The judge gets only what the check declared, so it should rely on nothing else in the form.
@@ -123,7 +154,7 @@ fn main() {
 |-|-|
 | `send(build)` | Returns a `Dispatch`, which is `:busy` if a send is out, and otherwise `:blocked(obstacles)` or `:sent(result, receipt)`. Only the last changes the form. The result has to own what it holds. `submit` and `can_submit` ignore a send that's out. |
 | `is_sending()` | Says whether a send has yet to be answered. |
-| `accept(receipt)` | Ends the send. Each part that the form had then, active or not, takes the value, switch and order of rows that it had as its saved state. A field is edited if it has changed since, which an undo can do too. |
+| `accept(receipt)` | Ends the send. Each part that the form had then, active or not, takes the value, switch and order of rows that it had as its saved state. A field is edited if it has changed since, which an undo can do too. A suggestion doesn't make it edited, and nor does undoing or redoing one. |
 | `reject(receipt, objections)` | Ends the send, and leaves the saved state alone. After a timeout, give no objections. |
 | A `Receipt`'s `find_field`, `find_group`, `find_rows` and `find_row(rows, position)` | Finds a part that was active at the send, by the name or position that it had then. Positions count only active rows, from 0. |
 
@@ -170,13 +201,13 @@ fn main() {
 
 An undo can't recall what the server has.
 - A send that's out stays out, and its receipt can still be answered. A copy never brings a send or an objection back.
-- If the copy is from before the latest acceptance, that acceptance comes again just afterward, and replaces the copy's saved state and edits. A redo of changes that were undone before that send counts as an edit.
+- If the copy is from before the latest acceptance, that acceptance comes again just afterward, and replaces the copy's saved state and edits. A redo of changes that were undone before that send counts as an edit, unless they were all suggestions.
 - Only the latest acceptance comes again. A part that it lacked keeps the copy's saved state, so it may look clean although it differs from what an earlier send had accepted.
 
 **A form can't always tell another form's tickets, receipts and handles from its own.** A copy that's edited or validated separately is another form, and assigning a copy, as in `form = kept`, starts another form too. So only undo with `restore`. Another form's handle may find an unrelated part. Its ticket is taken if it has the same number, check, rule and values as the one that's awaited, and its receipt if it has the same number, parts, switches, order of rows and values as the one that's out. Two values that each hold a NaN count as the same there. To tell those apart, give their type an `equals` that compares the floats' `bits()`, as tests/floats.tests does.
 
 ## Speed
-`set` takes constant time. `validate` and `submit` look at every check and all that it reads, which took about 0.1 s for 200,000 fields. So a check on a column in each of its rows is quadratic: 2,000 such rows took 0.5 s for each call. In a long list, put one check on the list instead.
+`set` and `suggest` take constant time. `validate` and `submit` look at every check and all that it reads, which took about 0.1 s for 200,000 fields. So a check on a column in each of its rows is quadratic: 2,000 such rows took 0.5 s for each call. In a long list, put one check on the list instead.
 
 Moving or removing a part, or finding a row's `path`, takes time in proportion to its list or group. The paths of all of 200,000 rows took 2.4 s.
 
@@ -211,13 +242,18 @@ These are proved for fields that hold Text, and for checks on fields and on colu
 - With no send out, `send` is blocked just when `submit` is. If it's blocked or busy, or its builder fails, it changes nothing.
 - Sending and answering change no value, switch, row, visit, result or ticket. `send` and `reject` change no saved state.
 - `accept` gives each part that was sent its value, switch and order of rows at the send as its saved state, and leaves the other parts alone.
-- After that, a value, switch or list that differs from what it was at the send is dirty, whatever is edited or restored. That lasts until `mark_saved`, another acceptance, or a restore of a later copy that has another saved state. Telling a later copy from an earlier one is only tested.
+- After that, a value, switch or list that differs from what it was at the send is dirty, whatever is edited or restored. That lasts until `mark_saved`, another acceptance, or a restore of a later copy that had been saved again. Telling a later copy from an earlier one is only tested.
 - An objection only shows on a part that's active, and has just the parts, values, switches and order of rows that it had at the latest send. None stands just after a `restore`.
 
 **Parts, visits and saving**
 - A new part is switched on, and is in the group or the list that it was added to. `remove` takes away just the part and all that's in it.
-- Only `set`, `reset_fields`, `remove` and `restore` change or lose a field's value, and `remove` changes none that's left.
+- Only `set`, `suggest`, `reset_fields`, `remove` and `restore` change or lose a field's value, and `remove` changes none that's left.
 - After `visit`, every part within is visited, even an empty list. After `mark_saved`, the part is neither dirty nor edited. After `recheck`, every check within is unchecked.
+
+**Suggestions**
+- A suggestion never changes a field that's edited, or the value of any other field.
+- A field that's in the form takes one exactly when it isn't edited, and then holds that value. If it's edited or already holds the value, nothing changes.
+- The call doesn't change whether any part is edited or visited. It makes no part dirty, unless the field is recorded as accepted. That only an acceptance records that, and that `mark_saved` clears it, is only tested.
 
 **Sections**
 - A part is active exactly when it and all that it's inside are switched on. Switching one changes no value, no layout and no other switch.
@@ -225,8 +261,8 @@ These are proved for fields that hold Text, and for checks on fields and on colu
 
 **What a call leaves alone**
 - `move_row` puts the row where it's asked, and keeps the others in order. It changes no value, no group's members and no part's activity. Every check inside that list keeps its result or ticket, and so does any other that didn't declare an ordered column of that list or of one around it.
-- `set` changes no other value. It only disturbs the checks that name the field or have it in a column.
-- Adding a part or a row only disturbs the checks on a column of a list that it's added inside. `remove` and `set_enabled` only disturb those, the checks within the part, and those that read something within it. `reset_fields` only disturbs the checks that read one of the part's edited fields. `recheck` only disturbs those within the part, and `cancel` only its own. `validate`, `add_check`, `visit` and `mark_saved` disturb none.
+- `set` and `suggest` change no other value. They only disturb the checks that name the field or have it in a column.
+- Adding a part or a row only disturbs the checks on a column of a list that it's added inside. `remove` and `set_enabled` only disturb those, the checks within the part, and those that read something within it. `reset_fields` only disturbs the checks that read one of the part's edited or dirty values. `recheck` only disturbs those within the part, and `cancel` only its own. `validate`, `add_check`, `visit` and `mark_saved` disturb none.
 - A call that's refused changes nothing.
 
 The proofs take what a column holds, and what it depends on, from the definitions in dependencies.stet. Those are proved to leave out no active row's own field, and to reach nothing outside the list. The rest of their meaning is only tested.
@@ -240,6 +276,6 @@ The tests are examples, and random sessions that are compared with a plain model
 - That `Values` finds an active group or list.
 - What a receipt finds, that the form takes the receipt that it has just given out, and when it takes another form's.
 - That a rejection's objections do show until they're lifted, and that one is lifted or ignored for good after a `recheck`, a `restore` or a change that's put back.
-- What makes a part edited or dirty, that nothing but a visit makes it visited, what a reset puts back, and paths.
+- What else makes a part edited or dirty, that an acceptance leaves a suggested field unedited, that nothing but a visit makes it visited, what a reset puts back, and paths.
 
 Calling `value()` on a column's input, or `entries()` on a field's, is checked at run time, and panics. It's only tested that no other call panics, and that every call ends.

@@ -19,5 +19,6 @@ expect_example() {
 }
 
 expect_example 1 "welcome, ann"
-expect_example 2 true "sold out" true
-expect_example 3 false true 5555 false
+expect_example 2 false true false Oslo
+expect_example 3 true "sold out" true
+expect_example 4 false true 5555 false
