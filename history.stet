@@ -223,8 +223,6 @@ proof fn removal_shows<Value: Owned + Copy + Equal>(
   parent_holds(earlier, part)
   if part != top and earlier.parent(part) is some(outer) {
     removal_shows(earlier, later, top, outer)
-    prove later.nodes[outer].has_content_of(earlier.nodes[outer])
-      and later.nodes[outer].has_order_of(earlier.nodes[outer])
   }
 }
 

@@ -106,8 +106,6 @@ proof fn objected_part_is_as_sent<Value: Owned + Copy + Equal, Rule: Owned + Cop
   }
 
   if not form.sends.unlifted(form.tree, part).is_empty() and form.sends.latest is some(receipt) {
-    prove receipt.tree().is_active(part) and form.tree.follows(receipt.tree())
-
     // Nothing around the part has been switched since the send, so it's still active.
     tree.layout_changes_show(receipt.tree(), form.tree, receipt.tree().clock)
     tree.inner_changes_show(receipt.tree(), form.tree, part)
