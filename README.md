@@ -221,7 +221,7 @@ Each part lists the parts that it's inside, so deep nesting adds to a form's siz
 These are proved for fields that hold Text, and for checks on fields and on columns alike. What's said of saving and resetting is proved for floats too. What's said of a judge or a builder is proved for those in demo/ and proved.stet.
 
 **Late verdicts**
-- Once a field that a ticket's check names goes from one value to another while it's active, or stops being active by a removal or a switch, the ticket's verdict changes nothing. That holds whatever happens in between, even if the field is put back. The same goes for a column whose entries change.
+- A ticket's verdict changes nothing once an active field that its check reads has changed, been removed or become inactive. That holds whatever happens afterward, even if the field is put back. The same goes for a column whose entries change.
 - A verdict only counts if its ticket holds the check's own rule and present inputs, whichever form it came from. It's then recorded on that check, and only once. It changes no value and no other check's result.
 - While a check is pending, its ticket's verdict counts.
 
@@ -242,40 +242,45 @@ These are proved for fields that hold Text, and for checks on fields and on colu
 - With no send out, `send` is blocked just when `submit` is. If it's blocked or busy, or its builder fails, it changes nothing.
 - Sending and answering change no value, switch, row, visit, result or ticket. `send` and `reject` change no saved state.
 - `accept` gives each part that was sent its value, switch and order of rows at the send as its saved state, and leaves the other parts alone.
-- After that, a value, switch or list that differs from what it was at the send is dirty, whatever is edited or restored. That lasts until `mark_saved`, another acceptance, or a restore of a later copy that had been saved again. Telling a later copy from an earlier one is only tested.
-- An objection only shows on a part that's active, and has just the parts, values, switches and order of rows that it had at the latest send. None stands just after a `restore`.
+- After that, a part whose own value, switch or order of rows differs from what was sent is dirty, whatever is edited or restored. That the parts around it are dirty too, as `is_dirty(root)` needs, is only tested.
+- That proof stops at the next acceptance, a `mark_saved` of any part, or a restore of a copy that was saved after the acceptance. Telling such a copy from an earlier one is only tested.
+- An objection only shows on a part that's active, and has just the parts, values, switches and order of rows that it had at the latest send. None stands just after a `restore`. That a rejection's objections show at all, and so block the form, is only tested.
 
 **Parts, visits and saving**
 - A new part is switched on, and is in the group or the list that it was added to. `remove` takes away just the part and all that's in it.
 - Only `set`, `suggest`, `reset_fields`, `remove` and `restore` change or lose a field's value, and `remove` changes none that's left.
-- After `visit`, every part within is visited, even an empty list. After `mark_saved`, the part is neither dirty nor edited. After `recheck`, every check within is unchecked.
+- After `visit`, every part within is visited, even an empty list. After `recheck`, every check within is unchecked.
+- After `mark_saved`, the part is neither dirty nor edited. That it saves nothing outside the part is only tested.
 
 **Suggestions**
-- A suggestion never changes a field that's edited, or the value of any other field.
+- A suggestion never changes a field that's edited, or the value of any other field. That typing makes a field edited is only tested. Once the typing is saved or accepted, it's no longer an edit, and a suggestion can replace it.
 - A field that's in the form takes one exactly when it isn't edited, and then holds that value. If it's edited or already holds the value, nothing changes.
-- The call doesn't change whether any part is edited or visited. It makes no part dirty, unless the field is recorded as accepted. That only an acceptance records that, and that `mark_saved` clears it, is only tested.
+- The call doesn't change whether any part is edited or visited. It makes no part dirty, unless the field's saved value came from an acceptance. Keeping track of which ones did is only tested.
 
 **Sections**
 - A part is active exactly when it and all that it's inside are switched on. Switching one changes no value, no layout and no other switch.
 - No inactive check is an obstacle, and `Values` gives no inactive value, row, group or list. It does give every active field's value and every active row.
 
 **What a call leaves alone**
+
+A call *disturbs* a check if it drops the check's result or ticket, so that it has to run again.
 - `move_row` puts the row where it's asked, and keeps the others in order. It changes no value, no group's members and no part's activity. Every check inside that list keeps its result or ticket, and so does any other that didn't declare an ordered column of that list or of one around it.
 - `set` and `suggest` change no other value. They only disturb the checks that name the field or have it in a column.
-- Adding a part or a row only disturbs the checks on a column of a list that it's added inside. `remove` and `set_enabled` only disturb those, the checks within the part, and those that read something within it. `reset_fields` only disturbs the checks that read one of the part's edited or dirty values. `recheck` only disturbs those within the part, and `cancel` only its own. `validate`, `add_check`, `visit` and `mark_saved` disturb none.
+- Adding a part or a row only disturbs the checks on a column of a list that it's added inside. `remove` and `set_enabled` only disturb the checks within the part, those that read something within it, and those on a column of a list around it.
+- `reset_fields` only disturbs the checks that read one of the part's edited or dirty values. `recheck` only disturbs those within the part, and `cancel` only its own. `validate`, `add_check`, `visit` and `mark_saved` disturb none.
 - A call that's refused changes nothing.
 
 The proofs take what a column holds, and what it depends on, from the definitions in dependencies.stet. Those are proved to leave out no active row's own field, and to reach nothing outside the list. The rest of their meaning is only tested.
 
 ## What's only tested
-The tests are examples, and random sessions that are compared with a plain model after each step. They alone cover:
+The tests are examples, and random sessions that are compared with a plain model after each step. Besides the gaps named above, they alone cover:
 - Values other than Text, apart from what's said above of floats and NaNs.
 - The order of obstacles, errors and a result's rows, and that no obstacle is listed twice.
 - A new part's name and position, and when `add_group`, `add_rows`, `add_row`, `move_row` and `reset_fields` are refused.
 - That the tickets from one call of `validate` have different numbers.
 - That `Values` finds an active group or list.
 - What a receipt finds, that the form takes the receipt that it has just given out, and when it takes another form's.
-- That a rejection's objections do show until they're lifted, and that one is lifted or ignored for good after a `recheck`, a `restore` or a change that's put back.
+- That an objection stays until it's lifted, and that it's lifted or ignored for good after a `recheck`, a `restore` or a change that's put back.
 - What else makes a part edited or dirty, that an acceptance leaves a suggested field unedited, that nothing but a visit makes it visited, what a reset puts back, and paths.
 
 Calling `value()` on a column's input, or `entries()` on a field's, is checked at run time, and panics. It's only tested that no other call panics, and that every call ends.
