@@ -321,6 +321,7 @@ fn Pair.apply(edit self, step: Step) {
         item.saved_children = item.children
         item.saved_is_on = item.is_on
         item.was_saved_by_server = false
+        if item.is_edited { item.was_edit_saved = true }
         item.is_edited = false
       }
     }

@@ -25,6 +25,7 @@ pub data Item {
   saved_children: List<Int> = [],
   saved_is_on: Bool = true,
   was_saved_by_server: Bool = false,
+  was_edit_saved: Bool = false,
 }
 
 pub data Test { owner: Int, reads: List<Read>, state: State = :unchecked, is_undone: Bool = false }
@@ -80,8 +81,10 @@ pub fn Model.add(edit self, kind: Kind, parent: Int, name: Str) {
 
 // What was added after the copy was made keeps its position, but is gone.
 pub fn Model.restore(edit self, kept: Model) {
+  before = copy self
   for at, edit item in @items {
     if at < kept.items.size { item = kept.items[at] } else { item.is_removed = true }
+    if before.exists(at) and before.items[at].was_edit_saved { item.was_edit_saved = true }
   }
 
   for at, edit check in @checks {
@@ -101,8 +104,10 @@ pub fn Model.set(edit self, at: Int, value: Int) {
   @items[at].is_edited = true
 }
 
+fn Item.is_typed(self) -> Bool { @is_edited or @was_edit_saved }
+
 pub fn Model.suggest(edit self, at: Int, value: Int) -> Bool {
-  if @items[at].is_edited { return false }
+  if @items[at].is_typed() { return false }
   if @items[at].value == value { return true }
   @change_count += 1
   @items[at].suggestions.push(@change_count)
@@ -126,6 +131,7 @@ pub fn Model.save_accepted(edit self) {
     item.saved_children = sent.children
     item.saved_is_on = sent.is_on
     item.was_saved_by_server = true
+    if sent.is_typed() { item.was_edit_saved = true }
     item.is_edited =
       item.changes != sent.changes or (item.is_edited and item.suggestions != sent.suggestions)
   }
