@@ -1,13 +1,7 @@
 # Notes
 
 ## Open questions about the spec
-- Should a suggestion be dirty once the server has accepted another value for its field? The ticket
-  says that suggestions don't make a page dirty, but it doesn't name rule 11, which is kept. So the
-  field takes the suggestion and isn't edited, but it's dirty, and a reset puts the accepted value
-  back. The same goes for one that's taken while a send is out, once that send is accepted.
-- Is it an edit to undo or redo a suggestion across an accepted send? It's taken not to be, since
-  nobody typed, so the field is only dirty. But a field that's edited in the copy stays edited, so
-  that a suggestion can't overwrite the typing that an undo has brought back.
+None.
 
 ## Rules that must always hold
 1. A late answer never counts. Once a field that a ticket depended on has changed or disappeared,
@@ -29,7 +23,8 @@
 11. After an acceptance, a value, switch or list that differs from what it was at that send is dirty
     until it's saved again, however I undo.
 12. An objection never shows on a part that has changed since it was sent.
-13. A suggestion never changes a field that's edited, or the value of any other field.
+13. A suggestion never changes a field that's typed, or the value of any other field. A field is
+    typed while it's edited, and for good once an edit to it has been marked saved or accepted.
 
 ## Other rules that a user would notice
 - Values are compared with `==`. Setting a field to an equal value isn't a change, so 0.0 doesn't
@@ -70,4 +65,5 @@
   hasn't replaced it since.
 - A suggestion is compared with `==` too, so one that holds a NaN is always a change. A change by a
   suggestion voids tickets and lifts objections, as any other does.
-- Saving, resetting or an acceptance can leave a field unedited, and it then takes suggestions again.
+- An acceptance saves the edits that were in its send. A field that was only edited afterward takes
+  suggestions again once it's reset.

@@ -62,7 +62,7 @@ A part is addressed by its handle, which is a `Field`, a `Group` or a `Rows`. A 
 | `set_enabled`, `is_enabled`, `is_active` | Switches a part. All that's in a part that's off is *inactive*: it keeps its values, but its checks don't count and the result can't see it. |
 | `find_field`, `find_group`, `find_rows`, `has`, `parent`, `children`, `path` | Finds parts, and says where one is, as in `items[2].quantity`. |
 | `value`, `set` | Reads or changes a field. |
-| `suggest` | Fills in a field unless it's edited, and returns whether it did. See [Suggestions](#suggestions). |
+| `suggest` | Fills in a field unless it's typed, and returns whether it did. See [Suggestions](#suggestions). |
 | `visit`, `is_visited` | Tracks where the person has been. A visit to a part is one to all that's in it. Show a part's errors once it's visited, and visit `root` when they try to submit. |
 | `is_edited`, `is_dirty` | Says whether a value has changed at all since it was saved, other than by a suggestion, and whether anything differs from what was saved. |
 | `mark_saved`, `reset_fields` | Takes the present state as saved, or puts the saved values back. |
@@ -70,7 +70,7 @@ A part is addressed by its handle, which is a `Field`, a `Group` or a `Rows`. A 
 A call that can't be done, such as setting a removed field, fails with a `Refusal` and changes nothing.
 
 ## Suggestions
-`suggest(field, value)` is for a value that your page fills in itself, such as a name from a profile. It can come late, since it never overwrites an edit.
+`suggest(field, value)` is for a value that your page fills in itself, such as a name from a profile. It can come late, since it never overwrites typing. A field is *typed* while it's edited, and for good once an edit to it has been marked saved or accepted, whatever is then reset or undone.
 
 ```stet
 import me/forms { Form, root }
@@ -92,12 +92,14 @@ fn main() {
 }
 ```
 
-- An edited field never takes a suggestion, even if it was typed back to what it held. The call then changes nothing, and returns false.
+- A typed field never takes a suggestion, even if it was typed back to what it held. The call then changes nothing, and returns false.
 - Any other field takes it, even one that's inactive or visited. That's neither an edit nor a visit, so a later suggestion can replace it. A removed field refuses it, as it does `set`.
-- Checks, tickets, objections and the result treat it like any other change of value. Suggesting a value that equals the one that an unedited field holds returns true, and changes nothing.
+- Checks, tickets, objections and the result treat it like any other change of value. Suggesting a value that equals the one that such a field holds returns true, and changes nothing.
 - It becomes the field's saved value, so it isn't dirty, and a reset puts it back.
 
-**A suggestion never replaces a saved value that the server has accepted.** The field still takes it and isn't edited, but it's dirty while the two differ, and a reset puts the accepted value back. That lasts until you `mark_saved` the field. The same goes for a suggestion that's taken while a send is out, once that send is accepted.
+**Loading a value with `set` and `mark_saved` counts as typing,** so that field never takes a suggestion. To leave it open to them, give the value to `add_field`, or suggest it.
+
+**A suggestion never replaces a saved value that the server has accepted.** A field that isn't typed still takes it and isn't edited, but it's dirty while the two differ, and a reset puts the accepted value back. That lasts until you `mark_saved` the field. The same goes for a suggestion that's taken while a send is out, once that send is accepted.
 
 ## Checks
 `add_check(owner, rule, sources)` adds a check. The rule is your own data, which your judge matches on. The error shows on the owner, and the check counts while the owner is active. The judge gets only what the check declared, so it should rely on nothing else in the form.
@@ -154,7 +156,7 @@ fn main() {
 |-|-|
 | `send(build)` | Returns a `Dispatch`, which is `:busy` if a send is out, and otherwise `:blocked(obstacles)` or `:sent(result, receipt)`. Only the last changes the form. The result has to own what it holds. `submit` and `can_submit` ignore a send that's out. |
 | `is_sending()` | Says whether a send has yet to be answered. |
-| `accept(receipt)` | Ends the send. Each part that the form had then, active or not, takes the value, switch and order of rows that it had as its saved state. A field is edited if it has changed since, which an undo can do too. A suggestion doesn't make it edited, and nor does undoing or redoing one. |
+| `accept(receipt)` | Ends the send. Each part that the form had then, active or not, takes the value, switch and order of rows that it had as its saved state. A field is edited if it has changed since, which an undo can do too. A suggestion doesn't make it edited, and nor does undoing or redoing one, except that a field that's edited in the restored copy then stays edited. |
 | `reject(receipt, objections)` | Ends the send, and leaves the saved state alone. After a timeout, give no objections. |
 | A `Receipt`'s `find_field`, `find_group`, `find_rows` and `find_row(rows, position)` | Finds a part that was active at the send, by the name or position that it had then. Positions count only active rows, from 0. |
 

@@ -65,7 +65,7 @@ pub type Form<Value: Owned + Copy + Equal, Rule: Owned + Copy + Equal, Error: Ow
   // Only a judge or a verdict can pass a check, fail it or leave it pending.
   claim every pub method except [validate, settle] { @gains_no_result(old self) }
   // What was typed stays there, active or not, until it's set, reset, removed or undone.
-  // `suggest` has its own claims, since it can only change a field that isn't edited.
+  // `suggest` has its own claims, since it can only change a field that isn't typed.
   claim every pub method except [set, suggest, reset_fields, remove, restore] {
     @keeps_values(old self)
   }
@@ -291,9 +291,12 @@ pub fn Form.set(edit self, field: Field, take value: Value) fails Refusal {
   @tree.set(field, value)
 }
 
-// Fills in a field without counting it as an edit or a visit. If the field is edited, this changes
-// nothing and returns false. The value becomes the saved one too, unless that came from an
-// acceptance. The server then has another value, so the field is dirty.
+// Fills in a field without counting it as an edit or a visit. If the field is typed, this changes
+// nothing and returns false. It's typed while it's edited, and for good once an edit to it has been
+// marked saved or accepted.
+//
+// The value becomes the saved one too, unless that came from an acceptance. The server then has
+// another value, so the field is dirty.
 pub fn Form.suggest(edit self, field: Field, take value: Value) -> ignorable Bool fails Refusal {
   // A suggestion never changes a field that's edited, or the value of any other field.
   claim if (old self).is_edited(field) { identical(self, old self) }
@@ -406,10 +409,10 @@ pub fn Form.restore(edit self, take kept: Form<Value, Rule, Error>) {
   claim not @has_objections()
   claim @has_checks_of(kept) and @is_unchecked()
 
-  // The copy doesn't know which handles and ticket numbers have been given out since it was made.
-  clock = @tree.clock
-  @tree = take kept.tree
-  @tree.advance_to(clock)
+  replaced = replace(edit @tree, take kept.tree)
+  @tree.catch_up(replaced)
+
+  // The copy doesn't know which ticket numbers have been given out since it was made.
   @tickets_issued = max(@tickets_issued, kept.tickets_issued)
 
   @checks = take kept.checks

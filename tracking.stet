@@ -36,6 +36,9 @@ fn Node.is_dirty(self) -> Bool {
 // Only a changed value is compared, since one that holds a NaN doesn't equal its own saved copy.
 fn Entry.is_dirty(self) -> Bool { @change != :unchanged and @value != @saved_value }
 
+// A typed field takes no suggestion.
+fn Entry.is_typed(self) -> Bool { @change == :edited or @has_saved_edit }
+
 pub fn Tree.visit(edit self, top: Part) fails Refusal {
   claim every aspect: Aspect { not @has_touched(old self, aspect) }
   claim every part: Part {
@@ -100,6 +103,7 @@ fn Node.mark_saved(edit self) {
     :field(entry) => {
       entry.saved_value = entry.value
       entry.is_accepted = false
+      entry.has_saved_edit = entry.is_typed()
       entry.change = :unchanged
     }
     :group(_) => {}
@@ -177,6 +181,7 @@ fn Node.save_as(edit self, sent: Node<Value>) {
     :field(entry) => if sent.content is :field(was) {
       entry.saved_value = was.value
       entry.is_accepted = true
+      if was.is_typed() { entry.has_saved_edit = true }
 
       // A copy that was edited separately may have used the same time for another value.
       entry.change = if not has_changed and is_same(entry.value, was.value) {
@@ -191,6 +196,21 @@ fn Node.save_as(edit self, sent: Node<Value>) {
     :group(_) => {}
     :rows(list) => if sent.content is :rows(was) { list.saved_order = was.order }
   }
+}
+
+// Gives a restored copy what no undo takes back, from the tree that it replaces.
+pub fn Tree.catch_up(edit self, replaced: Tree<Value>) {
+  for part, edit node in @nodes {
+    if replaced.nodes.get(part) is some(newer) { node.keep_saved_edit(newer) }
+  }
+
+  // The copy doesn't know which handles have been given out since it was made.
+  @clock = max(@clock, replaced.clock)
+}
+
+fn Node.keep_saved_edit(edit self, newer: Node<Value>) {
+  :field(entry) = edit @content else return
+  if newer.content is :field(kept) and kept.has_saved_edit { entry.has_saved_edit = true }
 }
 
 pub fn Tree.reset_fields(edit self, top: Part) fails Refusal {

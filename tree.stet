@@ -48,6 +48,8 @@ type Entry<Value: Owned + Copy + Equal> {
   // Whether the saved value is one that the server accepted, which no suggestion may replace.
   is_accepted: Bool = false,
   change: Change = :unchanged,
+  // Whether an edit has ever been marked saved or accepted. No reset or undo takes that back.
+  has_saved_edit: Bool = false,
   // When a `set` or a reset last changed the value. Any later change was a suggestion.
   edited_at: Int = 0,
 }
@@ -71,9 +73,6 @@ pub fn Tree.new() -> Tree<Value> {
   top = Node<Value> { lineage: [:group(root)], name: "", content: :group(Map()), switched_at: 0 }
   Tree { nodes: Map.of_pairs([(Part.group(root), top)]), clock: 0 }
 }
-
-// Moves the clock on if it's behind this time, so that new parts get later ids.
-pub fn Tree.advance_to(edit self, time: Int) { @clock = max(@clock, time) }
 
 pub fn Tree.has(self, part: Part) -> Bool { @nodes.has(part) }
 
@@ -455,7 +454,7 @@ pub fn Tree.suggest(edit self, field: Field, take value: Value) -> Bool fails Re
 
   edit node = @nodes.get(:field(field)) else fail :no_such_part
   :field(entry) = edit node.content else panic("a Field's node holds a field")
-  if entry.change == :edited { return false }
+  if entry.is_typed() { return false }
   if entry.value == value { return true }
 
   @clock += 1

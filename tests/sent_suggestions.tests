@@ -6,7 +6,7 @@ import ./sample { Rule, TextForm, send }
 test "a suggestion that differs from what was accepted is dirty, but isn't edited" {
   var form = TextForm.new()
   city = form.add_field(root, "city", "")
-  form.set(city, "Oslo")
+  form.suggest(city, "Oslo")
   form.accept(send(edit form))
 
   expect form.suggest(city, "Bergen") and form.value(city) == "Bergen"
@@ -54,8 +54,9 @@ test "a suggestion doesn't hide an edit that was made after the send" {
   city = form.add_field(root, "city", "")
   receipt = send(edit form)
   form.set(city, "Bergen")
-  if each(false, true) { form.mark_saved(root) } else { form.reset_fields(root) }
-  expect form.suggest(city, "Oslo")
+  is_saved = each(false, true)
+  if is_saved { form.mark_saved(root) } else { form.reset_fields(root) }
+  expect form.suggest(city, "Oslo") == not is_saved
   expect form.accept(receipt) and form.is_edited(city) and form.is_dirty(city)
 }
 
@@ -78,11 +79,12 @@ test "undoing or redoing a suggestion across an acceptance is dirty, but isn't a
 
 test "typing that an undo brings back in place of an accepted suggestion is safe from others" {
   var form = TextForm.new()
-  name = form.add_field(root, "name", "")
+  name = form.add_field(root, "name", "Bo")
+  form.set(name, "Bob")
   form.set(name, "Bo")
   typed = copy form
-  form.mark_saved(root)
-  form.suggest(name, "Ann")
+  form.reset_fields(root)
+  expect form.suggest(name, "Ann")
   form.accept(send(edit form))
 
   form.restore(typed)

@@ -88,11 +88,12 @@ test "a suggestion is undone and redone without becoming an edit" {
 test "a suggestion only voids a ticket if it changes the ticket's field" {
   var form = TextForm.new()
   name = form.add_field(root, "name", "")
-  city = form.add_field(root, "city", "", [:ask_server])
+  city = form.add_field(root, "city", "Oslo", [:ask_server])
+  form.set(city, "Bergen")
   form.set(city, "Oslo")
   ticket = only_ticket(edit form)
   expect not form.suggest(city, "Bergen") and form.suggest(name, "Ann")
-  form.mark_saved(root)
+  form.reset_fields(root)
   expect form.suggest(city, "Oslo") and form.is_waiting_for(ticket)
 
   expect form.suggest(city, "Bergen") and form.suggest(city, "Oslo")

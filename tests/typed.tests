@@ -47,3 +47,33 @@ test "a field stays typed through an undo of the typing that was saved" {
   form.reset_fields(root)
   expect not form.suggest(name, "Ann")
 }
+
+test "an acceptance only makes a field typed if the edit was in its send" {
+  var form = TextForm.new()
+  name = form.add_field(root, "name", "")
+  city = form.add_field(root, "city", "")
+  form.set(name, "Bo")
+  receipt = send(edit form)
+  form.reset_fields(root)
+  form.set(city, "Molde")
+
+  form.accept(receipt)
+  form.reset_fields(root)
+  expect not form.suggest(name, "Ann") and form.suggest(city, "Oslo")
+}
+
+test "a field that's brought back is typed if the copy or the latest acceptance knows that it was" {
+  var form = TextForm.new()
+  name = form.add_field(root, "name", "")
+  before = copy form
+  form.set(name, "Bo")
+  form.mark_saved(root)
+  after = copy form
+  (is_after, is_accepted) = (each(false, true), each(false, true))
+  if is_accepted { form.accept(send(edit form)) }
+  form.remove(name)
+
+  if is_after { form.restore(after) } else { form.restore(before) }
+  form.reset_fields(root)
+  expect form.suggest(name, "Ann") == not (is_after or is_accepted)
+}
