@@ -297,7 +297,12 @@ pub fn Form.set(edit self, field: Field, take value: Value) fails Refusal {
 //
 // The value becomes the saved one too, unless that came from an acceptance. The server then has
 // another value, so the field is dirty.
-pub fn Form.suggest(edit self, field: Field, take value: Value) -> ignorable Bool fails Refusal {
+pub fn Form.suggest(
+  edit self,
+  field: Field,
+  take value: Value,
+  from: [(Field, Value)] = [],
+) -> ignorable Bool fails Refusal {
   // A suggestion never changes a field that's edited, or the value of any other field.
   claim if (old self).is_edited(field) { identical(self, old self) }
   claim every other: Field {
@@ -322,6 +327,7 @@ pub fn Form.suggest(edit self, field: Field, take value: Value) -> ignorable Boo
   claim identical(@checks, old @checks)
   claim @keeps_results(old self, (_, reads) => sources.reads_field(old @tree, reads, field))
 
+  _ = from
   @tree.suggest(field, value)
 }
 

@@ -1,0 +1,20 @@
+// Suggestions that name the fields that they were looked up from.
+
+import forms { root }
+import ./sample { TextForm }
+
+test "a reset takes back a city along with the postcode that it was looked up from" {
+  var form = TextForm.new()
+  postcode = form.add_field(root, "postcode", "0150")
+  city = form.add_field(root, "city", "Oslo")
+  form.set(postcode, "5003")
+  expect form.suggest(city, "Bergen", from: [(postcode, "5003")])
+  expect form.is_dirty(city) and not form.is_edited(city)
+
+  form.reset_fields(root)
+  expect form.value(postcode) == "0150" and form.value(city) == "Oslo" and not form.is_dirty(root)
+
+  form.set(postcode, "5003")
+  form.mark_saved(root)
+  expect form.suggest(city, "Bergen", from: [(postcode, "5003")]) and form.is_dirty(city)
+}
