@@ -1,8 +1,8 @@
 // Takes the same steps in a form and in the model, and compares all that can be seen after each.
 
 import forms {
-  Form, Input, Objection, Obstacle, Outcome, Part, Reason, Receipt, Rows, Source, Ticket, Values,
-  root,
+  Field, Form, Input, Objection, Obstacle, Outcome, Part, Reason, Receipt, Rows, Source, Ticket,
+  Values, root,
 }
 import random
 import ./model { Complaint, Kind, Model, Read, State, Test }
@@ -30,8 +30,10 @@ type Action =
   | accept
   | reject
   | suggest
+  | look_up
 
-const without_suggestions: List<Action> = Action.all.list().filter(action => action != :suggest)
+const without_suggestions: List<Action> =
+  Action.all.list().filter(action => action is not :suggest | :look_up)
 
 const without_sends: List<Action> =
   without_suggestions.filter(action => action is not :send | :accept | :reject)
@@ -208,6 +210,25 @@ fn Pair.suggest(edit self, step: Step) {
   expect @form.suggest(field, step.b % 3) == @model.suggest(at, step.b % 3)
 }
 
+fn Pair.field(self, at: Int) -> Field {
+  :field(field) = @handles[at] else panic("this part is a field")
+  field
+}
+
+// Suggests a value from one or two fields, which can include its own.
+fn Pair.look_up(edit self, step: Step) {
+  at = @pick(step.a, some(:field)) else return
+  var rng = random.new(u64(step.c))
+  fields = @model.within(0).filter(part => @model.items[part].kind == :field)
+  sources = List.filled_by(1 + rng.below(2), _ => {
+    source = rng.choice(fields) else panic("a field was picked")
+    (source, @model.items[source].value)
+  })
+
+  from = sources.map(((source, used)) => (@field(source), used))
+  expect @form.suggest(@field(at), step.b % 3, from) == @model.suggest(at, step.b % 3, sources)
+}
+
 fn Pair.restore(edit self, step: Step) {
   if @copies.is_empty() { return }
   (kept_form, kept_model) = @copies[Int(step.a) % @copies.size]
@@ -309,6 +330,7 @@ fn Pair.apply(edit self, step: Step) {
       @model.set(chosen, step.b % 3)
     }
     :suggest => @suggest(step)
+    :look_up => @look_up(step)
     :visit => {
       @form.visit(@handles[at])
       for inner in @model.within(at) { @model.items[inner].is_visited = true }
@@ -595,5 +617,16 @@ test "suggestions agree with the model through edits, saves, sends and undos" {
     var rng = random.new(u64(seed)), pair = Pair {}
     for name in ["x", "y"] { _ = pair.add_part(:field, 0, name) }
     play(List.filled_by(60, _ => random_step(edit rng, actions)), pair)
+  }
+}
+
+test "look-ups agree with the model, whatever state their sources are in" {
+  set_time_limit(120s)
+  actions: List<Action> = [:look_up, :look_up, :look_up, :look_up, :suggest, :set, :switch, :save]
+    + [:reset, :keep, :restore, :restore, :send, :accept, :reject, :remove]
+  for seed in 0..400 {
+    var rng = random.new(u64(seed)), pair = Pair {}
+    for name in member_names { _ = pair.add_part(:field, 0, name) }
+    play(List.filled_by(40, _ => random_step(edit rng, actions)), pair)
   }
 }

@@ -106,13 +106,15 @@ pub fn Model.set(edit self, at: Int, value: Int) {
 
 fn Item.is_typed(self) -> Bool { @is_edited or @was_edit_saved }
 
-pub fn Model.suggest(edit self, at: Int, value: Int) -> Bool {
+// Each source is an item, with the value that the suggestion was looked up from.
+pub fn Model.suggest(edit self, at: Int, value: Int, sources: [(Int, Int)] = []) -> Bool {
   if @items[at].is_typed() { return false }
   if @items[at].value == value { return true }
+  is_from_shopper = sources.any(((source, _)) => @items[source].is_typed() or @is_dirty(source))
   @change_count += 1
   @items[at].suggestions.push(@change_count)
   @items[at].value = value
-  if not @items[at].was_saved_by_server { @items[at].saved_value = value }
+  if not @items[at].was_saved_by_server and not is_from_shopper { @items[at].saved_value = value }
   true
 }
 

@@ -5,17 +5,19 @@ import forms { Field, Receipt, root }
 import random
 import ./sample { TextForm, send }
 
-type Action = enter | suggest | save | reset | keep | restore | send | accept | reject
+type Action = enter | suggest | look_up | save | reset | keep | restore | send | accept | reject
 
 // The number chooses a value or a copy.
 data Step { action: Action, choice: u8 }
 
 const postcodes: List<Text> = ["0150", "5003", "6413"]
+const cities: List<Text> = ["Oslo", "Bergen", "Molde"]
 
-// A page with an address, whose postcode is what the steps enter and suggest.
+// A page with an address. The steps enter and suggest its postcode, and look up its city.
 type Page {
   form: TextForm,
   postcode: Field,
+  city: Field,
   copies: List<TextForm> = [],
   // The send that's out, and whether it has an edit to the postcode.
   out: (Receipt<Text>, Bool)? = none,
@@ -25,7 +27,14 @@ type Page {
 fn Page.new() -> Page {
   var form = TextForm.new()
   postcode = form.add_field(root, "postcode", "0150")
-  Page { form, postcode }
+  city = form.add_field(root, "city", "Oslo")
+  Page { form, postcode, city }
+}
+
+fn Page.has_whole_address(self) -> Bool {
+  any at in 0..3 {
+    @form.value(@postcode) == postcodes[at] and @form.value(@city) == cities[at]
+  }
 }
 
 fn Page.apply(edit self, step: Step) {
@@ -33,6 +42,9 @@ fn Page.apply(edit self, step: Step) {
   match step.action {
     :enter => @form.set(@postcode, postcode)
     :suggest => @form.suggest(@postcode, postcode)
+    :look_up => if @form.value(@postcode) == postcode {
+      @form.suggest(@city, cities[step.choice % 3], from: [(@postcode, postcode)])
+    }
     :save => {
       if @form.is_edited(@postcode) { @has_stored_typing = true }
       @form.mark_saved(root)
@@ -69,6 +81,19 @@ test "a field takes a suggestion just when there's no typing to lose" {
       var trial = copy page.form
       expect trial.suggest(page.postcode, "9999") == not has_typing
       expect (trial.value(page.postcode) == page.form.value(page.postcode)) == has_typing
+    }
+  }
+}
+
+test "a reset gives a whole address, if only whole ones are stored" {
+  for steps in sessions(Action.all.list().filter(action => action != :suggest)) {
+    var page = Page.new()
+    for step in steps {
+      if step.action is :save | :send and not page.has_whole_address() { continue }
+      page.apply(step)
+      var trial = copy page
+      trial.form.reset_fields(root)
+      expect trial.has_whole_address()
     }
   }
 }
