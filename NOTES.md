@@ -61,8 +61,8 @@ None.
 - A redo of changes that were undone before a send counts as an edit once that send is accepted.
 - Only the latest acceptance comes again on a restore, so rule 11 is about that one. A part that it
   lacked keeps the copy's saved state.
-- A suggestion becomes its field's saved value, unless that came from an acceptance and `mark_saved`
-  hasn't replaced it since.
+- A field that a suggestion names is dirty just when `is_dirty` says so of that field, so its own
+  unsaved switch counts, and its section's doesn't.
 - A suggestion is compared with `==` too, so one that holds a NaN is always a change. A change by a
   suggestion voids tickets and lifts objections, as any other does.
 - An acceptance saves the edits that were in its send. A field that was only edited afterward takes

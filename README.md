@@ -95,11 +95,33 @@ fn main() {
 - A typed field never takes a suggestion, even if it was typed back to what it held. The call then changes nothing, and returns false.
 - Any other field takes it, even one that's inactive or visited. That's neither an edit nor a visit, so a later suggestion can replace it. A removed field refuses it, as it does `set`.
 - Checks, tickets, objections and the result treat it like any other change of value. Suggesting a value that equals the one that such a field holds returns true, and changes nothing.
-- It becomes the field's saved value, so it isn't dirty, and a reset puts it back.
+- It becomes the field's saved value, so it isn't dirty, and a reset puts it back. The exceptions are below.
 
 **Loading a value with `set` and `mark_saved` counts as typing,** so that field never takes a suggestion. To leave it open to them, give the value to `add_field`, or suggest it.
 
 **A suggestion never replaces a saved value that the server has accepted.** A field that isn't typed still takes it and isn't edited, but it's dirty while the two differ, and a reset puts the accepted value back. That lasts until you `mark_saved` the field. The same goes for a suggestion that's taken while a send is out, once that send is accepted.
+
+### Look-ups
+If you looked a value up from other fields, name each in `from`, with the value that you used.
+
+```stet
+import me/forms { Form, root }
+
+fn main() {
+  var form = Form<Text, Text, Text>.new()
+  postcode = form.add_field(root, "postcode", "0150")
+  city = form.add_field(root, "city", "Oslo")
+
+  form.set(postcode, "5003")
+  Console.print("{form.suggest(city, "Bergen", from: [(postcode, "5003")])}")  // true
+
+  // The city goes back along with the postcode.
+  form.reset_fields(root)
+  Console.print(form.value(city) else "no city")  // Oslo
+}
+```
+
+- If one of those fields is typed or dirty, the suggestion doesn't become the saved value. Its field isn't edited, but it's dirty while the two differ, and a reset puts the saved value back.
 
 ## Checks
 `add_check(owner, rule, sources)` adds a check. The rule is your own data, which your judge matches on. The error shows on the owner, and the check counts while the owner is active. The judge gets only what the check declared, so it should rely on nothing else in the form.

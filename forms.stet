@@ -295,8 +295,10 @@ pub fn Form.set(edit self, field: Field, take value: Value) fails Refusal {
 // nothing and returns false. It's typed while it's edited, and for good once an edit to it has been
 // marked saved or accepted.
 //
-// The value becomes the saved one too, unless that came from an acceptance. The server then has
-// another value, so the field is dirty.
+// `from` has each field that the value was looked up from, with the value that was used.
+//
+// The value becomes the saved one too, unless that came from an acceptance, or one of those fields
+// is typed or dirty. The field is then dirty while the two differ.
 pub fn Form.suggest(
   edit self,
   field: Field,
@@ -327,8 +329,7 @@ pub fn Form.suggest(
   claim identical(@checks, old @checks)
   claim @keeps_results(old self, (_, reads) => sources.reads_field(old @tree, reads, field))
 
-  _ = from
-  @tree.suggest(field, value)
+  @tree.suggest(field, value, from)
 }
 
 // Edits and visits. For a group or a list, each of these is about all that's in it, active or not.

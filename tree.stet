@@ -53,10 +53,9 @@ type Entry<Value: Owned + Copy + Equal> {
   // When a `set` or a reset last changed the value. Any later change was a suggestion.
   edited_at: Int = 0,
 }
-  // In any other field, a suggestion becomes the saved value.
-  claim if @change == :suggested { @is_accepted }
 
-// What has happened to a field's value since it was saved. An edit outranks a suggestion.
+// What has happened to a field's value since it was saved. An edit outranks a suggestion, and one
+// that has become the saved value leaves it unchanged.
 type Change = unchanged | suggested | edited
 
 type RowList {
@@ -430,7 +429,8 @@ pub fn Tree.set(edit self, field: Field, take value: Value) fails Refusal {
 }
 
 // Returns whether the field took the value.
-pub fn Tree.suggest(edit self, field: Field, take value: Value) -> Bool fails Refusal {
+pub fn Tree.suggest(edit self, field: Field, take value: Value, from: [(Field, Value)]) -> Bool
+    fails Refusal {
   claim every aspect: Aspect {
     if @has_touched(old self, aspect) { aspect == :content(:field(field)) }
   }
@@ -452,6 +452,9 @@ pub fn Tree.suggest(edit self, field: Field, take value: Value) -> Bool fails Re
     field_holds_nothing(self, field, part)
   }
 
+  // A reset mustn't take back what the value was looked up from, and leave the value.
+  is_derived = from.any(((source, _)) => @is_typed_or_dirty(source))
+
   edit node = @nodes.get(:field(field)) else fail :no_such_part
   :field(entry) = edit node.content else panic("a Field's node holds a field")
   if entry.is_typed() { return false }
@@ -459,7 +462,13 @@ pub fn Tree.suggest(edit self, field: Field, take value: Value) -> Bool fails Re
 
   @clock += 1
   entry.value = value
-  if entry.is_accepted { entry.change = :suggested } else { entry.saved_value = entry.value }
   node.changed_at = @clock
+  if entry.is_accepted or is_derived {
+    entry.change = :suggested
+  } else {
+    entry.saved_value = entry.value
+    entry.change = :unchanged
+  }
+
   true
 }

@@ -18,3 +18,31 @@ test "a reset takes back a city along with the postcode that it was looked up fr
   form.mark_saved(root)
   expect form.suggest(city, "Bergen", from: [(postcode, "5003")]) and form.is_dirty(city)
 }
+
+test "a look-up from a dirty look-up is taken back with it" {
+  var form = TextForm.new()
+  postcode = form.add_field(root, "postcode", "0150")
+  city = form.add_field(root, "city", "Oslo")
+  county = form.add_field(root, "county", "Oslo")
+  form.set(postcode, "5003")
+  form.suggest(city, "Bergen", from: [(postcode, "5003")])
+  expect form.suggest(county, "Vestland", from: [(city, "Bergen")]) and form.is_dirty(county)
+
+  form.reset_fields(root)
+  expect form.value(county) == "Oslo"
+}
+
+test "a look-up is dirty only while it differs, and a plain suggestion after it is saved" {
+  var form = TextForm.new()
+  postcode = form.add_field(root, "postcode", "0150")
+  city = form.add_field(root, "city", "Oslo")
+  form.set(postcode, "5003")
+  form.suggest(city, "Bergen", from: [(postcode, "5003")])
+  expect form.suggest(city, "Bergen") and form.is_dirty(city)
+
+  form.set(postcode, "0151")
+  expect form.suggest(city, "Oslo", from: [(postcode, "0151")]) and not form.is_dirty(city)
+  expect form.suggest(city, "Molde") and not form.is_dirty(city)
+  form.reset_fields(root)
+  expect form.value(city) == "Molde"
+}
