@@ -46,3 +46,35 @@ test "a look-up is dirty only while it differs, and a plain suggestion after it 
   form.reset_fields(root)
   expect form.value(city) == "Molde"
 }
+
+test "a slow look-up doesn't replace a newer one" {
+  var form = TextForm.new()
+  postcode = form.add_field(root, "postcode", "")
+  city = form.add_field(root, "city", "")
+  form.set(postcode, "0150")
+  form.set(postcode, "5003")
+  expect form.suggest(city, "Bergen", from: [(postcode, "5003")])
+  expect not form.suggest(city, "Oslo", from: [(postcode, "0150")]) and form.value(city) == "Bergen"
+
+  form.set(postcode, "0150")
+  form.set_enabled(postcode, false)
+  expect form.suggest(city, "Oslo", from: [(postcode, "0150")]) and form.value(city) == "Oslo"
+}
+
+test "a look-up needs all its fields as they were, and is saved if nobody has typed them" {
+  var form = TextForm.new()
+  country = form.add_field(root, "country", "NO")
+  postcode = form.add_field(root, "postcode", "")
+  city = form.add_field(root, "city", "")
+  form.suggest(postcode, "0150")
+  expect not form.suggest(city, "Oslo", from: [(country, "SE"), (postcode, "0150")])
+  expect form.suggest(city, "Oslo", from: [(country, "NO"), (postcode, "0150")])
+  expect not form.is_dirty(root)
+  form.reset_fields(root)
+  expect form.value(city) == "Oslo"
+
+  form.remove(postcode)
+  expect not form.suggest(city, "Oslo", from: [(country, "NO"), (postcode, "0150")])
+  form.remove(city)
+  expect form.suggest(city, "Oslo", from: [(country, "NO"), (postcode, "0150")]) fails :no_such_part
+}
