@@ -215,14 +215,15 @@ fn Pair.field(self, at: Int) -> Field {
   field
 }
 
-// Suggests a value from one or two fields, which can include its own.
+// Suggests a value from one or two fields. They can include its own, be gone, or have moved on.
 fn Pair.look_up(edit self, step: Step) {
   at = @pick(step.a, some(:field)) else return
   var rng = random.new(u64(step.c))
-  fields = @model.within(0).filter(part => @model.items[part].kind == :field)
+  fields =
+    List.filled_by(@handles.size, part => part).filter(part => @model.items[part].kind == :field)
   sources = List.filled_by(1 + rng.below(2), _ => {
     source = rng.choice(fields) else panic("a field was picked")
-    (source, @model.items[source].value)
+    (source, if rng.below(4) == 0 { rng.below(3) } else { @model.items[source].value })
   })
 
   from = sources.map(((source, used)) => (@field(source), used))

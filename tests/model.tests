@@ -109,6 +109,10 @@ fn Item.is_typed(self) -> Bool { @is_edited or @was_edit_saved }
 // Each source is an item, with the value that the suggestion was looked up from.
 pub fn Model.suggest(edit self, at: Int, value: Int, sources: [(Int, Int)] = []) -> Bool {
   if @items[at].is_typed() { return false }
+  for (source, used) in sources {
+    if not @exists(source) or @items[source].value != used { return false }
+  }
+
   if @items[at].value == value { return true }
   is_from_shopper = sources.any(((source, _)) => @items[source].is_typed() or @is_dirty(source))
   @change_count += 1

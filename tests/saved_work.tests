@@ -42,9 +42,7 @@ fn Page.apply(edit self, step: Step) {
   match step.action {
     :enter => @form.set(@postcode, postcode)
     :suggest => @form.suggest(@postcode, postcode)
-    :look_up => if @form.value(@postcode) == postcode {
-      @form.suggest(@city, cities[step.choice % 3], from: [(@postcode, postcode)])
-    }
+    :look_up => @form.suggest(@city, cities[step.choice % 3], from: [(@postcode, postcode)])
     :save => {
       if @form.is_edited(@postcode) { @has_stored_typing = true }
       @form.mark_saved(root)
@@ -94,6 +92,23 @@ test "a reset gives a whole address, if only whole ones are stored" {
       var trial = copy page
       trial.form.reset_fields(root)
       expect trial.has_whole_address()
+    }
+  }
+}
+
+test "however late a look-up comes, it can only make the address whole" {
+  for steps in sessions(Action.all.list()) {
+    var page = Page.new()
+    for step in steps {
+      page.apply(step)
+      for at, postcode in postcodes {
+        var trial = copy page
+        if trial.form.suggest(page.city, cities[at], from: [(page.postcode, postcode)]) {
+          expect trial.has_whole_address()
+        } else {
+          expect trial.form.value(page.city) == page.form.value(page.city)
+        }
+      }
     }
   }
 }
