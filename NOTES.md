@@ -25,6 +25,7 @@ None.
 12. An objection never shows on a part that has changed since it was sent.
 13. A suggestion never changes a field that's typed, or the value of any other field. A field is
     typed while it's edited, and for good once an edit to it has been marked saved or accepted.
+14. A suggestion is never taken if a field that it names no longer holds the value that I used.
 
 ## Other rules that a user would notice
 - Values are compared with `==`. Setting a field to an equal value isn't a change, so 0.0 doesn't
@@ -63,7 +64,8 @@ None.
   lacked keeps the copy's saved state.
 - A field that a suggestion names is dirty just when `is_dirty` says so of that field, so its own
   unsaved switch counts, and its section's doesn't.
-- A suggestion is compared with `==` too, so one that holds a NaN is always a change. A change by a
-  suggestion voids tickets and lifts objections, as any other does.
+- A suggestion is compared with `==` too, so one that holds a NaN is always a change, and one that
+  was looked up from a NaN is never taken. A change by a suggestion voids tickets and lifts
+  objections, as any other does.
 - An acceptance saves the edits that were in its send. A field that was only edited afterward takes
   suggestions again once it's reset.

@@ -93,7 +93,7 @@ fn main() {
 ```
 
 - A typed field never takes a suggestion, even if it was typed back to what it held. The call then changes nothing, and returns false.
-- Any other field takes it, even one that's inactive or visited. That's neither an edit nor a visit, so a later suggestion can replace it. A removed field refuses it, as it does `set`.
+- Any other field takes it, even one that's inactive or visited, unless it's a stale [look-up](#look-ups). Taking it is neither an edit nor a visit, so a later suggestion can replace it. A removed field refuses it, as it does `set`.
 - Checks, tickets, objections and the result treat it like any other change of value. Suggesting a value that equals the one that such a field holds returns true, and changes nothing.
 - It becomes the field's saved value, so it isn't dirty, and a reset puts it back. The exceptions are below.
 
@@ -112,8 +112,11 @@ fn main() {
   postcode = form.add_field(root, "postcode", "0150")
   city = form.add_field(root, "city", "Oslo")
 
+  // The shopper tries two postcodes, and the first one's city comes last.
+  form.set(postcode, "6413")
   form.set(postcode, "5003")
   Console.print("{form.suggest(city, "Bergen", from: [(postcode, "5003")])}")  // true
+  Console.print("{form.suggest(city, "Molde", from: [(postcode, "6413")])}")  // false
 
   // The city goes back along with the postcode.
   form.reset_fields(root)
@@ -121,7 +124,10 @@ fn main() {
 }
 ```
 
-- If one of those fields is typed or dirty, the suggestion doesn't become the saved value. Its field isn't edited, but it's dirty while the two differ, and a reset puts the saved value back.
+- If one of those fields has been removed, or doesn't equal that value now, the call changes nothing and returns false. It may be inactive, or have been changed and put back.
+- Otherwise it's like any other suggestion, except that it doesn't become the saved value if one of them is typed or dirty. Its field then isn't edited, but it's dirty while the two differ, and a reset puts the saved value back.
+
+**A suggestion that names no field has neither protection.** A slow one replaces a newer one, and a reset keeps it although it takes back the typing that it came from.
 
 ## Checks
 `add_check(owner, rule, sources)` adds a check. The rule is your own data, which your judge matches on. The error shows on the owner, and the check counts while the owner is active. The judge gets only what the check declared, so it should rely on nothing else in the form.

@@ -295,7 +295,8 @@ pub fn Form.set(edit self, field: Field, take value: Value) fails Refusal {
 // nothing and returns false. It's typed while it's edited, and for good once an edit to it has been
 // marked saved or accepted.
 //
-// `from` has each field that the value was looked up from, with the value that was used.
+// `from` has each field that the value was looked up from, with the value that was used. If one is
+// gone, or doesn't equal that now, this also changes nothing and returns false.
 //
 // The value becomes the saved one too, unless that came from an acceptance, or one of those fields
 // is typed or dirty. The field is then dirty while the two differ.

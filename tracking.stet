@@ -39,9 +39,8 @@ fn Entry.is_dirty(self) -> Bool { @change != :unchanged and @value != @saved_val
 // A typed field takes no suggestion.
 fn Entry.is_typed(self) -> Bool { @change == :edited or @has_saved_edit }
 
-fn Tree.is_typed_or_dirty(self, field: Field) -> Bool {
-  node = @nodes.get(:field(field)) else return false
-  node.is_dirty() or (node.content is :field(entry) and entry.is_typed())
+fn Node.is_typed_or_dirty(self) -> Bool {
+  @is_dirty() or (@content is :field(entry) and entry.is_typed())
 }
 
 pub fn Tree.visit(edit self, top: Part) fails Refusal {

@@ -452,10 +452,13 @@ pub fn Tree.suggest(edit self, field: Field, take value: Value, from: [(Field, V
     field_holds_nothing(self, field, part)
   }
 
-  // A reset mustn't take back what the value was looked up from, and leave the value.
-  is_derived = from.any(((source, _)) => @is_typed_or_dirty(source))
+  if not @has(:field(field)) { fail :no_such_part }
+  if not from.all(((source, used)) => @value(source) == used) { return false }
 
-  edit node = @nodes.get(:field(field)) else fail :no_such_part
+  // A reset mustn't take back what the value was looked up from, and leave the value.
+  is_derived = from.any(((source, _)) => @nodes[:field(source)].is_typed_or_dirty())
+
+  edit node = @nodes[:field(field)]
   :field(entry) = edit node.content else panic("a Field's node holds a field")
   if entry.is_typed() { return false }
   if entry.value == value { return true }

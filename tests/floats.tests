@@ -60,6 +60,14 @@ test "a suggested NaN is a change that isn't dirty, and a suggested zero leaves 
   expect not form.is_dirty(root) and not form.is_edited(root) and not form.settle(ticket, :passed)
 }
 
+test "a look-up from a NaN is never taken, since the field may hold another by now" {
+  var form = Form<(F64, Int), F64, Text>.new()
+  probe = form.add_field(root, "probe", (nan, 10))
+  limit = form.add_field(root, "limit", (0.0, 0))
+  if each(false, true) { form.set(probe, (nan, 1000)) }
+  expect not form.suggest(limit, (1.0, 10), from: [(probe, (nan, 10))])
+}
+
 test "a NaN in a column or a rule doesn't leave a check pending for good" {
   var form = Meter.new()
   steps = form.add_rows(root, "steps")
