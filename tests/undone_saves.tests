@@ -1,0 +1,68 @@
+// An undo can't recall what has been marked saved.
+
+import forms { root }
+import ./sample { TextForm, send }
+
+test "an undo past a save is dirty, and is an edit only if it undoes typing" {
+  var form = TextForm.new()
+  note = form.add_field(root, "note", "a")
+  city = form.add_field(root, "city", "")
+  before = copy form
+  form.suggest(city, "Oslo")
+  form.set(note, "b")
+  form.mark_saved(root)
+  after = copy form
+
+  form.restore(before)
+  expect form.value(note) == "a" and form.is_dirty(note) and form.is_edited(note)
+  expect form.value(city) == "" and form.is_dirty(city) and not form.is_edited(city)
+
+  form.restore(after)
+  expect form.value(note) == "b" and not form.is_dirty(root) and not form.is_edited(root)
+
+  form.restore(before)
+  form.reset_fields(root)
+  expect form.value(note) == "b" and form.value(city) == "Oslo" and not form.suggest(note, "c")
+}
+
+test "an undo past a save keeps the saved order of rows and the saved switches" {
+  var form = TextForm.new()
+  items = form.add_rows(root, "items")
+  (tea, jam) = (form.add_row(items), form.add_row(items))
+  billing = form.add_group(root, "billing")
+  gift = form.add_group(root, "gift")
+  form.mark_saved(root)
+  before = copy form
+  form.move_row(jam, 0)
+  form.set_enabled(billing, false)
+  form.mark_saved(root)
+
+  form.restore(before)
+  expect form.rows(items) == [tea, jam] and form.is_enabled(billing)
+  expect form.is_dirty(items) and form.is_dirty(billing) and not form.is_dirty(gift)
+
+  form.move_row(jam, 0)
+  form.set_enabled(billing, false)
+  expect not form.is_dirty(root)
+}
+
+test "an undo keeps whichever saved each part last, a save or an acceptance" {
+  var form = TextForm.new()
+  volts = form.add_field(root, "volts", "1")
+  amps = form.add_field(root, "amps", "1")
+  before = copy form
+  form.set(amps, "5")
+  form.mark_saved(amps)
+  for field in [volts, amps] { form.set(field, "2") }
+  form.accept(send(edit form))
+  form.set(volts, "3")
+  form.mark_saved(volts)
+
+  form.restore(before)
+  for field in [volts, amps] {
+    expect form.value(field) == "1" and form.is_dirty(field) and form.is_edited(field)
+  }
+
+  form.reset_fields(root)
+  expect form.value(volts) == "3" and form.value(amps) == "2"
+}
