@@ -338,15 +338,7 @@ fn Pair.apply(edit self, step: Step) {
     }
     :save => {
       @form.mark_saved(@handles[at])
-      for inner in @model.within(at) {
-        edit item = @model.items[inner]
-        item.saved_value = item.value
-        item.saved_children = item.children
-        item.saved_is_on = item.is_on
-        item.was_saved_by_server = false
-        if item.is_edited { item.was_edit_saved = true }
-        item.is_edited = false
-      }
+      @model.mark_saved(at)
     }
     :reset => {
       @form.reset_fields(@handles[at])

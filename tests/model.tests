@@ -26,6 +26,11 @@ pub data Item {
   saved_is_on: Bool = true,
   was_saved_by_server: Bool = false,
   was_edit_saved: Bool = false,
+  // When it was last marked saved, unless an acceptance has saved it since.
+  marked_at: Int? = none,
+  // The changes and the suggestions that led to the saved value.
+  saved_changes: List<Int> = [],
+  saved_suggestions: List<Int> = [],
 }
 
 pub data Test { owner: Int, reads: List<Read>, state: State = :unchecked, is_undone: Bool = false }
@@ -35,6 +40,7 @@ pub data Complaint { item: Int, rule: Int, error: Int }
 pub data Model {
   items: List<Item> = [Item { kind: :group, parent: none, name: "" }],
   checks: List<Test> = [],
+  // Counts the changes and the saves.
   change_count: Int = 0,
   // The items as they were at each send.
   sends: List<List<Item>> = [],
@@ -94,6 +100,44 @@ pub fn Model.restore(edit self, kept: Model) {
 
   @lift(@unlifted)
   if kept.accepted_sends != @accepted_sends { @save_accepted() }
+
+  for at in kept.within(0).filter(part => before.exists(part)) {
+    newer = before.items[at]
+    if newer.marked_at is some(time) and time > kept.change_count {
+      @items[at] = Item {
+        ..newer,
+        children: kept.items[at].children,
+        is_on: kept.items[at].is_on,
+        value: kept.items[at].value,
+        changes: kept.items[at].changes,
+        suggestions: kept.items[at].suggestions,
+        is_edited: kept.items[at].is_edited_since(newer.saved_changes, newer.saved_suggestions),
+        is_visited: kept.items[at].is_visited,
+        was_edit_saved: @items[at].was_edit_saved,
+      }
+    }
+  }
+}
+
+// Whether it's edited, if these changes and suggestions are the ones that were saved.
+fn Item.is_edited_since(self, changes: [Int], suggestions: [Int]) -> Bool {
+  @changes != changes or (@is_edited and @suggestions != suggestions)
+}
+
+pub fn Model.mark_saved(edit self, top: Int) {
+  @change_count += 1
+  for at in @within(top) {
+    edit item = @items[at]
+    item.saved_value = item.value
+    item.saved_children = item.children
+    item.saved_is_on = item.is_on
+    item.saved_changes = item.changes
+    item.saved_suggestions = item.suggestions
+    item.marked_at = @change_count
+    item.was_saved_by_server = false
+    if item.is_edited { item.was_edit_saved = true }
+    item.is_edited = false
+  }
 }
 
 pub fn Model.set(edit self, at: Int, value: Int) {
@@ -118,7 +162,11 @@ pub fn Model.suggest(edit self, at: Int, value: Int, sources: [(Int, Int)] = [])
   @change_count += 1
   @items[at].suggestions.push(@change_count)
   @items[at].value = value
-  if not @items[at].was_saved_by_server and not is_from_shopper { @items[at].saved_value = value }
+  if not @items[at].was_saved_by_server and not is_from_shopper {
+    @items[at].saved_value = value
+    @items[at].saved_suggestions = @items[at].suggestions
+  }
+
   true
 }
 
@@ -138,8 +186,8 @@ pub fn Model.save_accepted(edit self) {
     item.saved_is_on = sent.is_on
     item.was_saved_by_server = true
     if sent.is_typed() { item.was_edit_saved = true }
-    item.is_edited =
-      item.changes != sent.changes or (item.is_edited and item.suggestions != sent.suggestions)
+    item.marked_at = none
+    item.is_edited = item.is_edited_since(sent.changes, sent.suggestions)
   }
 }
 

@@ -1,11 +1,23 @@
 // What a shopper must never lose, whatever the page does. These know nothing of the model, and only
 // remember what was stored.
 
-import forms { Field, Receipt, root }
+import forms { Field, Receipt, Rows, root }
 import random
 import ./sample { TextForm, send }
 
-type Action = enter | suggest | look_up | save | reset | keep | restore | send | accept | reject
+type Action =
+  | enter
+  | suggest
+  | look_up
+  | move
+  | switch
+  | save
+  | reset
+  | keep
+  | restore
+  | send
+  | accept
+  | reject
 
 // The number chooses a value or a copy.
 data Step { action: Action, choice: u8 }
@@ -13,14 +25,17 @@ data Step { action: Action, choice: u8 }
 const postcodes: List<Text> = ["0150", "5003", "6413"]
 const cities: List<Text> = ["Oslo", "Bergen", "Molde"]
 
-// A page with an address. The steps enter and suggest its postcode, and look up its city.
+// The steps enter and suggest this page's postcode, look up its city, and move and switch its rows.
 type Page {
   form: TextForm,
   postcode: Field,
   city: Field,
+  items: Rows,
   copies: List<TextForm> = [],
-  // The send that's out, and whether it has an edit to the postcode.
-  out: (Receipt<Text>, Bool)? = none,
+  // The send that's out, and the form as it was then.
+  out: (Receipt<Text>, TextForm)? = none,
+  // The form as it was last marked saved or accepted.
+  stored: TextForm,
   has_stored_typing: Bool = false,
 }
 
@@ -28,7 +43,10 @@ fn Page.new() -> Page {
   var form = TextForm.new()
   postcode = form.add_field(root, "postcode", "0150")
   city = form.add_field(root, "city", "Oslo")
-  Page { form, postcode, city }
+  items = form.add_rows(root, "items")
+  for _ in 0..3 { _ = form.add_row(items) }
+  form.mark_saved(root)
+  Page { form, postcode, city, items, stored: form }
 }
 
 fn Page.has_whole_address(self) -> Bool {
@@ -37,14 +55,21 @@ fn Page.has_whole_address(self) -> Bool {
   }
 }
 
+fn Page.store(edit self, take form: TextForm) {
+  if form.is_edited(@postcode) { @has_stored_typing = true }
+  @stored = form
+}
+
 fn Page.apply(edit self, step: Step) {
   postcode = postcodes[step.choice % 3]
   match step.action {
     :enter => @form.set(@postcode, postcode)
     :suggest => @form.suggest(@postcode, postcode)
     :look_up => @form.suggest(@city, cities[step.choice % 3], from: [(@postcode, postcode)])
+    :move => @form.move_row(@form.rows(@items)[0], step.choice % 3)
+    :switch => @form.set_enabled(@items, step.choice % 2 == 0)
     :save => {
-      if @form.is_edited(@postcode) { @has_stored_typing = true }
+      @store(@form)
       @form.mark_saved(root)
     }
     :reset => @form.reset_fields(root)
@@ -52,10 +77,10 @@ fn Page.apply(edit self, step: Step) {
     :restore => if not @copies.is_empty() {
       @form.restore(@copies[Int(step.choice) % @copies.size])
     }
-    :send => if @out is none { @out = (send(edit @form), @form.is_edited(@postcode)) }
-    :accept => if @out.take() is some((receipt, has_typing)) {
+    :send => if @out is none { @out = (send(edit @form), @form) }
+    :accept => if @out.take() is some((receipt, sent)) {
       expect @form.accept(receipt)
-      if has_typing { @has_stored_typing = true }
+      @store(sent)
     }
     :reject => if @out.take() is some((receipt, _)) { expect @form.reject(receipt) }
   }
@@ -109,6 +134,21 @@ test "however late a look-up comes, it can only make the address whole" {
           expect trial.form.value(page.city) == page.form.value(page.city)
         }
       }
+    }
+  }
+}
+
+// A suggestion can be clean without being stored, so these sessions have none.
+test "a part is dirty just when it differs from what was stored, however I undo" {
+  for steps in sessions(Action.all.list().filter(action => action is not :suggest | :look_up)) {
+    var page = Page.new()
+    for step in steps {
+      page.apply(step)
+      Page { form, stored, postcode, items, .. } = page
+      expect form.is_dirty(postcode) == (form.value(postcode) != stored.value(postcode))
+      expect form.is_dirty(items)
+        == (form.rows(items) != stored.rows(items)
+          or form.is_enabled(items) != stored.is_enabled(items))
     }
   }
 }
