@@ -1,7 +1,9 @@
 # Notes
 
 ## Open questions about the spec
-None.
+- Is it an edit to undo a reset across a save, if the reset only took back a suggestion? It's taken
+  to be, as it already is across an acceptance. So once that's saved, the field is typed for good,
+  although nobody typed in it.
 
 ## Rules that must always hold
 1. A late answer never counts. Once a field that a ticket depended on has changed or disappeared,
@@ -26,6 +28,7 @@ None.
 13. A suggestion never changes a field that's typed, or the value of any other field. A field is
     typed while it's edited, and for good once an edit to it has been marked saved or accepted.
 14. A suggestion is never taken if a field that it names no longer holds the value that I used.
+15. An undo or a redo never takes back my save of a part that has stayed in the form.
 
 ## Other rules that a user would notice
 - Values are compared with `==`. Setting a field to an equal value isn't a change, so 0.0 doesn't
@@ -51,6 +54,9 @@ None.
 - An undo or a redo is a call of `restore`. The form gets all that the copy has, except that every
   check is unchecked, and it never repeats a ticket's number or a handle. It also keeps its own send
   and not the copy's, has no objections, and takes the latest acceptance again if the copy is older.
+  Its later saves and its typed fields stay too, as README.md says.
+- The saved value that a restore keeps can be a suggestion that came after the `mark_saved`. A copy
+  from before that save is then dirty, even if it holds what was marked saved.
 - Assigning a copy over a form starts another form, and so does editing or validating a copy
   separately. A form takes another form's ticket if it has the same number, check, rule and values
   as the one that's awaited. Two values that each hold a NaN count as the same there.
@@ -61,7 +67,7 @@ None.
   once that send is accepted.
 - A redo of changes that were undone before a send counts as an edit once that send is accepted.
 - Only the latest acceptance comes again on a restore, so rule 11 is about that one. A part that it
-  lacked keeps the copy's saved state.
+  lacked keeps the copy's saved state, unless it keeps a later `mark_saved`.
 - A field that a suggestion names is dirty just when `is_dirty` says so of that field, so its own
   unsaved switch counts, and its section's doesn't.
 - A suggestion is compared with `==` too, so one that holds a NaN is always a change, and one that

@@ -224,15 +224,21 @@ fn main() {
 }
 ```
 
-- The form gets the copy's parts, names, values, order of rows, switches, visits, edits, saved state and checks.
+- The form gets the copy's parts, names, values, order of rows, switches, visits and checks. It gets its edits and saved state too, except as below.
 - Every check is then unchecked, whatever result it had in either, and every ticket that the form has issued is stale for good.
 - No later ticket repeats a number, and no later part repeats a handle.
 - A handle finds its own part if the copy has it, even one that was removed since. Otherwise it acts as a removed part's handle does.
 
-An undo can't recall what the server has.
+An undo can't recall a save.
+- A part that's in both the form and the copy keeps the form's saved value, switch and order of rows, if it was marked saved after the copy was taken and no acceptance has saved it since. So it's dirty where the copy differs.
+- Undoing or redoing typing across a save or an acceptance is an edit, and so is undoing a reset that changed the field. Undoing or redoing a suggestion isn't, except that a field that's edited in the copy then stays edited, so that no suggestion overwrites the typing that came back.
+- A field that's in both, and is typed for good, stays typed.
+- **A part that a restore brings back only gets what the copy and the latest acceptance know of it.** If only a later `mark_saved` saved it, it may look clean although it differs from that save, and may take suggestions although its typing was saved.
+
+Nor can it recall what the server has.
 - A send that's out stays out, and its receipt can still be answered. A copy never brings a send or an objection back.
-- If the copy is from before the latest acceptance, that acceptance comes again just afterward, and replaces the copy's saved state and edits. A redo of changes that were undone before that send counts as an edit, unless they were all suggestions.
-- Only the latest acceptance comes again. A part that it lacked keeps the copy's saved state, so it may look clean although it differs from what an earlier send had accepted.
+- If the copy is from before the latest acceptance, that acceptance comes again just afterward, and replaces the copy's saved state and edits, except where a later save is kept. A redo of changes that were undone before that send counts as an edit, unless they were all suggestions.
+- Only the latest acceptance comes again. A part that it lacked, and that keeps no later save, has the copy's saved state, so it may look clean although it differs from what an earlier send had accepted.
 
 **A form can't always tell another form's tickets, receipts and handles from its own.** A copy that's edited or validated separately is another form, and assigning a copy, as in `form = kept`, starts another form too. So only undo with `restore`. Another form's handle may find an unrelated part. Its ticket is taken if it has the same number, check, rule and values as the one that's awaited, and its receipt if it has the same number, parts, switches, order of rows and values as the one that's out. Two values that each hold a NaN count as the same there. To tell those apart, give their type an `equals` that compares the floats' `bits()`, as tests/floats.tests does.
 

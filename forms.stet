@@ -405,7 +405,8 @@ pub fn Form.reset_fields(edit self, handle: any Handle) fails Refusal {
 // Goes back, or forward, to any copy of this form. Every check is then unchecked, and every ticket
 // so far is stale for good. A handle finds its own part if the copy has it, and otherwise nothing.
 // What the server has can't be recalled, so a send that's out stays out, and the latest acceptance
-// comes again if the copy is from before it. Every objection is lifted.
+// comes again if the copy is from before it. Nor can a save, so a part in both that has been marked
+// saved since the copy, and not accepted since, keeps its saved state. Every objection is lifted.
 pub fn Form.restore(edit self, take kept: Form<Value, Rule, Error>) {
   claim if old @sends.last_accepted is some(receipt) and kept.sends.is_before_acceptance(receipt) {
     @tree.has_taken_saved_state(kept.tree, receipt.tree())
@@ -418,7 +419,11 @@ pub fn Form.restore(edit self, take kept: Form<Value, Rule, Error>) {
   claim @has_checks_of(kept) and @is_unchecked()
 
   replaced = replace(edit @tree, take kept.tree)
-  @tree.catch_up(replaced)
+  if @sends.last_accepted is some(receipt) and kept.sends.is_before_acceptance(receipt) {
+    @tree.catch_up(replaced, receipt.tree())
+  } else {
+    @tree.catch_up(replaced, none)
+  }
 
   // The copy doesn't know which ticket numbers have been given out since it was made.
   @tickets_issued = max(@tickets_issued, kept.tickets_issued)
@@ -427,9 +432,6 @@ pub fn Form.restore(edit self, take kept: Form<Value, Rule, Error>) {
   for _, edit owned in @checks { checks.forget_all(edit owned) }
 
   @sends.lift_all()
-  if @sends.last_accepted is some(receipt) and kept.sends.is_before_acceptance(receipt) {
-    @tree.save_as(receipt.tree())
-  }
 }
 
 // Checks

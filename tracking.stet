@@ -19,7 +19,9 @@ pub spec fn Tree.is_unsaved_in(self, field: Field, top: Part) -> Bool {
 
 // Whether a field's saved value came from an acceptance.
 pub spec fn Tree.is_accepted(self, field: Field) -> Bool {
-  @nodes.get(:field(field)) is some(node) and node.content is :field(entry) and entry.is_accepted
+  @nodes.get(:field(field)) is some(node)
+    and node.content is :field(entry)
+    and entry.saved.is_accepted
 }
 
 pub fn Tree.is_dirty(self, top: Part) -> Bool { @subtree(top).any(part => @nodes[part].is_dirty()) }
@@ -34,7 +36,7 @@ fn Node.is_dirty(self) -> Bool {
 }
 
 // Only a changed value is compared, since one that holds a NaN doesn't equal its own saved copy.
-fn Entry.is_dirty(self) -> Bool { @change != :unchanged and @value != @saved_value }
+fn Entry.is_dirty(self) -> Bool { @change != :unchanged and @value != @saved.value }
 
 // A typed field takes no suggestion.
 fn Entry.is_typed(self) -> Bool { @change == :edited or @has_saved_edit }
@@ -76,13 +78,14 @@ pub fn Tree.mark_saved(edit self, top: Part) fails Refusal {
   }
 
   if not @has(top) { fail :no_such_part }
+  @save_count += 1
   inside = @subtree(top)
   for at, part in inside {
     invariant every other: Part { @nodes.has(other) == (old @nodes).has(other) }
     invariant every other, node in @nodes { node.is_undisturbed((old @nodes)[other]) }
     invariant every done in inside[..at] { @nodes.get(done) is some(node) and node.is_saved() }
 
-    @nodes[part].mark_saved()
+    @nodes[part].mark_saved(@save_count)
   }
 }
 
@@ -99,14 +102,19 @@ spec fn Node.is_undisturbed(self, was: Node<Value>) -> Bool {
     and @has_order_of(was)
 }
 
-fn Node.mark_saved(edit self) {
+fn Node.mark_saved(edit self, number: Int) {
   claim @is_saved() and @is_undisturbed(old self)
 
   @saved_is_enabled = @is_enabled
+  @save_number = number
   match edit @content {
     :field(entry) => {
-      entry.saved_value = entry.value
-      entry.is_accepted = false
+      entry.saved = Saved {
+        value: entry.value,
+        changed_at: @changed_at,
+        edited_at: entry.edited_at,
+      }
+
       entry.has_saved_edit = entry.is_typed()
       entry.change = :unchanged
     }
@@ -167,7 +175,7 @@ spec fn Node.is_saved_as(self, sent: Node<Value>) -> Bool {
   opaque
   @saved_is_enabled == sent.is_enabled and match (@content, sent.content) {
     (:field(now), :field(then)) =>
-      identical(now.saved_value, then.value) and now.is_accepted and now.hides_no_change()
+      identical(now.saved.value, then.value) and now.saved.is_accepted and now.hides_no_change()
     (:rows(now), :rows(then)) => identical(now.saved_order, then.order)
     else => true
   }
@@ -177,39 +185,68 @@ fn Node.save_as(edit self, sent: Node<Value>) {
   claim @has_taken_saved_state(old self, sent)
 
   @saved_is_enabled = sent.is_enabled
-
-  // No two changes have the same time. An undo can make this one earlier than it was at the send.
-  has_changed = @changed_at != sent.changed_at
-  latest_change = max(@changed_at, sent.changed_at)
+  @save_number = 0
   match edit @content {
     :field(entry) => if sent.content is :field(was) {
-      entry.saved_value = was.value
-      entry.is_accepted = true
-      if was.is_typed() { entry.has_saved_edit = true }
-
-      // A copy that was edited separately may have used the same time for another value.
-      entry.change = if not has_changed and is_same(entry.value, was.value) {
-        :unchanged
-      } else if entry.edited_at == was.edited_at and latest_change > was.edited_at {
-        // Only suggestions lie between the two. Undoing one may have brought an edit back, though.
-        if entry.change == :edited { :edited } else { :suggested }
-      } else {
-        :edited
+      entry.saved = Saved {
+        value: was.value,
+        changed_at: sent.changed_at,
+        edited_at: was.edited_at,
+        is_accepted: true,
       }
+
+      entry.change = entry.change_since_save(@changed_at)
+      if was.is_typed() { entry.has_saved_edit = true }
     }
     :group(_) => {}
     :rows(list) => if sent.content is :rows(was) { list.saved_order = was.order }
   }
 }
 
-// Gives a restored copy what no undo takes back, from the tree that it replaces.
-pub fn Tree.catch_up(edit self, replaced: Tree<Value>) {
+// Says how a field stands to a saved value that it has just been given.
+fn Entry.change_since_save(self, changed_at: Int) -> Change {
+  // No two changes have the same time, but a copy that was edited separately may have used the same
+  // time for another value.
+  if changed_at == @saved.changed_at and is_same(@value, @saved.value) { return :unchanged }
+
+  // After an undo, the saved value can be the later of the two.
+  only_suggestions_differ =
+    @edited_at == @saved.edited_at and max(changed_at, @saved.changed_at) > @edited_at
+
+  // Undoing a suggestion may have brought an edit back.
+  if only_suggestions_differ and @change != :edited { :suggested } else { :edited }
+}
+
+// Gives a restored copy what no undo takes back. That's in the tree that it replaces, and in the
+// latest accepted send, if the copy has missed that.
+pub fn Tree.catch_up(edit self, replaced: Tree<Value>, missed: read Tree<Value>?) {
   for part, edit node in @nodes {
-    if replaced.nodes.get(part) is some(newer) { node.keep_saved_edit(newer) }
+    newer = replaced.nodes.get(part)
+    if newer is some(saved) and saved.save_number > @save_count {
+      node.keep_save(saved)
+    } else if missed is some(sent) and sent.nodes.get(part) is some(was) {
+      node.save_as(was)
+    }
+
+    if newer is some(typed) { node.keep_saved_edit(typed) }
   }
 
-  // The copy doesn't know which handles have been given out since it was made.
+  // The copy doesn't know which handles and numbers have been given out since it was made.
   @clock = max(@clock, replaced.clock)
+  @save_count = max(@save_count, replaced.save_count)
+}
+
+fn Node.keep_save(edit self, newer: Node<Value>) {
+  @saved_is_enabled = newer.saved_is_enabled
+  @save_number = newer.save_number
+  match edit @content {
+    :field(entry) => if newer.content is :field(kept) {
+      entry.saved = kept.saved
+      entry.change = entry.change_since_save(@changed_at)
+    }
+    :group(_) => {}
+    :rows(list) => if newer.content is :rows(kept) { list.saved_order = kept.saved_order }
+  }
 }
 
 fn Node.keep_saved_edit(edit self, newer: Node<Value>) {
@@ -253,7 +290,7 @@ fn Tree.reset_part(edit self, part: Part) {
   if not was_dirty { return }
 
   @clock += 1
-  entry.value = entry.saved_value
+  entry.value = entry.saved.value
   entry.edited_at = @clock
   node.changed_at = @clock
 }
@@ -286,8 +323,8 @@ pub spec fn Tree.keeps_saved_state(self, earlier: Tree<Value>) -> Bool {
 
 spec fn Node.keeps_saved_state(self, was: Node<Value>) -> Bool {
   @saved_is_enabled == was.saved_is_enabled and match (@content, was.content) {
-    (:field(now), :field(before)) => identical(now.saved_value, before.saved_value)
-      and now.is_accepted == before.is_accepted
+    (:field(now), :field(before)) => identical(now.saved.value, before.saved.value)
+      and now.saved.is_accepted == before.saved.is_accepted
       and (if before.hides_no_edit() { now.hides_no_edit() })
       and (if before.hides_no_change() { now.hides_no_change() })
     (:group(_), :group(_)) => true
@@ -296,10 +333,10 @@ spec fn Node.keeps_saved_state(self, was: Node<Value>) -> Bool {
   }
 }
 
-spec fn Entry.hides_no_edit(self) -> Bool { @change == :edited or is_same(@value, @saved_value) }
+spec fn Entry.hides_no_edit(self) -> Bool { @change == :edited or is_same(@value, @saved.value) }
 
 spec fn Entry.hides_no_change(self) -> Bool {
-  @change != :unchanged or is_same(@value, @saved_value)
+  @change != :unchanged or is_same(@value, @saved.value)
 }
 
 pub proof fn stays_saved_as<Value: Owned + Copy + Equal>(

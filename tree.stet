@@ -10,6 +10,8 @@ pub type Tree<Value: Owned + Copy + Equal> {
   nodes: Map<Part, Node<Value>>,
   // Counts the changes so far. It gives each new part its id, and each change its time.
   pub readonly clock: Int,
+  // Counts the calls of `mark_saved` so far, and gives each its number.
+  save_count: Int = 0,
 }
   claim every part, node in @nodes { parts.id_of(part) <= @clock and node.lineage.has(part) }
   claim every part, node in @nodes { (part is :field(_)) == (node.content is :field(_)) }
@@ -30,6 +32,8 @@ type Node<Value: Owned + Copy + Equal> {
   content: Content<Value>,
   is_enabled: Bool = true,
   saved_is_enabled: Bool = true,
+  // Which call of `mark_saved` last saved it. It's 0 if none has, or an acceptance has since.
+  save_number: Int = 0,
   is_visited: Bool = false,
   // When it was added, or last switched on or off.
   switched_at: Int,
@@ -44,14 +48,21 @@ type Content<Value: Owned + Copy + Equal> =
 
 type Entry<Value: Owned + Copy + Equal> {
   value: Value,
-  saved_value: Value,
-  // Whether the saved value is one that the server accepted, which no suggestion may replace.
-  is_accepted: Bool = false,
+  saved: Saved<Value>,
   change: Change = :unchanged,
   // Whether an edit has ever been marked saved or accepted. No reset or undo takes that back.
   has_saved_edit: Bool = false,
   // When a `set` or a reset last changed the value. Any later change was a suggestion.
   edited_at: Int = 0,
+}
+
+// A field's saved value, and the times that the field had with it.
+type Saved<Value: Owned + Copy + Equal> {
+  value: Value,
+  changed_at: Int = 0,
+  edited_at: Int = 0,
+  // Whether it's a value that the server accepted, which no suggestion may replace.
+  is_accepted: Bool = false,
 }
 
 // What has happened to a field's value since it was saved. An edit outranks a suggestion, and one
@@ -231,7 +242,7 @@ pub fn Tree.add_field(edit self, parent: Group, name: Str, take value: Value) ->
   }
 
   field = parts.field_handle(@clock + 1)
-  @add_member(parent, name, :field(field), :field(Entry { value, saved_value: value }))
+  @add_member(parent, name, :field(field), :field(Entry { value, saved: Saved { value } }))
   field
 }
 
@@ -466,10 +477,11 @@ pub fn Tree.suggest(edit self, field: Field, take value: Value, from: [(Field, V
   @clock += 1
   entry.value = value
   node.changed_at = @clock
-  if entry.is_accepted or is_derived {
+  if entry.saved.is_accepted or is_derived {
     entry.change = :suggested
   } else {
-    entry.saved_value = entry.value
+    entry.saved.value = entry.value
+    entry.saved.changed_at = @clock
     entry.change = :unchanged
   }
 

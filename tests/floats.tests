@@ -31,6 +31,20 @@ test "a NaN isn't dirty while it's the value that was loaded, saved or put back"
   expect not form.is_dirty(root)
 }
 
+test "an undo past a save leaves the NaN that was saved clean, and any other dirty" {
+  var form = Meter.new()
+  gain = form.add_field(root, "gain", nan)
+  before = copy form
+  form.suggest(gain, nan)
+  same = copy form
+  form.mark_saved(root)
+
+  form.restore(same)
+  expect not form.is_dirty(gain)
+  form.restore(before)
+  expect form.is_dirty(gain) and not form.is_edited(gain)
+}
+
 test "a reset keeps the ticket of a NaN that nobody has edited" {
   var form = Meter.new()
   _ = form.add_field(root, "gain", nan, [1.0])

@@ -53,6 +53,20 @@ test "ten thousand removed rows come back, and each asks again" {
   expect form.can_submit()
 }
 
+test "ten thousand rows each keep their save through an undo, and can all feed one look-up" {
+  var form = TextForm.new()
+  total = form.add_field(root, "total", "")
+  items = form.add_rows(root, "items")
+  codes = List.filled_by(10_000, _ => form.add_field(form.add_row(items), "code", ""))
+  kept = copy form
+  for code in codes { form.set(code, "tea") }
+  form.mark_saved(root)
+  expect form.suggest(total, "much", from: codes.map(code => (code, "tea")))
+
+  form.restore(kept)
+  expect codes.all(code => form.is_dirty(code) and not form.suggest(code, "jam"))
+}
+
 test "ten thousand rows each get an objection, and their list gets as many" {
   var form = TextForm.new()
   items = form.add_rows(root, "items")

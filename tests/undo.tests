@@ -28,23 +28,25 @@ test "a removed row comes back under its old handles, with the copy's switches a
   expect not form.is_dirty(root) and not form.is_edited(root)
 }
 
-test "an undo brings back the copy's edits, saved values and checks" {
+test "an undo brings back the copy's edits, saved values and checks, but takes back no save" {
   var form = TextForm.new()
   user = form.add_field(root, "user", "ann", [:min_size(3)])
   city = form.add_field(root, "city", "", [:required])
   form.set(user, "bo")
   kept = copy form
-  form.mark_saved(root)
+  is_saved = each(false, true)
+  if is_saved { form.mark_saved(root) } else { form.reset_fields(root) }
   form.remove(city)
   form.add_check(user, :ask_server, [:field(user)])
 
   form.restore(kept)
-  expect form.is_dirty(user) and form.is_edited(user) and form.find_field(root, "city") == city
+  expect form.is_dirty(user) == not is_saved and form.is_edited(user) == not is_saved
+  expect form.find_field(root, "city") == city
   expect form.validate(judge).is_empty()
   expect form.errors(user) == ["too short"] and form.errors(city) == ["required"]
 
   form.reset_fields(root)
-  expect form.value(user) == "ann"
+  expect form.value(user) == if is_saved { "bo" } else { "ann" }
 }
 
 test "a check that was pending in the copy asks again" {

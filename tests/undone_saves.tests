@@ -66,3 +66,55 @@ test "an undo keeps whichever saved each part last, a save or an acceptance" {
   form.reset_fields(root)
   expect form.value(volts) == "3" and form.value(amps) == "2"
 }
+
+test "a save of a part that the accepted send lacked outlasts an undo" {
+  var form = TextForm.new()
+  receipt = send(edit form)
+  note = form.add_field(root, "note", "a")
+  before = copy form
+  form.set(note, "b")
+  form.mark_saved(root)
+  form.accept(receipt)
+
+  form.restore(before)
+  form.reset_fields(root)
+  expect form.value(note) == "b"
+}
+
+test "a part that's brought back has the copy's saved state, and not a later save" {
+  var form = TextForm.new()
+  note = form.add_field(root, "note", "a")
+  before = copy form
+  form.set(note, "b")
+  form.mark_saved(root)
+  form.remove(note)
+
+  form.restore(before)
+  expect form.value(note) == "a" and not form.is_dirty(note) and not form.is_edited(note)
+}
+
+test "an undo past a save keeps a suggestion that has become the saved value since" {
+  var form = TextForm.new()
+  city = form.add_field(root, "city", "")
+  before = copy form
+  form.mark_saved(root)
+  form.suggest(city, "Oslo")
+
+  form.restore(before)
+  expect form.is_dirty(city) and not form.is_edited(city)
+  expect form.suggest(city, "Bergen") and not form.is_dirty(city)
+}
+
+test "undoing the reset of a look-up is an edit across a save, as it is across an acceptance" {
+  var form = TextForm.new()
+  postcode = form.add_field(root, "postcode", "0150")
+  city = form.add_field(root, "city", "Oslo")
+  form.set(postcode, "5003")
+  form.suggest(city, "Bergen", from: [(postcode, "5003")])
+  before = copy form
+  form.reset_fields(root)
+  if each(false, true) { form.mark_saved(root) } else { form.accept(send(edit form)) }
+
+  form.restore(before)
+  expect form.value(city) == "Bergen" and form.is_dirty(city) and form.is_edited(city)
+}
