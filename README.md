@@ -243,7 +243,7 @@ Nor can it recall what the server has.
 **A form can't always tell another form's tickets, receipts and handles from its own.** A copy that's edited or validated separately is another form, and assigning a copy, as in `form = kept`, starts another form too. So only undo with `restore`. Another form's handle may find an unrelated part. Its ticket is taken if it has the same number, check, rule and values as the one that's awaited, and its receipt if it has the same number, parts, switches, order of rows and values as the one that's out. Two values that each hold a NaN count as the same there. To tell those apart, give their type an `equals` that compares the floats' `bits()`, as tests/floats.tests does.
 
 ## Speed
-`set` and `suggest` take constant time. `validate` and `submit` look at every check and all that it reads, which took about 0.1 s for 200,000 fields. So a check on a column in each of its rows is quadratic: 2,000 such rows took 0.5 s for each call. In a long list, put one check on the list instead.
+`set` and `suggest` take constant time, apart from a look at each field that a suggestion names. `validate` and `submit` look at every check and all that it reads, which took about 0.1 s for 200,000 fields. So a check on a column in each of its rows is quadratic: 2,000 such rows took 0.5 s for each call. In a long list, put one check on the list instead.
 
 Moving or removing a part, or finding a row's `path`, takes time in proportion to its list or group. The paths of all of 200,000 rows took 2.4 s.
 
@@ -262,7 +262,9 @@ These are proved for fields that hold Text, and for checks on fields and on colu
 - While a check is pending, its ticket's verdict counts.
 
 **Undo and redo**
-- `restore` gives the form just the copy's parts, with all that's recorded about them, and just the copy's checks, all unchecked. Only the saved state and the edits can differ, and only when the latest acceptance comes again.
+- `restore` gives the form just the copy's parts, with all that's recorded about them, and just the copy's checks, all unchecked. Only the saved state, the edits and which fields are typed can differ. The first two only do where a later save is kept, or the latest acceptance comes again.
+- After `mark_saved`, a part that stays in the form keeps that saved state, and is dirty if its own value, switch or order of rows differs from it. That holds whatever is edited, and however often copies from before the save are restored.
+- That proof stops at the next acceptance, suggestion or `mark_saved` of any part, and leaves out copies from after the save. Those cases are only tested, and so is whether an undo across a save is an edit.
 - No verdict that was asked for before a `restore` counts after it, whatever else happens. That's proved for a record that can hold a NaN too.
 - After a `restore`, nothing is pending until `validate`, and the form then only waits for the tickets that it returns. None has an earlier ticket's number.
 - No new part gets a handle that any part of the form has had. A part that's removed or undone stays gone until a copy that has it is restored.
@@ -289,9 +291,12 @@ These are proved for fields that hold Text, and for checks on fields and on colu
 - After `mark_saved`, the part is neither dirty nor edited. That it saves nothing outside the part is only tested.
 
 **Suggestions**
-- A suggestion never changes a field that's edited, or the value of any other field. That typing makes a field edited is only tested. Once the typing is saved or accepted, it's no longer an edit, and a suggestion can replace it.
-- A field that's in the form takes one exactly when it isn't edited, and then holds that value. If it's edited or already holds the value, nothing changes.
-- The call doesn't change whether any part is edited or visited. It makes no part dirty, unless the field's saved value came from an acceptance. Keeping track of which ones did is only tested.
+- A suggestion never changes a field that's typed, or the value of any other field. That typing makes a field edited is only tested.
+- Once an edit has been marked saved, or sent and accepted, no suggestion changes its field for as long as that stays in the form, whatever is reset or undone. That saves and restores make no other field typed for good is only tested.
+- A suggestion is never taken if a field that it names is gone, or doesn't equal the value that was used.
+- Otherwise a field that's in the form takes one exactly when it isn't typed, and then holds that value. If it doesn't take it, or already holds the value, nothing changes.
+- If a field that it names is typed or dirty, the saved value stays as it was.
+- The call doesn't change whether any part is edited or visited. It makes no part dirty, unless it names such a field, or the saved value came from an acceptance. Keeping track of which ones did is only tested.
 
 **Sections**
 - A part is active exactly when it and all that it's inside are switched on. Switching one changes no value, no layout and no other switch.
@@ -309,7 +314,7 @@ A call *disturbs* a check if it drops the check's result or ticket, so that it h
 The proofs take what a column holds, and what it depends on, from the definitions in dependencies.stet. Those are proved to leave out no active row's own field, and to reach nothing outside the list. The rest of their meaning is only tested.
 
 ## What's only tested
-The tests are examples, and random sessions that are compared with a plain model after each step. Besides the gaps named above, they alone cover:
+The tests are examples, and random sessions that are compared after each step with a plain model, or with what an autosave has stored. Besides the gaps named above, they alone cover:
 - Values other than Text, apart from what's said above of floats and NaNs.
 - The order of obstacles, errors and a result's rows, and that no obstacle is listed twice.
 - A new part's name and position, and when `add_group`, `add_rows`, `add_row`, `move_row` and `reset_fields` are refused.
@@ -317,6 +322,7 @@ The tests are examples, and random sessions that are compared with a plain model
 - That `Values` finds an active group or list.
 - What a receipt finds, that the form takes the receipt that it has just given out, and when it takes another form's.
 - That an objection stays until it's lifted, and that it's lifted or ignored for good after a `recheck`, a `restore` or a change that's put back.
+- Which fields a restore brings back as typed.
 - What else makes a part edited or dirty, that an acceptance leaves a suggested field unedited, that nothing but a visit makes it visited, what a reset puts back, and paths.
 
 Calling `value()` on a column's input, or `entries()` on a field's, is checked at run time, and panics. It's only tested that no other call panics, and that every call ends.

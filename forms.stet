@@ -90,6 +90,14 @@ pub type Form<Value: Owned + Copy + Equal, Rule: Owned + Copy + Equal, Error: Ow
   claim every pub method except [mark_saved, restore] {
     if (old self).is_saved_as_accepted() { @is_saved_as_accepted() }
   }
+  // A field whose edit has been saved is typed for as long as it stays in the form.
+  claim every pub method { @keeps_saved_edits(old self) }
+  // No other call changes what's saved.
+  claim every pub method except [mark_saved, accept, restore, suggest] {
+    @keeps_saved_state(old self)
+  }
+  // So each save has a later number than any that an earlier copy knows of.
+  claim every pub method { @save_count() >= (old self).save_count() }
 
 pub fn Form.new() -> Form<Value, Rule, Error> {
   Form { tree: Tree.new(), checks: Map(), sends: Sends.new() }
@@ -306,14 +314,22 @@ pub fn Form.suggest(
   take value: Value,
   from: [(Field, Value)] = [],
 ) -> ignorable Bool fails Refusal {
-  // A suggestion never changes a field that's edited, or the value of any other field.
-  claim if (old self).is_edited(field) { identical(self, old self) }
+  // A suggestion never changes a field that's typed, or the value of any other field.
+  claim if (old self).is_typed(field) { identical(self, old self) }
   claim every other: Field {
     other == field or identical(@value(other), (old self).value(other))
   }
 
+  // It's never taken if a field that it names no longer holds the value that was used.
+  claim every pair in from {
+    if succeeds and result { (old self).value(pair.0) == pair.1 }
+  }
+
   claim succeeds == (old self).has(field)
-  claim if succeeds { result == not (old self).is_edited(field) }
+  claim if succeeds {
+    result == (not (old self).is_typed(field) and (old @tree).holds_all(from))
+  }
+
   claim if succeeds and result and (old self).value(field) != value {
     identical(@value(field), some(value))
   } else {
@@ -324,7 +340,16 @@ pub fn Form.suggest(
   claim every part: Part { @is_edited(part) == (old self).is_edited(part) }
   claim every part: Part { @is_visited(part) == (old self).is_visited(part) }
   claim every part: Part {
-    if @is_dirty(part) { (old self).is_dirty(part) or (old @tree).is_accepted(field) }
+    if @is_dirty(part) {
+      (old self).is_dirty(part)
+        or (old @tree).is_accepted(field)
+        or (old @tree).has_changes_in(from)
+    }
+  }
+
+  // What's looked up from a typed or dirty field isn't what a reset goes back to.
+  claim if (old @tree).has_changes_in(from) {
+    identical(@tree.saved_value(field), (old @tree).saved_value(field))
   }
 
   claim identical(@checks, old @checks)
@@ -354,7 +379,11 @@ pub fn Form.is_visited(self, handle: any Handle) -> Bool { @tree.is_visited(hand
 
 // Whether any field's value has changed since it was saved, even if it has been changed back. A
 // suggestion doesn't count.
-pub fn Form.is_edited(self, handle: any Handle) -> Bool { @tree.is_edited(handle.part()) }
+pub fn Form.is_edited(self, handle: any Handle) -> Bool {
+  claim if handle.part() is :field(field) { @is_typed(field) == (result or @has_saved_edit(field)) }
+
+  @tree.is_edited(handle.part())
+}
 
 // Whether any value, switch or list of rows differs from what was saved.
 pub fn Form.is_dirty(self, handle: any Handle) -> Bool {
@@ -370,6 +399,17 @@ pub fn Form.is_dirty(self, handle: any Handle) -> Bool {
 pub fn Form.mark_saved(edit self, handle: any Handle) fails Refusal {
   claim succeeds == (old self).has(handle)
   claim not @is_dirty(handle) and not @is_edited(handle)
+  claim if succeeds { @save_count() > (old self).save_count() }
+  claim every part: Part {
+    if succeeds and @is_within(part, handle.part()) { @has_save_of(self, part) }
+  }
+
+  claim every field: Field {
+    if succeeds and @is_within(:field(field), handle.part()) and (old self).is_typed(field) {
+      @has_saved_edit(field)
+    }
+  }
+
   claim @keeps_results(old self, (_, _) => false)
 
   @tree.mark_saved(handle.part())
@@ -409,12 +449,15 @@ pub fn Form.reset_fields(edit self, handle: any Handle) fails Refusal {
 // saved since the copy, and not accepted since, keeps its saved state. Every objection is lifted.
 pub fn Form.restore(edit self, take kept: Form<Value, Rule, Error>) {
   claim if old @sends.last_accepted is some(receipt) and kept.sends.is_before_acceptance(receipt) {
-    @tree.has_taken_saved_state(kept.tree, receipt.tree())
+    @tree.has_caught_up(kept.tree, old @tree, receipt.tree())
   } else {
-    @tree.has_parts_of(kept.tree)
+    @tree.has_caught_up(kept.tree, old @tree, none)
   }
 
-  claim if (old self).has_no_later_save_in(kept) { @is_saved_as_accepted() }
+  claim if (old self).is_saved_as_accepted() and (old self).has_no_later_save_in(kept) {
+    @is_saved_as_accepted()
+  }
+
   claim not @has_objections()
   claim @has_checks_of(kept) and @is_unchecked()
 
@@ -423,6 +466,12 @@ pub fn Form.restore(edit self, take kept: Form<Value, Rule, Error>) {
     @tree.catch_up(replaced, receipt.tree())
   } else {
     @tree.catch_up(replaced, none)
+  }
+
+  proof if @sends.last_accepted is some(receipt)
+      and (old self).is_saved_as_accepted()
+      and (old self).has_no_later_save_in(old kept) {
+    tree.catches_up_as(receipt.tree(), (old kept).tree, replaced, @tree)
   }
 
   // The copy doesn't know which ticket numbers have been given out since it was made.

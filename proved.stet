@@ -20,7 +20,7 @@ pub type Step<Value: Owned + Copy + Equal> =
   | remove(Part)
   | set_enabled(Part, Bool)
   | set(Field, Value)
-  | suggest(Field, Value)
+  | suggest(Field, Value, List<(Field, Value)>)
   | visit(Part)
   | mark_saved(Part)
   | reset_fields(Part)
@@ -48,6 +48,8 @@ fn apply<Value: Owned + Copy + Equal>(
   claim form.revives_no_receipt(old form)
   claim if (old form).is_sending() and step is not :accept(_) | :reject(_, _) { form.is_sending() }
   claim if step is not :accept(_) | :mark_saved(_) { keeps_acceptance(form, old form, copies) }
+  claim form.keeps_saved_edits(old form) and form.save_count() >= (old form).save_count()
+  claim if not can_save(step) { keeps_later_saves(form, old form, copies) }
 
   match step {
     :add_field(parent, name, value, rules) =>
@@ -60,7 +62,7 @@ fn apply<Value: Owned + Copy + Equal>(
     :remove(part) => form.remove(part)
     :set_enabled(part, is_enabled) => form.set_enabled(part, is_enabled)
     :set(field, value) => form.set(field, value)
-    :suggest(field, value) => form.suggest(field, value)
+    :suggest(field, value, from) => form.suggest(field, value, from)
     :visit(part) => form.visit(part)
     :mark_saved(part) => form.mark_saved(part)
     :reset_fields(part) => form.reset_fields(part)
@@ -88,10 +90,34 @@ fn apply_all<Value: Owned + Copy + Equal>(
   claim form.revives_no_receipt(old form)
   claim if (old form).is_sending() and never_answers(steps) { form.is_sending() }
   claim if never_saves(steps) { keeps_acceptance(form, old form, copies) }
+  claim form.save_count() >= (old form).save_count()
 
   for step in steps {
     apply(edit form, step, copies) catch _ {}
   }
+}
+
+// Stops as soon as the part is out of the form, and returns whether it stayed.
+fn apply_while_present(
+  edit form: AnyForm,
+  part: Part,
+  steps: [Step<Text>],
+  copies: [AnyForm],
+) -> Bool {
+  claim if result and part is :field(field) and (old form).has_saved_edit(field) {
+    form.has_saved_edit(field)
+  }
+
+  for step in steps {
+    invariant if part is :field(field) and (old form).has_saved_edit(field) {
+      form.has_saved_edit(field)
+    }
+
+    apply(edit form, step, copies) catch _ {}
+    if not form.has(part) { return false }
+  }
+
+  true
 }
 
 spec fn never_validates<Value: Owned + Copy + Equal>(steps: [Step<Value>]) -> Bool {
@@ -117,6 +143,28 @@ spec fn keeps_acceptance<Value: Owned + Copy + Equal>(
         and every kept in copies { earlier.has_no_later_save_in(kept) } {
           form.is_saved_as_accepted()
         }
+}
+
+// A suggestion can become the saved value.
+spec fn can_save<Value: Owned + Copy + Equal>(step: Step<Value>) -> Bool {
+  step is :accept(_) | :mark_saved(_) | :suggest(_, _, _)
+}
+
+// Whether each part that's still there has kept any save that's later than all the copies.
+spec fn keeps_later_saves<Value: Owned + Copy + Equal>(
+  form: Form<Value, Int, Int>,
+  earlier: Form<Value, Int, Int>,
+  copies: [Form<Value, Int, Int>],
+) -> Bool {
+  every saved: Form<Value, Int, Int> {
+    every part: Part {
+      if form.has(part)
+          and earlier.has_save_of(saved, part)
+          and every kept in copies { kept.save_count() < saved.save_count() } {
+        form.has_save_of(saved, part)
+      }
+    }
+  }
 }
 
 // Whether each spent handle that finds a part found it before, or finds it in one of the copies.
@@ -377,6 +425,85 @@ pub fn unsent_change_is_dirty(
 
   is_dirty = form.is_dirty(part)
   proof_only(if is_never_saved and form.differs_at(sent, part) { is_dirty })
+}
+
+// Once an edit has been marked saved, no suggestion changes its field, whatever is then reset or
+// undone, so long as the field stays in the form.
+pub fn saved_typing_is_never_replaced(
+  edit form: AnyForm,
+  field: Field,
+  top: Part,
+  steps: [Step<Text>],
+  copies: [AnyForm],
+  value: Text,
+  from: [(Field, Text)],
+) -> ProofOnly<Bool> {
+  claim if succeeds { result }
+
+  was_edited = form.is_edited(field)
+  spec is_saved = form.is_within(:field(field), top)
+  form.mark_saved(top)
+  has_stayed = apply_while_present(edit form, :field(field), steps, copies)
+
+  spec before = form
+  was_taken = form.suggest(field, value, from)
+  proof_only(
+    if was_edited and is_saved and has_stayed { not was_taken and identical(form, before) }
+  )
+}
+
+// The same goes for an edit that was sent and accepted, whatever happened while the send was out.
+pub fn accepted_typing_is_never_replaced(
+  edit form: AnyForm,
+  field: Field,
+  steps: [Step<Text>],
+  later_steps: [Step<Text>],
+  copies: [AnyForm],
+  value: Text,
+  from: [(Field, Text)],
+) -> ProofOnly<Bool> {
+  claim if succeeds { result }
+
+  was_edited = form.is_edited(field)
+  :sent(_, receipt) = form.send(_ => 0) else return proof_only(true)
+  apply_all(edit form, steps, copies)
+  if not form.accept(receipt) or not form.has(field) { return proof_only(true) }
+  has_stayed = apply_while_present(edit form, :field(field), later_steps, copies)
+
+  spec before = form
+  was_taken = form.suggest(field, value, from)
+  proof_only(if was_edited and has_stayed { not was_taken and identical(form, before) })
+}
+
+// However I go back to copies from before a save, a part that stays in the form keeps that save,
+// and is dirty if it differs from it.
+pub fn undo_keeps_save(
+  edit form: AnyForm,
+  top: Part,
+  part: Part,
+  steps: [Step<Text>],
+  copies: [AnyForm],
+) -> ProofOnly<Bool> {
+  claim if succeeds { result }
+
+  // No call lowers the count, so this is so of every copy that has been made so far.
+  spec are_earlier = every kept in copies { kept.save_count() <= form.save_count() }
+  form.mark_saved(top)
+  spec saved = form
+  spec is_last_save = form.is_within(part, top) and every step in steps { not can_save(step) }
+  for step in steps {
+    invariant if are_earlier and is_last_save { form.has_save_of(saved, part) }
+
+    apply(edit form, step, copies) catch _ {}
+    if not form.has(part) { return proof_only(true) }
+  }
+
+  is_dirty = form.is_dirty(part)
+  proof_only(
+    if are_earlier and is_last_save {
+      form.has_save_of(saved, part) and if form.differs_at(saved, part) { is_dirty }
+    }
+  )
 }
 
 // This is here so that the claims on saving and resetting are proved for floats too, where a NaN

@@ -7,9 +7,6 @@ pub spec fn Tree.is_within(self, part: Part, top: Part) -> Bool {
   @nodes.get(part) is some(node) and node.lineage.has(top)
 }
 
-// Whether two trees have just the same parts, with all that's recorded about each.
-pub spec fn Tree.has_parts_of(self, other: Tree<Value>) -> Bool { identical(@nodes, other.nodes) }
-
 pub spec fn Tree.added_rows(self, rows: Rows) -> [Group] {
   claim every row: Group { result.has(row) == @rows(rows).has(row) }
 

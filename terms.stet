@@ -171,6 +171,26 @@ pub spec fn Form.has_no_later_save_in(self, kept: Form<Value, Rule, Error>) -> B
   }
 }
 
+pub spec fn Form.is_typed(self, field: Field) -> Bool { @tree.is_typed(field) }
+
+pub spec fn Form.has_saved_edit(self, field: Field) -> Bool { @tree.has_saved_edit(field) }
+
+pub spec fn Form.keeps_saved_edits(self, earlier: Form<Value, Rule, Error>) -> Bool {
+  @tree.keeps_saved_edits(earlier.tree)
+}
+
+pub spec fn Form.keeps_saved_state(self, earlier: Form<Value, Rule, Error>) -> Bool {
+  @tree.keeps_saved_state(earlier.tree)
+}
+
+// How often `mark_saved` has been called. No undo takes that back.
+pub spec fn Form.save_count(self) -> Int { @tree.save_count }
+
+// Whether a part's saved state is how it was in the other form, from that form's latest save.
+pub spec fn Form.has_save_of(self, saved: Form<Value, Rule, Error>, part: Part) -> Bool {
+  @tree.has_save_of(saved.tree, part)
+}
+
 pub spec fn Form.last_accepted(self) -> Receipt<Value>? { @sends.last_accepted }
 
 pub spec fn Form.differs_at(self, other: Form<Value, Rule, Error>, part: Part) -> Bool {

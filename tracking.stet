@@ -7,6 +7,14 @@ pub fn Tree.is_visited(self, top: Part) -> Bool {
 }
 
 pub fn Tree.is_edited(self, top: Part) -> Bool {
+  claim if top is :field(field) { @is_typed(field) == (result or @has_saved_edit(field)) }
+
+  prove every part: Part {
+    if top is :field(_) and @is_within(part, top) { part == top }
+  } by {
+    if top is :field(field) { field_holds_nothing(self, field, part) }
+  }
+
   @subtree(top).any(part => @nodes[part].content is :field(entry) and entry.change == :edited)
 }
 
@@ -24,6 +32,35 @@ pub spec fn Tree.is_accepted(self, field: Field) -> Bool {
     and entry.saved.is_accepted
 }
 
+pub spec fn Tree.saved_value(self, field: Field) -> Value? {
+  :field(entry) = (try @nodes.get(:field(field))).content else return none
+  entry.saved.value
+}
+
+pub spec fn Tree.has_saved_edit(self, field: Field) -> Bool {
+  @nodes.get(:field(field)) is some(node) and node.has_saved_edit()
+}
+
+spec fn Node.has_saved_edit(self) -> Bool { @content is :field(entry) and entry.has_saved_edit }
+
+pub spec fn Tree.is_typed(self, field: Field) -> Bool {
+  @nodes.get(:field(field)) is some(node)
+    and node.content is :field(entry)
+    and (entry.change == :edited or entry.has_saved_edit)
+}
+
+// Whether each of these fields is in the tree, and equals the value that's given for it.
+pub spec fn Tree.holds_all(self, named: [(Field, Value)]) -> Bool {
+  every pair in named { @value(pair.0) == pair.1 }
+}
+
+// Whether any of these fields is typed or dirty.
+pub spec fn Tree.has_changes_in(self, named: [(Field, Value)]) -> Bool {
+  any pair in named {
+    @is_typed(pair.0) or (@nodes.get(:field(pair.0)) is some(node) and node.is_dirty())
+  }
+}
+
 pub fn Tree.is_dirty(self, top: Part) -> Bool { @subtree(top).any(part => @nodes[part].is_dirty()) }
 
 fn Node.is_dirty(self) -> Bool {
@@ -37,6 +74,25 @@ fn Node.is_dirty(self) -> Bool {
 
 // Only a changed value is compared, since one that holds a NaN doesn't equal its own saved copy.
 fn Entry.is_dirty(self) -> Bool { @change != :unchanged and @value != @saved.value }
+
+// If each node has the flags that it had, so does each part, with all that's in it.
+proof fn flags_stay<Value: Owned + Copy + Equal>(earlier: Tree<Value>, later: Tree<Value>) {
+  require every part: Part { later.nodes.has(part) == earlier.nodes.has(part) }
+  require every part, node in later.nodes {
+    earlier.nodes.get(part) is some(was)
+      and (node.lineage, node.is_visited) == (was.lineage, was.is_visited)
+      and (node.content is :field(now) and now.change == :edited)
+        == (was.content is :field(before) and before.change == :edited)
+  }
+
+  claim every part: Part { later.is_edited(part) == earlier.is_edited(part) }
+  claim every part: Part { later.is_visited(part) == earlier.is_visited(part) }
+  claim every part: Part {
+    if later.is_dirty(part) and not earlier.is_dirty(part) {
+      any inner, node in later.nodes { node.is_dirty() and not earlier.nodes[inner].is_dirty() }
+    }
+  }
+}
 
 // A typed field takes no suggestion.
 fn Entry.is_typed(self) -> Bool { @change == :edited or @has_saved_edit }
@@ -74,7 +130,9 @@ pub fn Tree.visit(edit self, top: Part) fails Refusal {
 pub fn Tree.mark_saved(edit self, top: Part) fails Refusal {
   claim every aspect: Aspect { not @has_touched(old self, aspect) }
   claim every part, node in @nodes {
-    if succeeds and @is_within(part, top) { node.is_saved() }
+    if succeeds and @is_within(part, top) {
+      node.is_saved() and node.is_marked_as((old @nodes)[part], old @save_count + 1)
+    }
   }
 
   if not @has(top) { fail :no_such_part }
@@ -83,7 +141,12 @@ pub fn Tree.mark_saved(edit self, top: Part) fails Refusal {
   for at, part in inside {
     invariant every other: Part { @nodes.has(other) == (old @nodes).has(other) }
     invariant every other, node in @nodes { node.is_undisturbed((old @nodes)[other]) }
-    invariant every done in inside[..at] { @nodes.get(done) is some(node) and node.is_saved() }
+    invariant every other, node in @nodes { node.keeps_typing((old @nodes)[other]) }
+    invariant every done in inside[..at] {
+      @nodes.get(done) is some(node)
+        and node.is_saved()
+        and node.is_marked_as((old @nodes)[done], @save_count)
+    }
 
     @nodes[part].mark_saved(@save_count)
   }
@@ -91,6 +154,31 @@ pub fn Tree.mark_saved(edit self, top: Part) fails Refusal {
 
 spec fn Node.is_saved(self) -> Bool {
   not @is_dirty() and if @content is :field(entry) { entry.change == :unchanged }
+}
+
+// Whether a call of `mark_saved` has saved the node as it was, along with any edit to it.
+spec fn Node.is_marked_as(self, was: Node<Value>, number: Int) -> Bool {
+  @save_number == number
+    and @has_saved(was)
+    and if was.content is :field(entry) and entry.is_typed() { @has_saved_edit() }
+}
+
+// Whether the saved state is the other's value, switch and order of rows, and a field that holds
+// anything else is dirty.
+spec fn Node.has_saved(self, other: Node<Value>) -> Bool {
+  @saved_is_enabled == other.is_enabled and match (@content, other.content) {
+    (:field(now), :field(then)) => identical(now.saved.value, then.value) and now.hides_no_change()
+    (:rows(now), :rows(then)) => identical(now.saved_order, then.order)
+    else => true
+  }
+}
+
+// Whether a field is still typed if it was, and is still typed for good if it was that.
+spec fn Node.keeps_typing(self, was: Node<Value>) -> Bool {
+  (if was.has_saved_edit() { @has_saved_edit() })
+    and if (@content, was.content) is (:field(now), :field(before)) and before.is_typed() {
+      now.is_typed()
+    }
 }
 
 // Whether a node is as it was in all that a check could depend on.
@@ -103,7 +191,7 @@ spec fn Node.is_undisturbed(self, was: Node<Value>) -> Bool {
 }
 
 fn Node.mark_saved(edit self, number: Int) {
-  claim @is_saved() and @is_undisturbed(old self)
+  claim @is_saved() and @is_undisturbed(old self) and @is_marked_as(old self, number)
 
   @saved_is_enabled = @is_enabled
   @save_number = number
@@ -161,6 +249,10 @@ spec fn Node.has_taken_saved_state(self, was: Node<Value>, sent: Node<Value>) ->
     and @name == was.name
     and @is_visited == was.is_visited
     and @is_saved_as(sent)
+    and (if was.has_saved_edit() { @has_saved_edit() })
+    and (if (@content, sent.content) is (:field(now), :field(then)) and then.is_typed() {
+      now.has_saved_edit
+    })
     and if (@content, was.content, sent.content) is (:field(now), :field(before), :field(then)) {
       // Only a suggestion can leave a field unedited with a value that wasn't sent, and then only
       // if it already was.
@@ -220,7 +312,20 @@ fn Entry.change_since_save(self, changed_at: Int) -> Change {
 // Gives a restored copy what no undo takes back. That's in the tree that it replaces, and in the
 // latest accepted send, if the copy has missed that.
 pub fn Tree.catch_up(edit self, replaced: Tree<Value>, missed: read Tree<Value>?) {
+  claim @has_caught_up(old self, replaced, missed) and @keeps_saved_edits(replaced)
+  claim @clock >= replaced.clock and @save_count >= replaced.save_count
+
   for part, edit node in @nodes {
+    invariant every other: Part { @nodes.has(other) == (old @nodes).has(other) }
+    invariant every other, done in @nodes { done.is_undisturbed((old @nodes)[other]) }
+    invariant every other, done in @nodes {
+      if _rest.has(other) {
+        identical(done, (old @nodes)[other])
+      } else {
+        done.has_caught_up(other, old self, replaced, missed)
+      }
+    }
+
     newer = replaced.nodes.get(part)
     if newer is some(saved) and saved.save_number > @save_count {
       node.keep_save(saved)
@@ -236,7 +341,68 @@ pub fn Tree.catch_up(edit self, replaced: Tree<Value>, missed: read Tree<Value>?
   @save_count = max(@save_count, replaced.save_count)
 }
 
+// Whether this is the copy, but for the saves, the acceptance and the typing that it has missed.
+pub spec fn Tree.has_caught_up(
+  self,
+  kept: Tree<Value>,
+  replaced: Tree<Value>,
+  missed: Tree<Value>?,
+) -> Bool {
+  (every part: Part { @nodes.has(part) == kept.nodes.has(part) })
+    and every part, node in @nodes { node.has_caught_up(part, kept, replaced, missed) }
+}
+
+spec fn Node.has_caught_up(
+  self,
+  part: Part,
+  kept: Tree<Value>,
+  replaced: Tree<Value>,
+  missed: Tree<Value>?,
+) -> Bool {
+  was = kept.nodes.get(part) else return false
+  (if replaced.nodes.get(part) is some(typed)
+      and typed.has_saved_edit()
+      and was.content is :field(_) {
+    @has_saved_edit()
+  })
+    and if replaced.nodes.get(part) is some(newer) and newer.save_number > kept.save_count {
+      @has_taken_save(was, newer)
+    } else if missed is some(sent) and sent.nodes.get(part) is some(then) {
+      @has_taken_saved_state(was, then)
+    } else {
+      @is_copy_of(was)
+    }
+}
+
+// Whether a node is just as it was, unless it has become typed for good.
+spec fn Node.is_copy_of(self, was: Node<Value>) -> Bool {
+  identical(self, Node { ..was, content: @content })
+    and if (@content, was.content) is (:field(now), :field(before)) {
+      identical(now, Entry {
+        ..before,
+        has_saved_edit: before.has_saved_edit or now.has_saved_edit,
+      })
+    } else {
+      identical(@content, was.content)
+    }
+}
+
+spec fn Node.has_taken_save(self, was: Node<Value>, newer: Node<Value>) -> Bool {
+  @is_undisturbed(was)
+    and @name == was.name
+    and @is_visited == was.is_visited
+    and (if was.has_saved_edit() { @has_saved_edit() })
+    and (@saved_is_enabled, @save_number) == (newer.saved_is_enabled, newer.save_number)
+    and match (@content, newer.content) {
+      (:field(now), :field(kept)) => identical(now.saved, kept.saved) and now.hides_no_change()
+      (:rows(now), :rows(kept)) => identical(now.saved_order, kept.saved_order)
+      else => true
+    }
+}
+
 fn Node.keep_save(edit self, newer: Node<Value>) {
+  claim @has_taken_save(old self, newer)
+
   @saved_is_enabled = newer.saved_is_enabled
   @save_number = newer.save_number
   match edit @content {
@@ -273,6 +439,7 @@ pub fn Tree.reset_fields(edit self, top: Part) fails Refusal {
     }
 
     invariant every other, node in @nodes { node.keeps_saved_state((old @nodes)[other]) }
+    invariant @save_count == old @save_count
     invariant every field: Field {
       if @is_unsaved_in(field, top) { (old self).is_unsaved_in(field, top) }
     }
@@ -322,15 +489,33 @@ pub spec fn Tree.keeps_saved_state(self, earlier: Tree<Value>) -> Bool {
 }
 
 spec fn Node.keeps_saved_state(self, was: Node<Value>) -> Bool {
-  @saved_is_enabled == was.saved_is_enabled and match (@content, was.content) {
-    (:field(now), :field(before)) => identical(now.saved.value, before.saved.value)
-      and now.saved.is_accepted == before.saved.is_accepted
-      and (if before.hides_no_edit() { now.hides_no_edit() })
-      and (if before.hides_no_change() { now.hides_no_change() })
-    (:group(_), :group(_)) => true
-    (:rows(now), :rows(before)) => identical(now.saved_order, before.saved_order)
-    else => false
+  (@saved_is_enabled, @save_number) == (was.saved_is_enabled, was.save_number)
+    and match (@content, was.content) {
+      (:field(now), :field(before)) => identical(now.saved.value, before.saved.value)
+        and now.saved.is_accepted == before.saved.is_accepted
+        and now.has_saved_edit == before.has_saved_edit
+        and (if before.hides_no_edit() { now.hides_no_edit() })
+        and (if before.hides_no_change() { now.hides_no_change() })
+      (:group(_), :group(_)) => true
+      (:rows(now), :rows(before)) => identical(now.saved_order, before.saved_order)
+      else => false
+    }
+}
+
+// Whether each field that was typed for good still is, if it's still here.
+pub spec fn Tree.keeps_saved_edits(self, earlier: Tree<Value>) -> Bool {
+  opaque
+  every part, node in @nodes {
+    if earlier.nodes.get(part) is some(was) and was.has_saved_edit() { node.has_saved_edit() }
   }
+}
+
+// Whether a part's saved state is how it was in the other tree, from that tree's latest save.
+pub spec fn Tree.has_save_of(self, saved: Tree<Value>, part: Part) -> Bool {
+  @nodes.get(part) is some(node)
+    and saved.nodes.get(part) is some(then)
+    and node.save_number == saved.save_count
+    and node.has_saved(then)
 }
 
 spec fn Entry.hides_no_edit(self) -> Bool { @change == :edited or is_same(@value, @saved.value) }
@@ -347,6 +532,35 @@ pub proof fn stays_saved_as<Value: Owned + Copy + Equal>(
   require earlier.is_saved_as(sent), later.follows(earlier), later.keeps_saved_state(earlier)
 
   claim later.is_saved_as(sent)
+}
+
+// A save that's kept through a restore is no different from the acceptance, if the form's wasn't.
+pub proof fn catches_up_as<Value: Owned + Copy + Equal>(
+  sent: Tree<Value>,
+  kept: Tree<Value>,
+  replaced: Tree<Value>,
+  later: Tree<Value>,
+) {
+  require replaced.is_saved_as(sent), later.clock >= replaced.clock
+  require later.has_caught_up(kept, replaced, sent)
+    or (later.has_caught_up(kept, replaced, none) and kept.is_saved_as(sent))
+
+  claim later.is_saved_as(sent)
+
+  prove every part, node in later.nodes {
+    if sent.nodes.get(part) is some(then) { node.is_saved_as(then) }
+  } by {
+    if sent.nodes.get(part) is some(then) and kept.nodes.get(part) is some(was) {
+      if replaced.nodes.get(part) is some(newer) and newer.save_number > kept.save_count {
+        prove node.has_taken_save(was, newer) and newer.is_saved_as(then)
+        prove node.is_saved_as(then)
+      } else {
+        prove node.has_taken_saved_state(was, then)
+          or (node.is_copy_of(was) and was.is_saved_as(then))
+        prove node.is_saved_as(then)
+      }
+    }
+  }
 }
 
 // Whether both trees have the part, but with a different value, switch or list of rows.

@@ -11,10 +11,11 @@ pub type Tree<Value: Owned + Copy + Equal> {
   // Counts the changes so far. It gives each new part its id, and each change its time.
   pub readonly clock: Int,
   // Counts the calls of `mark_saved` so far, and gives each its number.
-  save_count: Int = 0,
+  pub readonly save_count: Int = 0,
 }
   claim every part, node in @nodes { parts.id_of(part) <= @clock and node.lineage.has(part) }
   claim every part, node in @nodes { (part is :field(_)) == (node.content is :field(_)) }
+  claim every part, node in @nodes { (part is :rows(_)) == (node.content is :rows(_)) }
   claim every _, node in @nodes {
     max(node.switched_at, max(node.changed_at, node.reordered_at())) <= @clock
   }
@@ -23,7 +24,11 @@ pub type Tree<Value: Owned + Copy + Equal> {
   claim links_down(@nodes)
   claim links_up(@nodes)
   claim every pub method { @follows(old self) }
-  claim every pub method except [mark_saved, save_as, suggest] { @keeps_saved_state(old self) }
+  claim every pub method except [mark_saved, save_as, catch_up, suggest] {
+    @keeps_saved_state(old self)
+  }
+  claim every pub method { @keeps_saved_edits(old self) }
+  claim every pub method { @save_count >= old @save_count }
 
 type Node<Value: Owned + Copy + Equal> {
   // The parts that lead from the root to this one, including both.
@@ -270,6 +275,7 @@ fn Tree.add_member(edit self, parent: Group, name: Str, part: Part, take content
     fails Refusal {
   proved require parts.id_of(part) == @clock + 1
   proved require content.is_empty() and (part is :field(_)) == (content is :field(_))
+  proved require (part is :rows(_)) == (content is :rows(_))
 
   edit holder = @nodes.get(:group(parent)) else fail :no_such_part
   :group(members) = edit holder.content else panic("a Group's node holds a group")
@@ -391,6 +397,7 @@ pub fn Tree.remove(edit self, part: Part) -> List<Part> fails Refusal {
 // Takes a part out of this node's members or rows.
 fn Node.unlink(edit self, part: Part, time: Int) {
   claim identical(self, Node { ..old self, content: @content, changed_at: time })
+  claim (@content is :rows(_)) == (old @content is :rows(_))
   claim @content is not :field(_) and @reordered_at() == (old self).reordered_at()
   claim every child: Part { @holds(child) == (child != part and (old self).holds(child)) }
   claim if old @content is :group(before) {
@@ -450,17 +457,20 @@ pub fn Tree.suggest(edit self, field: Field, take value: Value, from: [(Field, V
     if (old self).is_saved_as(sent) { @is_saved_as(sent) }
   }
 
-  claim if succeeds { result == not (old self).is_edited(:field(field)) }
+  claim if succeeds {
+    result == (not (old self).is_typed(field) and (old self).holds_all(from))
+  }
+
   claim every part: Part { @is_edited(part) == (old self).is_edited(part) }
   claim every part: Part { @is_visited(part) == (old self).is_visited(part) }
   claim every part: Part {
-    if @is_dirty(part) { (old self).is_dirty(part) or (old self).is_accepted(field) }
+    if @is_dirty(part) {
+      (old self).is_dirty(part) or (old self).is_accepted(field) or (old self).has_changes_in(from)
+    }
   }
 
-  prove every part: Part {
-    if @is_within(part, :field(field)) { part == :field(field) }
-  } by {
-    field_holds_nothing(self, field, part)
+  claim if (old self).has_changes_in(from) {
+    identical(@saved_value(field), (old self).saved_value(field))
   }
 
   if not @has(:field(field)) { fail :no_such_part }
@@ -468,6 +478,7 @@ pub fn Tree.suggest(edit self, field: Field, take value: Value, from: [(Field, V
 
   // A reset mustn't take back what the value was looked up from, and leave the value.
   is_derived = from.any(((source, _)) => @nodes[:field(source)].is_typed_or_dirty())
+  prove is_derived == @has_changes_in(from)
 
   edit node = @nodes[:field(field)]
   :field(entry) = edit node.content else panic("a Field's node holds a field")
@@ -483,6 +494,13 @@ pub fn Tree.suggest(edit self, field: Field, take value: Value, from: [(Field, V
     entry.saved.value = entry.value
     entry.saved.changed_at = @clock
     entry.change = :unchanged
+  }
+
+  proof flags_stay(old self, self)
+  prove every part, now in @nodes {
+    if now.is_dirty() and not (old @nodes)[part].is_dirty() {
+      (old self).is_accepted(field) or is_derived
+    }
   }
 
   true
