@@ -322,7 +322,6 @@ The tests are examples, and random sessions that are compared after each step wi
 - That `Values` finds an active group or list.
 - What a receipt finds, that the form takes the receipt that it has just given out, and when it takes another form's.
 - That an objection stays until it's lifted, and that it's lifted or ignored for good after a `recheck`, a `restore` or a change that's put back.
-- Which fields a restore brings back as typed.
 - What else makes a part edited or dirty, that an acceptance leaves a suggested field unedited, that nothing but a visit makes it visited, what a reset puts back, and paths.
 
 Calling `value()` on a column's input, or `entries()` on a field's, is checked at run time, and panics. It's only tested that no other call panics, and that every call ends.

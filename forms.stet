@@ -413,6 +413,7 @@ pub fn Form.mark_saved(edit self, handle: any Handle) fails Refusal {
   claim @keeps_results(old self, (_, _) => false)
 
   @tree.mark_saved(handle.part())
+  proof tree.saved_is_clean(@tree, handle.part())
 }
 
 // Puts the saved value back in each field, and forgets all edits and visits. Rows and switches stay

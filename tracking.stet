@@ -152,6 +152,14 @@ pub fn Tree.mark_saved(edit self, top: Part) fails Refusal {
   }
 }
 
+pub proof fn saved_is_clean<Value: Owned + Copy + Equal>(tree: Tree<Value>, top: Part) {
+  require every part, node in tree.nodes {
+    if tree.is_within(part, top) { node.is_saved() }
+  }
+
+  claim not tree.is_dirty(top) and not tree.is_edited(top)
+}
+
 spec fn Node.is_saved(self) -> Bool {
   not @is_dirty() and if @content is :field(entry) { entry.change == :unchanged }
 }
