@@ -559,13 +559,9 @@ pub proof fn catches_up_as<Value: Owned + Copy + Equal>(
     if sent.nodes.get(part) is some(then) { node.is_saved_as(then) }
   } by {
     if sent.nodes.get(part) is some(then) and kept.nodes.get(part) is some(was) {
-      if replaced.nodes.get(part) is some(newer) and newer.save_number > kept.save_count {
-        prove node.has_taken_save(was, newer) and newer.is_saved_as(then)
-        prove node.is_saved_as(then)
-      } else {
+      if replaced.nodes.get(part) is some(newer) and newer.save_number > kept.save_count {} else {
         prove node.has_taken_saved_state(was, then)
           or (node.is_copy_of(was) and was.is_saved_as(then))
-        prove node.is_saved_as(then)
       }
     }
   }
