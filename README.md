@@ -94,7 +94,7 @@ fn main() {
 
 - A typed field never takes a suggestion, even if it was typed back to what it held. The call then changes nothing, and returns false.
 - Any other field takes it, even one that's inactive or visited, unless it's a stale [look-up](#look-ups). Taking it is neither an edit nor a visit, so a later suggestion can replace it. A removed field refuses it, as it does `set`.
-- Checks, tickets, objections and the result treat it like any other change of value. Suggesting a value that equals the one that such a field holds returns true, and changes nothing.
+- Checks, tickets, objections and the result treat it like any other change of value. If the field would take it, but already holds an equal value, the call returns true and changes nothing.
 - It becomes the field's saved value, so it isn't dirty, and a reset puts it back. The exceptions are below.
 
 **Loading a value with `set` and `mark_saved` counts as typing,** so that field never takes a suggestion. To leave it open to them, give the value to `add_field`, or suggest it.
@@ -233,7 +233,7 @@ An undo can't recall a save.
 - A part that's in both the form and the copy keeps the form's saved value, switch and order of rows, if it was marked saved after the copy was taken and no acceptance has saved it since. So it's dirty where the copy differs.
 - Undoing or redoing typing across a save or an acceptance is an edit, and so is undoing a reset that changed the field. Undoing or redoing a suggestion isn't, except that a field that's edited in the copy then stays edited, so that no suggestion overwrites the typing that came back.
 - A field that's in both, and is typed for good, stays typed.
-- **A part that a restore brings back only gets what the copy and the latest acceptance know of it.** If only a later `mark_saved` saved it, it may look clean although it differs from that save, and may take suggestions although its typing was saved.
+- **A part that a restore brings back only gets what the copy and the latest acceptance know of it.** So it may look clean although it differs from a later `mark_saved`, and may take suggestions although its typing was saved.
 
 Nor can it recall what the server has.
 - A send that's out stays out, and its receipt can still be answered. A copy never brings a send or an objection back.
