@@ -559,7 +559,7 @@ pub proof fn catches_up_as<Value: Owned + Copy + Equal>(
     if sent.nodes.get(part) is some(then) { node.is_saved_as(then) }
   } by {
     if sent.nodes.get(part) is some(then) and kept.nodes.get(part) is some(was) {
-      if replaced.nodes.get(part) is some(newer) and newer.save_number > kept.save_count {} else {
+      if not (replaced.nodes.get(part) is some(newer) and newer.save_number > kept.save_count) {
         prove node.has_taken_saved_state(was, then)
           or (node.is_copy_of(was) and was.is_saved_as(then))
       }
