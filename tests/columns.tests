@@ -48,6 +48,38 @@ test "a column reaches through groups and inner lists" {
   expect seen(form, :unordered_column(parcels, ["items", "code"])) == "Oslo1 Oslo2 Rome1 Rome2"
 }
 
+test "a row that lacks an inner list gives one absent entry, and a list that's off gives none" {
+  var form = TextForm.new()
+  boxes = form.add_rows(root, "boxes")
+  for code in ["tea", "jam"] {
+    items = form.add_rows(form.add_row(boxes), "items")
+    _ = add_item(edit form, items, code)
+    form.set_enabled(items, code == "tea")
+  }
+
+  _ = form.add_row(boxes)
+  expect seen(form, :ordered_column(boxes, ["items", "code"])) == "tea -"
+}
+
+test "a check that counts rows blocks the form while its list is off, unless it's on that list" {
+  var form = TextForm.new()
+  items = form.add_rows(root, "items")
+  _ = form.add_row(items)
+  is_on_list = each(false, true)
+  owner: Part = if is_on_list { :rows(items) } else { :group(root) }
+  form.add_check(owner, :required, [:unordered_column(items, [])])
+
+  form.set_enabled(items, false)
+  _ = form.validate((_, inputs) => if inputs[0].entries().is_empty() {
+    :failed("add an item")
+  } else {
+    :passed
+  })
+
+  expect form.errors(root).has("add an item") == not is_on_list
+  expect form.can_submit() == is_on_list
+}
+
 type Change =
   | edit_code
   | add_row

@@ -64,6 +64,18 @@ test "zero doesn't replace minus zero, so its ticket is still good" {
   expect not form.is_edited(offset) and form.settle(ticket, :passed)
 }
 
+test "a reset leaves minus zero in place of the zero that was saved" {
+  var form = Meter.new()
+  offset = form.add_field(root, "offset", 0.0)
+  form.set(offset, 1.0)
+  form.set(offset, -0.0)
+  expect form.is_edited(offset) and not form.is_dirty(offset)
+
+  form.reset_fields(root)
+  expect not form.is_edited(offset)
+  expect form.value(offset) is some(kept) and kept.bits() == (-0.0).bits()
+}
+
 test "a suggested NaN is a change that isn't dirty, and a suggested zero leaves minus zero" {
   var form = Meter.new()
   gain = form.add_field(root, "gain", nan, [1.0])

@@ -78,3 +78,24 @@ test "a look-up needs all its fields as they were, and is saved if nobody has ty
   form.remove(city)
   expect form.suggest(city, "Oslo", from: [(country, "NO"), (postcode, "0150")]) fails :no_such_part
 }
+
+test "a look-up is dirty if its source's own switch is unsaved, but not if its section's is" {
+  var form = TextForm.new()
+  billing = form.add_group(root, "billing")
+  postcode = form.add_field(billing, "postcode", "0150")
+  city = form.add_field(root, "city", "")
+  form.set_enabled(billing, false)
+  expect form.suggest(city, "Oslo", from: [(postcode, "0150")]) and not form.is_dirty(city)
+
+  form.set_enabled(postcode, false)
+  expect form.suggest(city, "Bergen", from: [(postcode, "0150")]) and form.is_dirty(city)
+  form.reset_fields(root)
+  expect form.value(city) == "Oslo"
+}
+
+test "a look-up can name its own field, and is stale once it has been taken" {
+  var form = TextForm.new()
+  city = form.add_field(root, "city", "oslo")
+  expect form.suggest(city, "Oslo", from: [(city, "oslo")]) and not form.is_dirty(city)
+  expect not form.suggest(city, "Oslo", from: [(city, "oslo")]) and form.value(city) == "Oslo"
+}

@@ -108,3 +108,26 @@ test "a suggestion only lifts an objection if it changes the field" {
   expect form.suggest(city, "Olso") and form.errors(city) == ["unknown"]
   expect form.suggest(city, "Oslo") and form.can_submit() and not form.is_dirty(root)
 }
+
+test "choosing the value that was suggested isn't typing, so it doesn't protect it" {
+  var form = TextForm.new()
+  city = form.add_field(root, "city", "")
+  form.suggest(city, "Oslo")
+  form.set(city, "Oslo")
+
+  expect form.suggest(city, "Bergen") and form.value(city) == "Bergen"
+  expect not form.is_edited(root) and not form.is_dirty(root)
+}
+
+test "a suggestion that isn't taken lifts no objection, even one that's still to come" {
+  var form = TextForm.new()
+  name = form.add_field(root, "name", "")
+  card = form.add_field(root, "card", "4242")
+  form.set(name, "Bo")
+  receipt = send(edit form)
+  expect not form.suggest(name, "Ann")
+  expect not form.suggest(card, "5555", from: [(name, "Ann")])
+
+  form.reject(receipt, [Objection { part: :group(root), rule: :ask_server, error: "closed" }])
+  expect form.errors(root) == ["closed"] and not form.can_submit()
+}

@@ -117,4 +117,40 @@ test "undoing the reset of a look-up is an edit across a save, as it is across a
 
   form.restore(before)
   expect form.value(city) == "Bergen" and form.is_dirty(city) and form.is_edited(city)
+
+  form.mark_saved(root)
+  expect not form.is_edited(city) and not form.suggest(city, "Molde")
+}
+
+test "an undo doesn't keep a save that an acceptance has replaced" {
+  var form = TextForm.new()
+  note = form.add_field(root, "note", "a")
+  before = copy form
+  form.set(note, "b")
+  form.mark_saved(root)
+  form.accept(send(edit form))
+  after = copy form
+  form.remove(note)
+  form.accept(send(edit form))
+
+  form.restore(after)
+  expect form.value(note) == "b" and not form.is_dirty(note)
+
+  // The latest acceptance lacked the note, so it has the copy's saved state.
+  form.restore(before)
+  expect form.value(note) == "a" and not form.is_dirty(note) and not form.is_edited(note)
+  expect not form.suggest(note, "c")
+}
+
+test "typing that was reset doesn't make it an edit to undo a suggestion past a save" {
+  var form = TextForm.new()
+  city = form.add_field(root, "city", "")
+  before = copy form
+  form.mark_saved(root)
+  form.set(city, "Molde")
+  form.reset_fields(root)
+  form.suggest(city, "Oslo")
+
+  form.restore(before)
+  expect form.value(city) == "" and form.is_dirty(city) and not form.is_edited(city)
 }
