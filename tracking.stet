@@ -22,19 +22,17 @@ pub fn Tree.is_edited(self, top: Part) -> Bool {
 pub spec fn Tree.is_unsaved_in(self, field: Field, top: Part) -> Bool {
   @is_within(:field(field), top)
     and @nodes[:field(field)].content is :field(entry)
-    and (entry.change == :edited or entry.is_dirty())
+    and (entry.change == :edited or @nodes[:field(field)].has_dirty_content())
 }
 
 // Whether a field's saved value came from an acceptance.
 pub spec fn Tree.is_accepted(self, field: Field) -> Bool {
-  @nodes.get(:field(field)) is some(node)
-    and node.content is :field(entry)
-    and entry.saved.is_accepted
+  @nodes.get(:field(field)) is some(node) and node.saved.by is :acceptance
 }
 
 pub spec fn Tree.saved_value(self, field: Field) -> Value? {
-  :field(entry) = (try @nodes.get(:field(field))).content else return none
-  entry.saved.value
+  :field(value, _) = (try @nodes.get(:field(field))).saved.content else return none
+  value
 }
 
 pub spec fn Tree.has_saved_edit(self, field: Field) -> Bool {
@@ -63,17 +61,16 @@ pub spec fn Tree.has_changes_in(self, named: [(Field, Value)]) -> Bool {
 
 pub fn Tree.is_dirty(self, top: Part) -> Bool { @subtree(top).any(part => @nodes[part].is_dirty()) }
 
-fn Node.is_dirty(self) -> Bool {
-  if @is_enabled != @saved_is_enabled { return true }
-  match @content {
-    :field(entry) => entry.is_dirty()
-    :group(_) => false
-    :rows(list) => list.order != list.saved_order
+fn Node.is_dirty(self) -> Bool { @is_enabled != @saved.is_enabled or @has_dirty_content() }
+
+fn Node.has_dirty_content(self) -> Bool {
+  match (@content, @saved.content) {
+    // Only a changed value is compared, since one that holds a NaN doesn't equal its saved copy.
+    (:field(entry), :field(value, _)) => entry.change != :unchanged and entry.value != value
+    (:rows(list), :rows(order)) => list.order != order
+    else => false
   }
 }
-
-// Only a changed value is compared, since one that holds a NaN doesn't equal its own saved copy.
-fn Entry.is_dirty(self) -> Bool { @change != :unchanged and @value != @saved.value }
 
 // If each node has the flags that it had, so does each part, with all that's in it.
 proof fn flags_stay<Value: Owned + Copy + Equal>(earlier: Tree<Value>, later: Tree<Value>) {
@@ -166,7 +163,7 @@ spec fn Node.is_saved(self) -> Bool {
 
 // Whether a call of `mark_saved` has saved the node as it was, along with any edit to it.
 spec fn Node.is_marked_as(self, was: Node<Value>, number: Int) -> Bool {
-  @save_number == number
+  @saved.by == :mark(number)
     and @has_saved(was)
     and if was.content is :field(entry) and entry.is_typed() { @has_saved_edit() }
 }
@@ -174,11 +171,18 @@ spec fn Node.is_marked_as(self, was: Node<Value>, number: Int) -> Bool {
 // Whether the saved state is the other's value, switch and order of rows, and a field that holds
 // anything else is dirty.
 spec fn Node.has_saved(self, other: Node<Value>) -> Bool {
-  @saved_is_enabled == other.is_enabled and match (@content, other.content) {
-    (:field(now), :field(then)) => identical(now.saved.value, then.value) and now.hides_no_change()
-    (:rows(now), :rows(then)) => identical(now.saved_order, then.order)
-    else => true
-  }
+  @saved.is_enabled == other.is_enabled
+    and @hides_no_change()
+    and match (@saved.content, other.content) {
+      (:field(value, _), :field(then)) => identical(value, then.value)
+      (:rows(order), :rows(then)) => identical(order, then.order)
+      else => true
+    }
+}
+
+spec fn Saved.suits(self, content: Content<Value>) -> Bool {
+  (@content is :field(_, _)) == (content is :field(_))
+    and (@content is :rows(_)) == (content is :rows(_))
 }
 
 // Whether a field is still typed if it was, and is still typed for good if it was that.
@@ -201,21 +205,10 @@ spec fn Node.is_undisturbed(self, was: Node<Value>) -> Bool {
 fn Node.mark_saved(edit self, number: Int) {
   claim @is_saved() and @is_undisturbed(old self) and @is_marked_as(old self, number)
 
-  @saved_is_enabled = @is_enabled
-  @save_number = number
-  match edit @content {
-    :field(entry) => {
-      entry.saved = Saved {
-        value: entry.value,
-        changed_at: @changed_at,
-        edited_at: entry.edited_at,
-      }
-
-      entry.has_saved_edit = entry.is_typed()
-      entry.change = :unchanged
-    }
-    :group(_) => {}
-    :rows(list) => list.saved_order = list.order
+  @saved.record(:mark(number), @is_enabled, @content, @changed_at)
+  if edit @content is :field(entry) {
+    entry.has_saved_edit = entry.is_typed()
+    entry.change = :unchanged
   }
 }
 
@@ -253,18 +246,15 @@ pub spec fn Tree.has_taken_saved_state(self, earlier: Tree<Value>, sent: Tree<Va
 }
 
 spec fn Node.has_taken_saved_state(self, was: Node<Value>, sent: Node<Value>) -> Bool {
-  @is_undisturbed(was)
-    and @name == was.name
-    and @is_visited == was.is_visited
+  @differs_only_in_saving(was)
     and @is_saved_as(sent)
-    and (if was.has_saved_edit() { @has_saved_edit() })
     and (if (@content, sent.content) is (:field(now), :field(then)) and then.is_typed() {
       now.has_saved_edit
     })
-    and if (@content, was.content, sent.content) is (:field(now), :field(before), :field(then)) {
+    and if (@content, was.content, sent.content) is (:field(_), :field(before), :field(then)) {
       // Only a suggestion can leave a field unedited with a value that wasn't sent, and then only
       // if it already was.
-      now.hides_no_edit()
+      @hides_no_edit()
         or (before.change != :edited
           and (was.changed_at > before.edited_at or sent.changed_at > then.edited_at))
     }
@@ -273,48 +263,17 @@ spec fn Node.has_taken_saved_state(self, was: Node<Value>, sent: Node<Value>) ->
 // Whether the saved state is what was sent, and a field that holds anything else is dirty.
 spec fn Node.is_saved_as(self, sent: Node<Value>) -> Bool {
   opaque
-  @saved_is_enabled == sent.is_enabled and match (@content, sent.content) {
-    (:field(now), :field(then)) =>
-      identical(now.saved.value, then.value) and now.saved.is_accepted and now.hides_no_change()
-    (:rows(now), :rows(then)) => identical(now.saved_order, then.order)
-    else => true
-  }
+  @has_saved(sent) and if @content is :field(_) { @saved.by is :acceptance }
 }
 
 fn Node.save_as(edit self, sent: Node<Value>) {
+  proved require sent.saved.suits(@content)
+
   claim @has_taken_saved_state(old self, sent)
 
-  @saved_is_enabled = sent.is_enabled
-  @save_number = 0
-  match edit @content {
-    :field(entry) => if sent.content is :field(was) {
-      entry.saved = Saved {
-        value: was.value,
-        changed_at: sent.changed_at,
-        edited_at: was.edited_at,
-        is_accepted: true,
-      }
-
-      entry.change = entry.change_since_save(@changed_at)
-      if was.is_typed() { entry.has_saved_edit = true }
-    }
-    :group(_) => {}
-    :rows(list) => if sent.content is :rows(was) { list.saved_order = was.order }
-  }
-}
-
-// Says how a field stands to a saved value that it has just been given.
-fn Entry.change_since_save(self, changed_at: Int) -> Change {
-  // No two changes have the same time, but a copy that was edited separately may have used the same
-  // time for another value.
-  if changed_at == @saved.changed_at and is_same(@value, @saved.value) { return :unchanged }
-
-  // After an undo, the saved value can be the later of the two.
-  only_suggestions_differ =
-    @edited_at == @saved.edited_at and max(changed_at, @saved.changed_at) > @edited_at
-
-  // Undoing a suggestion may have brought an edit back.
-  if only_suggestions_differ and @change != :edited { :suggested } else { :edited }
+  @saved.record(:acceptance, sent.is_enabled, sent.content, sent.changed_at)
+  @compare_with_saved()
+  if sent.content is :field(was) and was.is_typed() { @keep_typed() }
 }
 
 // Gives a restored copy what no undo takes back. That's in the tree that it replaces, and in the
@@ -335,13 +294,16 @@ pub fn Tree.catch_up(edit self, replaced: Tree<Value>, missed: read Tree<Value>?
     }
 
     newer = replaced.nodes.get(part)
-    if newer is some(saved) and saved.save_number > @save_count {
-      node.keep_save(saved)
+    if newer is some(marked) and marked.saved.is_marked_after(@save_count) {
+      node.saved = marked.saved
+      node.compare_with_saved()
     } else if missed is some(sent) and sent.nodes.get(part) is some(was) {
       node.save_as(was)
     }
 
-    if newer is some(typed) { node.keep_saved_edit(typed) }
+    if newer is some(typed) and typed.content is :field(entry) and entry.has_saved_edit {
+      node.keep_typed()
+    }
   }
 
   // The copy doesn't know which handles and numbers have been given out since it was made.
@@ -373,13 +335,18 @@ spec fn Node.has_caught_up(
       and was.content is :field(_) {
     @has_saved_edit()
   })
-    and if replaced.nodes.get(part) is some(newer) and newer.save_number > kept.save_count {
-      @has_taken_save(was, newer)
+    and if replaced.nodes.get(part) is some(newer) and kept.has_missed_mark_of(newer) {
+      @has_adopted(was, newer.saved)
     } else if missed is some(sent) and sent.nodes.get(part) is some(then) {
       @has_taken_saved_state(was, then)
     } else {
       @is_copy_of(was)
     }
+}
+
+// Whether the node was last saved by a call of `mark_saved` that came after this copy was taken.
+spec fn Tree.has_missed_mark_of(self, newer: Node<Value>) -> Bool {
+  newer.saved.by is :mark(number) and number > @save_count
 }
 
 // Whether a node is just as it was, unless it has become typed for good.
@@ -395,37 +362,22 @@ spec fn Node.is_copy_of(self, was: Node<Value>) -> Bool {
     }
 }
 
-spec fn Node.has_taken_save(self, was: Node<Value>, newer: Node<Value>) -> Bool {
+spec fn Node.has_adopted(self, was: Node<Value>, saved: Saved<Value>) -> Bool {
+  @differs_only_in_saving(was) and identical(@saved, saved) and @hides_no_change()
+}
+
+// Whether a node is as it was, but for its saved state and its edits, and is still typed for good
+// if it was.
+spec fn Node.differs_only_in_saving(self, was: Node<Value>) -> Bool {
   @is_undisturbed(was)
     and @name == was.name
     and @is_visited == was.is_visited
-    and (if was.has_saved_edit() { @has_saved_edit() })
-    and (@saved_is_enabled, @save_number) == (newer.saved_is_enabled, newer.save_number)
-    and match (@content, newer.content) {
-      (:field(now), :field(kept)) => identical(now.saved, kept.saved) and now.hides_no_change()
-      (:rows(now), :rows(kept)) => identical(now.saved_order, kept.saved_order)
-      else => true
-    }
+    and if was.has_saved_edit() { @has_saved_edit() }
 }
 
-fn Node.keep_save(edit self, newer: Node<Value>) {
-  claim @has_taken_save(old self, newer)
-
-  @saved_is_enabled = newer.saved_is_enabled
-  @save_number = newer.save_number
-  match edit @content {
-    :field(entry) => if newer.content is :field(kept) {
-      entry.saved = kept.saved
-      entry.change = entry.change_since_save(@changed_at)
-    }
-    :group(_) => {}
-    :rows(list) => if newer.content is :rows(kept) { list.saved_order = kept.saved_order }
-  }
-}
-
-fn Node.keep_saved_edit(edit self, newer: Node<Value>) {
-  :field(entry) = edit @content else return
-  if newer.content is :field(kept) and kept.has_saved_edit { entry.has_saved_edit = true }
+// Makes a field typed for good.
+fn Node.keep_typed(edit self) {
+  if edit @content is :field(entry) { entry.has_saved_edit = true }
 }
 
 pub fn Tree.reset_fields(edit self, top: Part) fails Refusal {
@@ -459,13 +411,14 @@ pub fn Tree.reset_fields(edit self, top: Part) fails Refusal {
 fn Tree.reset_part(edit self, part: Part) {
   edit node = @nodes[part]
   node.is_visited = false
-  :field(entry) = edit node.content else return
-  was_dirty = entry.is_dirty()
+  :field(saved_value, _) = node.saved.content else return
+  was_dirty = node.has_dirty_content()
+  :field(entry) = edit node.content else panic("only a field has a saved value")
   entry.change = :unchanged
   if not was_dirty { return }
 
   @clock += 1
-  entry.value = entry.saved.value
+  entry.value = saved_value
   entry.edited_at = @clock
   node.changed_at = @clock
 }
@@ -497,17 +450,10 @@ pub spec fn Tree.keeps_saved_state(self, earlier: Tree<Value>) -> Bool {
 }
 
 spec fn Node.keeps_saved_state(self, was: Node<Value>) -> Bool {
-  (@saved_is_enabled, @save_number) == (was.saved_is_enabled, was.save_number)
-    and match (@content, was.content) {
-      (:field(now), :field(before)) => identical(now.saved.value, before.saved.value)
-        and now.saved.is_accepted == before.saved.is_accepted
-        and now.has_saved_edit == before.has_saved_edit
-        and (if before.hides_no_edit() { now.hides_no_edit() })
-        and (if before.hides_no_change() { now.hides_no_change() })
-      (:group(_), :group(_)) => true
-      (:rows(now), :rows(before)) => identical(now.saved_order, before.saved_order)
-      else => false
-    }
+  identical(@saved, was.saved)
+    and @has_saved_edit() == was.has_saved_edit()
+    and (if was.hides_no_edit() { @hides_no_edit() })
+    and (if was.hides_no_change() { @hides_no_change() })
 }
 
 // Whether each field that was typed for good still is, if it's still here.
@@ -522,14 +468,22 @@ pub spec fn Tree.keeps_saved_edits(self, earlier: Tree<Value>) -> Bool {
 pub spec fn Tree.has_save_of(self, saved: Tree<Value>, part: Part) -> Bool {
   @nodes.get(part) is some(node)
     and saved.nodes.get(part) is some(then)
-    and node.save_number == saved.save_count
+    and node.saved.by == :mark(saved.save_count)
     and node.has_saved(then)
 }
 
-spec fn Entry.hides_no_edit(self) -> Bool { @change == :edited or is_same(@value, @saved.value) }
+// Whether a field that has left its saved value is edited.
+spec fn Node.hides_no_edit(self) -> Bool {
+  if (@content, @saved.content) is (:field(entry), :field(value, _)) {
+    entry.change == :edited or is_same(entry.value, value)
+  }
+}
 
-spec fn Entry.hides_no_change(self) -> Bool {
-  @change != :unchanged or is_same(@value, @saved.value)
+// Whether a field that has left its saved value is edited, or holds a suggestion.
+spec fn Node.hides_no_change(self) -> Bool {
+  if (@content, @saved.content) is (:field(entry), :field(value, _)) {
+    entry.change != :unchanged or is_same(entry.value, value)
+  }
 }
 
 pub proof fn stays_saved_as<Value: Owned + Copy + Equal>(
@@ -559,7 +513,7 @@ pub proof fn catches_up_as<Value: Owned + Copy + Equal>(
     if sent.nodes.get(part) is some(then) { node.is_saved_as(then) }
   } by {
     if sent.nodes.get(part) is some(then) and kept.nodes.get(part) is some(was) {
-      if not (replaced.nodes.get(part) is some(newer) and newer.save_number > kept.save_count) {
+      if not (replaced.nodes.get(part) is some(newer) and kept.has_missed_mark_of(newer)) {
         prove node.has_taken_saved_state(was, then)
           or (node.is_copy_of(was) and was.is_saved_as(then))
       }

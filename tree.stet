@@ -4,7 +4,7 @@ import ./parts { Field, Group, Part, Rows, root }
 import ./refusal { Refusal }
 import ./sameness { is_same }
 
-part tracking, history, shape
+part saved, tracking, history, shape
 
 pub type Tree<Value: Owned + Copy + Equal> {
   nodes: Map<Part, Node<Value>>,
@@ -33,18 +33,18 @@ pub type Tree<Value: Owned + Copy + Equal> {
 type Node<Value: Owned + Copy + Equal> {
   // The parts that lead from the root to this one, including both.
   lineage: List<Part>,
-  name: Text,  // Empty for the root and for a row.
+  // The root and a row have none. Copies of the form share it, which keeps them quick to make.
+  name: Frozen<Text>?,
   content: Content<Value>,
   is_enabled: Bool = true,
-  saved_is_enabled: Bool = true,
-  // Which call of `mark_saved` last saved it. It's 0 if none has, or an acceptance has since.
-  save_number: Int = 0,
+  saved: Saved<Value>,
   is_visited: Bool = false,
   // When it was added, or last switched on or off.
   switched_at: Int,
   // When its value last changed, or it last gained or lost a member or a row.
   changed_at: Int = 0,
 }
+  claim @saved.suits(@content)
 
 type Content<Value: Owned + Copy + Equal> =
   | field(Entry<Value>)
@@ -53,21 +53,11 @@ type Content<Value: Owned + Copy + Equal> =
 
 type Entry<Value: Owned + Copy + Equal> {
   value: Value,
-  saved: Saved<Value>,
   change: Change = :unchanged,
   // Whether an edit has ever been marked saved or accepted. No reset or undo takes that back.
   has_saved_edit: Bool = false,
   // When a `set` or a reset last changed the value. Any later change was a suggestion.
   edited_at: Int = 0,
-}
-
-// A field's saved value, and the times that the field had with it.
-type Saved<Value: Owned + Copy + Equal> {
-  value: Value,
-  changed_at: Int = 0,
-  edited_at: Int = 0,
-  // Whether it's a value that the server accepted, which no suggestion may replace.
-  is_accepted: Bool = false,
 }
 
 // What has happened to a field's value since it was saved. An edit outranks a suggestion, and one
@@ -76,7 +66,6 @@ type Change = unchanged | suggested | edited
 
 type RowList {
   order: List<Group> = [],
-  saved_order: List<Group> = [],
   reordered_at: Int = 0,
   // The same rows, in the order that they were added.
   added: ProofOnly<List<Group>> = proof_only([]),
@@ -84,8 +73,17 @@ type RowList {
   claim is_permutation(@order, @added)
   claim @added.strictly_sorted((a, b) => a.id < b.id)
 
+inline fn Node.new(
+  take lineage: List<Part>,
+  take name: Frozen<Text>?,
+  take content: Content<Value>,
+  time: Int,
+) -> Node<Value> {
+  Node { lineage, name, saved: Saved.new(content), content, switched_at: time }
+}
+
 pub fn Tree.new() -> Tree<Value> {
-  top = Node<Value> { lineage: [:group(root)], name: "", content: :group(Map()), switched_at: 0 }
+  top = Node<Value>.new([:group(root)], none, :group(Map()), 0)
   Tree { nodes: Map.of_pairs([(Part.group(root), top)]), clock: 0 }
 }
 
@@ -214,7 +212,7 @@ pub fn Tree.path(self, part: Part) -> Text? {
       path.add("[{@position(rows, row)}]")
     } else {
       if not path.is_empty() { path.add(".") }
-      path.add(@nodes[step].name)
+      path.add(@nodes[step].name else panic("a group's member has a name"))
     }
   }
 
@@ -247,7 +245,7 @@ pub fn Tree.add_field(edit self, parent: Group, name: Str, take value: Value) ->
   }
 
   field = parts.field_handle(@clock + 1)
-  @add_member(parent, name, :field(field), :field(Entry { value, saved: Saved { value } }))
+  @add_member(parent, name, :field(field), :field(Entry { value }))
   field
 }
 
@@ -285,7 +283,7 @@ fn Tree.add_member(edit self, parent: Group, name: Str, part: Part, take content
   members[name] = part
   holder.changed_at = @clock
   lineage = holder.lineage + [part]
-  @nodes[part] = Node { lineage, name, content, switched_at: @clock }
+  @nodes[part] = Node.new(lineage, Frozen.of(copy name), content, @clock)
 }
 
 pub fn Tree.add_row(edit self, rows: Rows) -> Group fails Refusal {
@@ -318,7 +316,7 @@ pub fn Tree.add_row(edit self, rows: Rows) -> Group fails Refusal {
   list.added = proof_only(list.added + [row])
   holder.changed_at = @clock
   lineage = holder.lineage + [Part.group(row)]
-  @nodes[:group(row)] = Node { lineage, name: "", content: :group(Map()), switched_at: @clock }
+  @nodes[:group(row)] = Node.new(lineage, none, :group(Map()), @clock)
   row
 }
 
@@ -488,11 +486,10 @@ pub fn Tree.suggest(edit self, field: Field, take value: Value, from: [(Field, V
   @clock += 1
   entry.value = value
   node.changed_at = @clock
-  if entry.saved.is_accepted or is_derived {
+  if node.saved.by is :acceptance or is_derived {
     entry.change = :suggested
   } else {
-    entry.saved.value = entry.value
-    entry.saved.changed_at = @clock
+    node.saved.take_suggestion(entry.value, @clock)
     entry.change = :unchanged
   }
 
