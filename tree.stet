@@ -4,7 +4,9 @@ import ./parts { Field, Group, Part, Rows, root }
 import ./refusal { Refusal }
 import ./sameness { is_same }
 
-part saved, tracking, history, shape
+part history, shape
+part tracking/visits, tracking/edits, tracking/saved, tracking/saving, tracking/catching_up
+part tracking/resetting, tracking/terms, proofs/tracking
 
 pub type Tree<Value: Owned + Copy + Equal> {
   nodes: Map<Part, Node<Value>>,
