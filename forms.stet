@@ -401,7 +401,7 @@ pub fn Form.mark_saved(edit self, handle: any Handle) fails Refusal {
   claim not @is_dirty(handle) and not @is_edited(handle)
   claim if succeeds { @save_count() > (old self).save_count() }
   claim every part: Part {
-    if succeeds and @is_within(part, handle.part()) { @has_save_of(self, part) }
+    if succeeds and @is_within(part, handle.part()) { @is_saved_from_last_mark(self, part) }
   }
 
   claim every field: Field {
@@ -472,7 +472,7 @@ pub fn Form.restore(edit self, take kept: Form<Value, Rule, Error>) {
   proof if @sends.last_accepted is some(receipt)
       and (old self).is_saved_as_accepted()
       and (old self).has_no_later_save_in(old kept) {
-    tree.catches_up_as(receipt.tree(), (old kept).tree, replaced, @tree)
+    tree.catching_up_keeps_acceptance(receipt.tree(), (old kept).tree, replaced, @tree)
   }
 
   // The copy doesn't know which ticket numbers have been given out since it was made.
@@ -815,7 +815,7 @@ pub fn Form.accept(edit self, receipt: Receipt<Value>) -> ignorable Bool {
   claim result == (old @sends).is_waiting_for(receipt)
   claim if result { not @is_sending() } else { identical(self, old self) }
   claim if result {
-    old @sends.latest is some(sent) and @tree.has_taken_saved_state(old @tree, sent.tree())
+    old @sends.latest is some(sent) and @tree.is_result_of_acceptance(old @tree, sent.tree())
   }
 
   claim if result { @is_saved_as_accepted() }
@@ -823,7 +823,7 @@ pub fn Form.accept(edit self, receipt: Receipt<Value>) -> ignorable Bool {
 
   if not @sends.is_waiting_for(receipt) { return false }
   accepted = @sends.accept()
-  @tree.save_as(accepted.tree())
+  @tree.take_acceptance(accepted.tree())
   true
 }
 

@@ -159,9 +159,9 @@ spec fn keeps_later_saves<Value: Owned + Copy + Equal>(
   every saved: Form<Value, Int, Int> {
     every part: Part {
       if form.has(part)
-          and earlier.has_save_of(saved, part)
+          and earlier.is_saved_from_last_mark(saved, part)
           and every kept in copies { kept.save_count() < saved.save_count() } {
-        form.has_save_of(saved, part)
+        form.is_saved_from_last_mark(saved, part)
       }
     }
   }
@@ -492,7 +492,7 @@ pub fn undo_keeps_save(
   spec saved = form
   spec is_last_save = form.is_within(part, top) and every step in steps { not can_save(step) }
   for step in steps {
-    invariant if are_earlier and is_last_save { form.has_save_of(saved, part) }
+    invariant if are_earlier and is_last_save { form.is_saved_from_last_mark(saved, part) }
 
     apply(edit form, step, copies) catch _ {}
     if not form.has(part) { return proof_only(true) }
@@ -501,7 +501,7 @@ pub fn undo_keeps_save(
   is_dirty = form.is_dirty(part)
   proof_only(
     if are_earlier and is_last_save {
-      form.has_save_of(saved, part) and if form.differs_at(saved, part) { is_dirty }
+      form.is_saved_from_last_mark(saved, part) and if form.differs_at(saved, part) { is_dirty }
     }
   )
 }

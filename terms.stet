@@ -156,18 +156,18 @@ pub spec fn Form.has_objections(self) -> Bool {
 }
 
 pub spec fn Form.is_saved_as_accepted(self) -> Bool {
-  if @sends.last_accepted is some(receipt) { saved_as(@tree, receipt.tree()) }
+  if @sends.last_accepted is some(receipt) { saved_from_send(@tree, receipt.tree()) }
 }
 
-spec fn saved_as<Value: Owned + Copy + Equal>(now: Tree<Value>, sent: Tree<Value>) -> Bool {
+spec fn saved_from_send<Value: Owned + Copy + Equal>(now: Tree<Value>, sent: Tree<Value>) -> Bool {
   opaque
-  now.is_saved_as(sent)
+  now.is_saved_from_send(sent)
 }
 
 // Whether a copy is from before the latest acceptance, or still has that for its saved state.
 pub spec fn Form.has_no_later_save_in(self, kept: Form<Value, Rule, Error>) -> Bool {
   if @sends.last_accepted is some(receipt) {
-    kept.sends.is_before_acceptance(receipt) or saved_as(kept.tree, receipt.tree())
+    kept.sends.is_before_acceptance(receipt) or saved_from_send(kept.tree, receipt.tree())
   }
 }
 
@@ -186,9 +186,14 @@ pub spec fn Form.keeps_saved_state(self, earlier: Form<Value, Rule, Error>) -> B
 // How often `mark_saved` has been called. No undo takes that back.
 pub spec fn Form.save_count(self) -> Int { @tree.save_count }
 
-// Whether a part's saved state is how it was in the other form, from that form's latest save.
-pub spec fn Form.has_save_of(self, saved: Form<Value, Rule, Error>, part: Part) -> Bool {
-  @tree.has_save_of(saved.tree, part)
+// Whether a part's saved state is how it was in the other form, and comes from that form's last
+// call of `mark_saved`.
+pub spec fn Form.is_saved_from_last_mark(
+  self,
+  saved: Form<Value, Rule, Error>,
+  part: Part,
+) -> Bool {
+  @tree.is_saved_from_last_mark(saved.tree, part)
 }
 
 pub spec fn Form.last_accepted(self) -> Receipt<Value>? { @sends.last_accepted }

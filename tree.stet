@@ -26,7 +26,7 @@ pub type Tree<Value: Owned + Copy + Equal> {
   claim links_down(@nodes)
   claim links_up(@nodes)
   claim every pub method { @follows(old self) }
-  claim every pub method except [mark_saved, save_as, catch_up, suggest] {
+  claim every pub method except [mark_saved, take_acceptance, catch_up, suggest] {
     @keeps_saved_state(old self)
   }
   claim every pub method { @keeps_saved_edits(old self) }
@@ -58,7 +58,7 @@ type Entry<Value: Owned + Copy + Equal> {
   change: Change = :unchanged,
   // Whether an edit has ever been marked saved or accepted. No reset or undo takes that back.
   has_saved_edit: Bool = false,
-  // When a `set` or a reset last changed the value. Any later change was a suggestion.
+  // When a `set` or a reset last changed the value.
   edited_at: Int = 0,
 }
 
@@ -454,7 +454,7 @@ pub fn Tree.suggest(edit self, field: Field, take value: Value, from: [(Field, V
   }
 
   claim every sent: Tree<Value> {
-    if (old self).is_saved_as(sent) { @is_saved_as(sent) }
+    if (old self).is_saved_from_send(sent) { @is_saved_from_send(sent) }
   }
 
   claim if succeeds {

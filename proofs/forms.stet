@@ -112,16 +112,16 @@ proof fn objected_part_is_as_sent<Value: Owned + Copy + Equal, Rule: Owned + Cop
   }
 }
 
-proof fn keep_saved_as<Value: Owned + Copy + Equal>(
+proof fn keep_saved_from_send<Value: Owned + Copy + Equal>(
   sent: Tree<Value>,
   earlier: Tree<Value>,
   later: Tree<Value>,
 ) {
-  require saved_as(earlier, sent), later.follows(earlier), later.keeps_saved_state(earlier)
+  require saved_from_send(earlier, sent), later.follows(earlier), later.keeps_saved_state(earlier)
 
-  about later.follows(earlier), saved_as(later, sent)
+  about later.follows(earlier), saved_from_send(later, sent)
 
-  claim saved_as(later, sent)
+  claim saved_from_send(later, sent)
 
-  tree.stays_saved_as(sent, earlier, later)
+  tree.edit_keeps_acceptance(sent, earlier, later)
 }

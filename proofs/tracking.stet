@@ -23,42 +23,42 @@ proof fn flags_stay<Value: Owned + Copy + Equal>(earlier: Tree<Value>, later: Tr
 
 pub proof fn saved_is_clean<Value: Owned + Copy + Equal>(tree: Tree<Value>, top: Part) {
   require every part, node in tree.nodes {
-    if tree.is_within(part, top) { node.is_saved() }
+    if tree.is_within(part, top) { node.is_clean() }
   }
 
   claim not tree.is_dirty(top) and not tree.is_edited(top)
 }
 
-pub proof fn stays_saved_as<Value: Owned + Copy + Equal>(
+pub proof fn edit_keeps_acceptance<Value: Owned + Copy + Equal>(
   sent: Tree<Value>,
   earlier: Tree<Value>,
   later: Tree<Value>,
 ) {
-  require earlier.is_saved_as(sent), later.follows(earlier), later.keeps_saved_state(earlier)
+  require earlier.is_saved_from_send(sent), later.follows(earlier), later.keeps_saved_state(earlier)
 
-  claim later.is_saved_as(sent)
+  claim later.is_saved_from_send(sent)
 }
 
 // A save that's kept through a restore is no different from the acceptance, if the form's wasn't.
-pub proof fn catches_up_as<Value: Owned + Copy + Equal>(
+pub proof fn catching_up_keeps_acceptance<Value: Owned + Copy + Equal>(
   sent: Tree<Value>,
   kept: Tree<Value>,
   replaced: Tree<Value>,
   later: Tree<Value>,
 ) {
-  require replaced.is_saved_as(sent), later.clock >= replaced.clock
+  require replaced.is_saved_from_send(sent), later.clock >= replaced.clock
   require later.has_caught_up(kept, replaced, sent)
-    or (later.has_caught_up(kept, replaced, none) and kept.is_saved_as(sent))
+    or (later.has_caught_up(kept, replaced, none) and kept.is_saved_from_send(sent))
 
-  claim later.is_saved_as(sent)
+  claim later.is_saved_from_send(sent)
 
   prove every part, node in later.nodes {
-    if sent.nodes.get(part) is some(then) { node.is_saved_as(then) }
+    if sent.nodes.get(part) is some(then) { node.is_saved_from_send(then) }
   } by {
     if sent.nodes.get(part) is some(then) and kept.nodes.get(part) is some(was) {
       if not (replaced.nodes.get(part) is some(newer) and kept.has_missed_mark_of(newer)) {
-        prove node.has_taken_saved_state(was, then)
-          or (node.is_copy_of(was) and was.is_saved_as(then))
+        prove node.is_result_of_acceptance(was, then)
+          or (node.is_copy_of(was) and was.is_saved_from_send(then))
       }
     }
   }

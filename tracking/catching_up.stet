@@ -24,7 +24,7 @@ pub fn Tree.catch_up(edit self, replaced: Tree<Value>, missed: read Tree<Value>?
       node.saved = marked.saved
       node.compare_with_saved()
     } else if missed is some(sent) and sent.nodes.get(part) is some(was) {
-      node.save_as(was)
+      node.take_acceptance(was)
     }
 
     if newer is some(typed) and typed.content is :field(entry) and entry.has_saved_edit {

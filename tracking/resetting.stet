@@ -13,7 +13,7 @@ pub fn Tree.reset_fields(edit self, top: Part) fails Refusal {
   for part in @subtree(top) {
     invariant @clock >= old @clock and every other: Part { @has(other) == (old self).has(other) }
     invariant every other, node in @nodes {
-      node.is_reset_of(
+      node.is_result_of_reset(
         (old @nodes)[other],
         old @clock,
         other is :field(field) and (old self).is_unsaved_in(field, top),

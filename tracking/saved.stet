@@ -22,6 +22,7 @@ type Version {
   edited_at: Int,
 }
 
+// Any change after the last edit was a suggestion.
 fn Version.is_suggestion(self) -> Bool { @changed_at > @edited_at }
 
 // Whether the two go back to the same edit, and a suggestion has followed it in either. After an
@@ -35,7 +36,8 @@ inline fn Saved.new(content: Content<Value>) -> Saved<Value> {
   Saved { by: :nobody, is_enabled: true, content: content.to_saved(0) }
 }
 
-// Saves a node's switch and content. It takes those apart, so that a node can pass its own.
+// Saves a node's switch and content. They're passed separately, since a node that passed itself
+// would be copied.
 inline fn Saved.record(
   edit self,
   by: Saver,
@@ -85,6 +87,7 @@ fn Saved.take_suggestion(edit self, take value: Value, time: Int) {
   version.changed_at = time
 }
 
+// Whether it comes from a later call of `mark_saved` than the first `save_count` of them.
 fn Saved.is_marked_after(self, save_count: Int) -> Bool {
   @by is :mark(number) and number > save_count
 }

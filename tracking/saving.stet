@@ -6,7 +6,7 @@ pub fn Tree.mark_saved(edit self, top: Part) fails Refusal {
   claim every aspect: Aspect { not @has_touched(old self, aspect) }
   claim every part, node in @nodes {
     if succeeds and @is_within(part, top) {
-      node.is_saved() and node.is_marked_as((old @nodes)[part], old @save_count + 1)
+      node.is_clean() and node.is_result_of_mark((old @nodes)[part], old @save_count + 1)
     }
   }
 
@@ -19,8 +19,8 @@ pub fn Tree.mark_saved(edit self, top: Part) fails Refusal {
     invariant every other, node in @nodes { node.keeps_typing((old @nodes)[other]) }
     invariant every done in inside[..at] {
       @nodes.get(done) is some(node)
-        and node.is_saved()
-        and node.is_marked_as((old @nodes)[done], @save_count)
+        and node.is_clean()
+        and node.is_result_of_mark((old @nodes)[done], @save_count)
     }
 
     @nodes[part].mark_saved(@save_count)
@@ -28,7 +28,7 @@ pub fn Tree.mark_saved(edit self, top: Part) fails Refusal {
 }
 
 fn Node.mark_saved(edit self, number: Int) {
-  claim @is_saved() and @is_undisturbed(old self) and @is_marked_as(old self, number)
+  claim @is_clean() and @is_undisturbed(old self) and @is_result_of_mark(old self, number)
 
   @saved.record(:mark(number), @is_enabled, @content, @changed_at)
   if edit @content is :field(entry) {
@@ -38,29 +38,29 @@ fn Node.mark_saved(edit self, number: Int) {
 }
 
 // Each part that the sent tree has takes its saved state from how it was there.
-pub fn Tree.save_as(edit self, sent: Tree<Value>) {
+pub fn Tree.take_acceptance(edit self, sent: Tree<Value>) {
   claim every aspect: Aspect { not @has_touched(old self, aspect) }
-  claim @has_taken_saved_state(old self, sent)
+  claim @is_result_of_acceptance(old self, sent)
 
   for part, edit node in @nodes {
     invariant every other: Part { @nodes.has(other) == (old @nodes).has(other) }
     invariant every other, done in @nodes { done.is_undisturbed((old @nodes)[other]) }
     invariant every other, done in @nodes {
       if not _rest.has(other) and sent.nodes.get(other) is some(then) {
-        done.has_taken_saved_state((old @nodes)[other], then)
+        done.is_result_of_acceptance((old @nodes)[other], then)
       } else {
         identical(done, (old @nodes)[other])
       }
     }
 
-    if sent.nodes.get(part) is some(was) { node.save_as(was) }
+    if sent.nodes.get(part) is some(was) { node.take_acceptance(was) }
   }
 }
 
-fn Node.save_as(edit self, sent: Node<Value>) {
+fn Node.take_acceptance(edit self, sent: Node<Value>) {
   proved require sent.saved.suits(@content)
 
-  claim @has_taken_saved_state(old self, sent)
+  claim @is_result_of_acceptance(old self, sent)
 
   @saved.record(:acceptance, sent.is_enabled, sent.content, sent.changed_at)
   @compare_with_saved()

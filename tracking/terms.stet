@@ -49,12 +49,14 @@ spec fn Node.hides_no_change(self) -> Bool {
   }
 }
 
-spec fn Node.is_saved(self) -> Bool {
+// Whether it's neither dirty nor edited.
+spec fn Node.is_clean(self) -> Bool {
   not @is_dirty() and if @content is :field(entry) { entry.change == :unchanged }
 }
 
-// What the saved state is
+// What the saved state is. Each `is_saved_from` names the form that it was taken from.
 
+// Whether it's the saved state of that kind of part.
 spec fn Saved.suits(self, content: Content<Value>) -> Bool {
   (@content is :field(_, _)) == (content is :field(_))
     and (@content is :rows(_)) == (content is :rows(_))
@@ -70,9 +72,9 @@ pub spec fn Tree.is_accepted(self, field: Field) -> Bool {
   @nodes.get(:field(field)) is some(node) and node.saved.by is :acceptance
 }
 
-// Whether the saved state is the other's value, switch and order of rows, and a field that holds
-// anything else is dirty.
-spec fn Node.has_saved(self, other: Node<Value>) -> Bool {
+// Whether the saved state is the other's value, switch and order of rows, whoever saved it, and a
+// field that holds anything else is dirty.
+spec fn Node.is_saved_from(self, other: Node<Value>) -> Bool {
   @saved.is_enabled == other.is_enabled
     and @hides_no_change()
     and match (@saved.content, other.content) {
@@ -82,26 +84,27 @@ spec fn Node.has_saved(self, other: Node<Value>) -> Bool {
     }
 }
 
-// Whether a part's saved state is how it was in the other tree, from that tree's latest save.
-pub spec fn Tree.has_save_of(self, saved: Tree<Value>, part: Part) -> Bool {
+// Whether a part's saved state is how it was in the other tree, and comes from that tree's last
+// call of `mark_saved`.
+pub spec fn Tree.is_saved_from_last_mark(self, saved: Tree<Value>, part: Part) -> Bool {
   @nodes.get(part) is some(node)
     and saved.nodes.get(part) is some(then)
     and node.saved.by == :mark(saved.save_count)
-    and node.has_saved(then)
+    and node.is_saved_from(then)
 }
 
 // Whether each part that was sent, and is still here, has what was sent for its saved state.
-pub spec fn Tree.is_saved_as(self, sent: Tree<Value>) -> Bool {
+pub spec fn Tree.is_saved_from_send(self, sent: Tree<Value>) -> Bool {
   opaque
   sent.clock <= @clock and every part, node in @nodes {
-    if sent.nodes.get(part) is some(then) { node.is_saved_as(then) }
+    if sent.nodes.get(part) is some(then) { node.is_saved_from_send(then) }
   }
 }
 
-// Whether the saved state is what was sent, and a field that holds anything else is dirty.
-spec fn Node.is_saved_as(self, sent: Node<Value>) -> Bool {
+// Whether the saved state is what was sent, and a field knows that the server has accepted it.
+spec fn Node.is_saved_from_send(self, sent: Node<Value>) -> Bool {
   opaque
-  @has_saved(sent) and if @content is :field(_) { @saved.by is :acceptance }
+  @is_saved_from(sent) and if @content is :field(_) { @saved.by is :acceptance }
 }
 
 // Whether both trees have the part, but with a different value, switch or list of rows.
@@ -167,31 +170,31 @@ spec fn Node.keeps_saved_state(self, was: Node<Value>) -> Bool {
     and (if was.hides_no_change() { @hides_no_change() })
 }
 
-// What a call does
+// What a call does. Each `is_result_of` compares a part with how it was before the call.
 
 // Whether a call of `mark_saved` has saved the node as it was, along with any edit to it.
-spec fn Node.is_marked_as(self, was: Node<Value>, number: Int) -> Bool {
+spec fn Node.is_result_of_mark(self, was: Node<Value>, number: Int) -> Bool {
   @saved.by == :mark(number)
-    and @has_saved(was)
+    and @is_saved_from(was)
     and if was.content is :field(entry) and entry.is_typed() { @has_saved_edit() }
 }
 
 // Whether each part that was sent has that for its saved state, and all else is as it was.
-pub spec fn Tree.has_taken_saved_state(self, earlier: Tree<Value>, sent: Tree<Value>) -> Bool {
+pub spec fn Tree.is_result_of_acceptance(self, earlier: Tree<Value>, sent: Tree<Value>) -> Bool {
   (every part: Part { @nodes.has(part) == earlier.nodes.has(part) })
     and every part, node in @nodes {
       earlier.nodes.get(part) is some(was)
         and if sent.nodes.get(part) is some(then) {
-          node.has_taken_saved_state(was, then)
+          node.is_result_of_acceptance(was, then)
         } else {
           identical(node, was)
         }
     }
 }
 
-spec fn Node.has_taken_saved_state(self, was: Node<Value>, sent: Node<Value>) -> Bool {
+spec fn Node.is_result_of_acceptance(self, was: Node<Value>, sent: Node<Value>) -> Bool {
   @differs_only_in_saving(was)
-    and @is_saved_as(sent)
+    and @is_saved_from_send(sent)
     and (if (@content, sent.content) is (:field(now), :field(then)) and then.is_typed() {
       now.has_saved_edit
     })
@@ -229,9 +232,9 @@ spec fn Node.has_caught_up(
     @has_saved_edit()
   })
     and if replaced.nodes.get(part) is some(newer) and kept.has_missed_mark_of(newer) {
-      @has_adopted(was, newer.saved)
+      @is_result_of_kept_mark(was, newer.saved)
     } else if missed is some(sent) and sent.nodes.get(part) is some(then) {
-      @has_taken_saved_state(was, then)
+      @is_result_of_acceptance(was, then)
     } else {
       @is_copy_of(was)
     }
@@ -242,7 +245,8 @@ spec fn Tree.has_missed_mark_of(self, newer: Node<Value>) -> Bool {
   newer.saved.by is :mark(number) and number > @save_count
 }
 
-spec fn Node.has_adopted(self, was: Node<Value>, saved: Saved<Value>) -> Bool {
+// Whether a restored node has been given the saved state of a mark that it had missed.
+spec fn Node.is_result_of_kept_mark(self, was: Node<Value>, saved: Saved<Value>) -> Bool {
   @differs_only_in_saving(was) and identical(@saved, saved) and @hides_no_change()
 }
 
@@ -260,7 +264,7 @@ spec fn Node.is_copy_of(self, was: Node<Value>) -> Bool {
 }
 
 // Whether only a node's flags differ, or else it had an edit to undo, and records a later change.
-spec fn Node.is_reset_of(self, was: Node<Value>, time: Int, had_edit: Bool) -> Bool {
+spec fn Node.is_result_of_reset(self, was: Node<Value>, time: Int, had_edit: Bool) -> Bool {
   (@lineage, @is_enabled, @switched_at) == (was.lineage, was.is_enabled, was.switched_at)
     and if was.content is :field(_) {
       (@changed_at == was.changed_at and @has_content_of(was)) or (had_edit and @changed_at > time)
