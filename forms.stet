@@ -807,7 +807,7 @@ pub fn Form.send<Value, Rule, Error, Result: Owned, E>(
 }
 
 // Whether a send has yet to be answered.
-pub fn Form.is_sending(self) -> Bool { @sends.is_out }
+pub fn Form.is_sending(self) -> Bool { @sends.is_out() }
 
 // Ends a send, and takes the form as it was then for the saved state. If the receipt isn't the one
 // that's out, this changes nothing and returns false.

@@ -14,36 +14,40 @@ pub data Objection<Rule: Owned + Copy + Equal, Error: Owned + Copy> {
 
 pub type Sends<Value: Owned + Copy + Equal, Rule: Owned + Copy + Equal, Error: Owned + Copy> {
   pub readonly latest: Receipt<Value>? = none,
-  // Whether the latest send has yet to be answered.
-  pub readonly is_out: Bool = false,
   pub readonly last_accepted: Receipt<Value>? = none,
-  // Has an entry for each part that was active at the latest send, until a recheck or a restore
-  // lifts it. A change to the tree removes none, since the tree's own times show that.
-  objections: Map<Part, List<Objection<Rule, Error>>> = Map(),
+  stage: Stage<Rule, Error> = :idle,
 }
 
+// How the latest send stands. A recheck or a restore takes parts out of it. A change to the tree
+// takes none out, since the tree's own times show that.
+type Stage<Rule: Owned + Copy + Equal, Error: Owned + Copy> =
+  | idle
+  // It has yet to be answered, and the server can still object to these parts.
+  | out(Set<Part>)
+  // The server has these objections, by their parts.
+  | rejected(Map<Part, List<Objection<Rule, Error>>>)
+
 pub fn Sends.new() -> Sends<Value, Rule, Error> { Sends {} }
+
+pub fn Sends.is_out(self) -> Bool { @stage is :out(_) }
 
 pub fn Sends.start(edit self, tree: Tree<Value>) -> Receipt<Value> {
   claim @is_in_step(tree)
 
   receipt = receipts.of_tree(tree, (@latest?.number else 0) + 1)
   @latest = receipt
-  @is_out = true
-  @objections = Map()
-  for part in tree.active_parts() { @objections[part] = [] }
+  @stage = :out(Set.of(tree.active_parts()))
   receipt
 }
 
 pub fn Sends.is_waiting_for(self, receipt: Receipt<Value>) -> Bool {
-  @is_out and @latest is some(latest) and latest == receipt
+  @is_out() and @latest is some(latest) and latest == receipt
 }
 
 // Returns the form's own receipt. Another form's may equal it, and yet have other times.
 pub fn Sends.accept(edit self) -> Receipt<Value> {
-  @is_out = false
+  @stage = :idle
   @last_accepted = @latest
-  @lift_all()
   @latest else panic("only a send that's out is accepted")
 }
 
@@ -52,45 +56,55 @@ pub fn Sends.is_before_acceptance(self, receipt: Receipt<Value>) -> Bool {
   not (@last_accepted is some(accepted) and accepted.number >= receipt.number)
 }
 
+// Keeps the objections to the parts that are still open to them. Any other part was inactive at the
+// send, or has been rechecked or restored since.
 pub fn Sends.reject(edit self, objections: [Objection<Rule, Error>]) {
-  @is_out = false
+  :out(open_parts) = @stage else panic("only a send that's out is rejected")
+  var raised = Map<Part, List<Objection<Rule, Error>>>()
+  raised.reserve(min(objections.size, open_parts.size))
   for objection in objections {
-    if edit @objections.get(objection.part) is some(raised) { raised.push(objection) }
+    if open_parts.has(objection.part) { raised.get_or_insert(objection.part, []).push(objection) }
   }
+
+  @stage = :rejected(raised)
 }
 
 // Lifts the objections to these parts, including any that are still to come.
 pub fn Sends.lift(edit self, lifted: [Part]) {
-  if not @objections.is_empty() { parts.remove_all(edit @objections, lifted) }
+  match edit @stage {
+    :idle => {}
+    :out(open_parts) => for part in lifted { open_parts.swap_remove(part) }
+    :rejected(raised) => parts.remove_all(edit raised, lifted)
+  }
 }
 
-pub fn Sends.lift_all(edit self) { @objections = Map() }
+pub fn Sends.lift_all(edit self) {
+  @stage = if @is_out() { :out(Set()) } else { :idle }
+}
 
 // Returns the objections to this very part that haven't been lifted.
 pub fn Sends.standing(self, tree: Tree<Value>, part: Part) -> [Objection<Rule, Error>] {
   claim identical(result, @unlifted(tree, part))
 
   receipt = @latest else return []
-  raised = @objections.get(part) else return []
-  if raised.is_empty() or tree.was_disturbed_since(part, receipt.tree().clock) {
-    []
-  } else {
-    raised
-  }
+  :rejected(raised) = @stage else return []
+  own = raised.get(part) else return []
+  if tree.was_disturbed_since(part, receipt.tree().clock) { [] } else { own }
 }
 
 pub fn Sends.has_standing(self, tree: Tree<Value>) -> Bool {
   claim result == any part: Part { not @unlifted(tree, part).is_empty() }
 
-  @objections.any((part, raised) => not raised.is_empty() and not @standing(tree, part).is_empty())
+  @stage is :rejected(raised) and raised.any((part, _) => not @standing(tree, part).is_empty())
 }
 
 pub spec fn Sends.unlifted(self, tree: Tree<Value>, part: Part) -> [Objection<Rule, Error>] {
-  if @objections.get(part) is some(raised)
+  if @stage is :rejected(raised)
+      and raised.get(part) is some(own)
       and @latest is some(receipt)
       and not tree.was_switched_since(part, receipt.tree().clock)
       and tree.is_quiet_since(part, receipt.tree().clock) {
-    raised
+    own
   } else {
     []
   }
@@ -102,7 +116,7 @@ pub spec fn Objection.is_shown_by(self, obstacle: Obstacle<Rule, Error>) -> Bool
 
 // Whether nothing has been sent or answered in between.
 pub spec fn Sends.has_receipts_of(self, earlier: Sends<Value, Rule, Error>) -> Bool {
-  @is_out == earlier.is_out
+  @is_out() == earlier.is_out()
     and identical(@latest, earlier.latest)
     and identical(@last_accepted, earlier.last_accepted)
 }
@@ -113,16 +127,26 @@ pub spec fn Sends.has_started(
   earlier: Sends<Value, Rule, Error>,
   receipt: Receipt<Value>,
 ) -> Bool {
-  @is_out
+  @is_out()
     and identical(@latest, some(receipt))
     and if earlier.latest is some(before) { receipt.number > before.number }
 }
 
-// Whether each part that can have an objection was active at the send, and the tree is a later
-// state of the one that was sent.
+// Whether each part that has an objection, or can get one, was active at the send, and the tree is
+// a later state of the one that was sent.
 pub spec fn Sends.is_in_step(self, tree: Tree<Value>) -> Bool {
-  every part, _ in @objections {
-    @latest is some(receipt) and receipt.tree().is_active(part) and tree.follows(receipt.tree())
+  every part: Part {
+    if @stage.lists(part) {
+      @latest is some(receipt) and receipt.tree().is_active(part) and tree.follows(receipt.tree())
+    }
+  }
+}
+
+spec fn Stage.lists(self, part: Part) -> Bool {
+  match self {
+    :idle => false
+    :out(open_parts) => open_parts.has(part)
+    :rejected(raised) => raised.has(part)
   }
 }
 
@@ -131,6 +155,6 @@ pub spec fn Sends.follows(self, earlier: Sends<Value, Rule, Error>) -> Bool {
   if earlier.latest is some(before) {
     @latest is some(now)
       and (now.number > before.number
-        or (identical(now, before) and (earlier.is_out or not @is_out)))
+        or (identical(now, before) and (earlier.is_out() or not @is_out())))
   }
 }
