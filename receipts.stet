@@ -24,9 +24,13 @@ pub Receipt<Value: Owned + Copy + Equal> is Equal {
   }
 }
 
-pub fn of_tree<Value: Owned + Copy + Equal>(tree: Tree<Value>, number: Int) -> Receipt<Value> {
+pub fn of_tree<Value: Owned + Copy + Equal>(
+  tree: Tree<Value>,
+  active: [Part],
+  number: Int,
+) -> Receipt<Value> {
   var active_rows = Map<(Rows, Int), Group>()
-  for part in tree.active_parts() {
+  for part in active {
     :rows(rows) = part else continue
     for position, row in tree.rows(rows).filter(listed => tree.is_enabled(:group(listed))) {
       active_rows[(rows, position)] = row

@@ -34,9 +34,10 @@ pub fn Sends.is_out(self) -> Bool { @stage is :out(_) }
 pub fn Sends.start(edit self, tree: Tree<Value>) -> Receipt<Value> {
   claim @is_in_step(tree)
 
-  receipt = receipts.of_tree(tree, (@latest?.number else 0) + 1)
+  active = tree.active_parts()
+  receipt = receipts.of_tree(tree, active, (@latest?.number else 0) + 1)
   @latest = receipt
-  @stage = :out(Set.of(tree.active_parts()))
+  @stage = :out(Set.of(active))
   receipt
 }
 
@@ -63,7 +64,11 @@ pub fn Sends.reject(edit self, objections: [Objection<Rule, Error>]) {
   var raised = Map<Part, List<Objection<Rule, Error>>>()
   raised.reserve(min(objections.size, open_parts.size))
   for objection in objections {
-    if open_parts.has(objection.part) { raised.get_or_insert(objection.part, []).push(objection) }
+    if not open_parts.has(objection.part) { continue }
+
+    // Most parts get just one, and a first push would make room for several.
+    edit own = raised.get_or_insert(objection.part, [])
+    if own.is_empty() { own = [objection] } else { own.push(objection) }
   }
 
   @stage = :rejected(raised)

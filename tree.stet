@@ -130,6 +130,9 @@ pub fn Tree.find_rows(self, parent: Group, name: Str) -> Rows? {
 pub fn Tree.children(self, part: Part) -> List<Part> {
   claim every child: Part { result.has(child) == @holds(part, child) }
 
+  // Most parts are fields, so this saves most of the searches in a walk through the tree.
+  if part is :field(_) { return [] }
+
   node = @nodes.get(part) else return []
   match node.content {
     :field(_) => []
@@ -227,8 +230,20 @@ fn Tree.position(self, rows: Rows, row: Group) -> Int {
 
 // Whether two trees have the same parts, with the same names, switches, order of rows and values.
 pub fn Tree.looks_like(self, other: Tree<Value>) -> Bool {
-  @nodes.size == other.nodes.size
-    and @nodes.all((part, node) => other.nodes.get(part) is some(twin) and node.looks_like(twin))
+  @nodes.size == other.nodes.size and every at in 0..@nodes.size {
+    other.find_node(@nodes.key_at(at), at) is some(twin) and @nodes.value_at(at).looks_like(twin)
+  }
+}
+
+// Copies of a tree mostly have a part in the same position, so trying that first saves a search.
+fn Tree.find_node(self, part: Part, likely_at: Int) -> read Node<Value>? {
+  claim identical(result, @nodes.get(part))
+
+  if 0 <= likely_at < @nodes.size and @nodes.key_at(likely_at) == part {
+    @nodes.value_at(likely_at)
+  } else {
+    @nodes.get(part)
+  }
 }
 
 fn Node.looks_like(self, other: Node<Value>) -> Bool {

@@ -8,6 +8,7 @@ pub fn Tree.catch_up(edit self, replaced: Tree<Value>, missed: read Tree<Value>?
   claim @has_caught_up(old self, replaced, missed) and @keeps_saved_edits(replaced)
   claim @clock >= replaced.clock and @save_count >= replaced.save_count
 
+  var at = 0
   for part, edit node in @nodes {
     invariant every other: Part { @nodes.has(other) == (old @nodes).has(other) }
     invariant every other, done in @nodes { done.is_undisturbed((old @nodes)[other]) }
@@ -19,7 +20,8 @@ pub fn Tree.catch_up(edit self, replaced: Tree<Value>, missed: read Tree<Value>?
       }
     }
 
-    newer = replaced.nodes.get(part)
+    newer = replaced.find_node(part, at)
+    at += 1
     if newer is some(marked) and marked.saved.is_marked_after(@save_count) {
       node.saved = marked.saved
       node.compare_with_saved()
