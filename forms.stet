@@ -455,7 +455,7 @@ pub fn Form.restore(edit self, take kept: Form<Value, Rule, Error>) {
     @tree.has_caught_up(kept.tree, old @tree, none)
   }
 
-  claim if (old self).is_saved_as_accepted() and (old self).has_no_later_save_in(kept) {
+  claim if (old self).is_saved_as_accepted() and (old self).acceptance_survives(kept) {
     @is_saved_as_accepted()
   }
 
@@ -471,7 +471,7 @@ pub fn Form.restore(edit self, take kept: Form<Value, Rule, Error>) {
 
   proof if @sends.last_accepted is some(receipt)
       and (old self).is_saved_as_accepted()
-      and (old self).has_no_later_save_in(old kept) {
+      and (old self).acceptance_survives(old kept) {
     tree.catching_up_keeps_acceptance(receipt.tree(), (old kept).tree, replaced, @tree)
   }
 

@@ -4,7 +4,7 @@ import ./forms {
   Field, Form, Group, Objection, Outcome, Part, Receipt, Rows, Source, Submission, Ticket, Verdict,
 }
 
-pub type AnyForm = Form<Text, Int, Int>
+pub type TextForm = Form<Text, Int, Int>
 
 // With a NaN for their volts, `==` can't tell two of these apart.
 pub data Setting { volts: F64, range: Int }
@@ -49,7 +49,11 @@ fn apply<Value: Owned + Copy + Equal>(
   claim if (old form).is_sending() and step is not :accept(_) | :reject(_, _) { form.is_sending() }
   claim if step is not :accept(_) | :mark_saved(_) { keeps_acceptance(form, old form, copies) }
   claim form.keeps_saved_edits(old form) and form.save_count() >= (old form).save_count()
-  claim if not can_save(step) { keeps_later_saves(form, old form, copies) }
+  claim every part: Part {
+    if form.has(part) and not can_change_saved_state(step) {
+      keeps_mark(form, old form, part, copies)
+    }
+  }
 
   match step {
     :add_field(parent, name, value, rules) =>
@@ -99,16 +103,19 @@ fn apply_all<Value: Owned + Copy + Equal>(
 
 // Stops as soon as the part is out of the form, and returns whether it stayed.
 fn apply_while_present(
-  edit form: AnyForm,
+  edit form: TextForm,
   part: Part,
   steps: [Step<Text>],
-  copies: [AnyForm],
+  copies: [TextForm],
 ) -> Bool {
   claim if result and part is :field(field) and (old form).has_saved_edit(field) {
     form.has_saved_edit(field)
   }
 
+  claim if result and never_changes_saved_state(steps) { keeps_mark(form, old form, part, copies) }
+
   for step in steps {
+    invariant if never_changes_saved_state(steps) { keeps_mark(form, old form, part, copies) }
     invariant if part is :field(field) and (old form).has_saved_edit(field) {
       form.has_saved_edit(field)
     }
@@ -140,29 +147,32 @@ spec fn keeps_acceptance<Value: Owned + Copy + Equal>(
 ) -> Bool {
   identical(form.last_accepted(), earlier.last_accepted())
     and if earlier.is_saved_as_accepted()
-        and every kept in copies { earlier.has_no_later_save_in(kept) } {
+        and every kept in copies { earlier.acceptance_survives(kept) } {
           form.is_saved_as_accepted()
         }
 }
 
 // A suggestion can become the saved value.
-spec fn can_save<Value: Owned + Copy + Equal>(step: Step<Value>) -> Bool {
+spec fn can_change_saved_state<Value: Owned + Copy + Equal>(step: Step<Value>) -> Bool {
   step is :accept(_) | :mark_saved(_) | :suggest(_, _, _)
 }
 
-// Whether each part that's still there has kept any save that's later than all the copies.
-spec fn keeps_later_saves<Value: Owned + Copy + Equal>(
+spec fn never_changes_saved_state<Value: Owned + Copy + Equal>(steps: [Step<Value>]) -> Bool {
+  every step in steps { not can_change_saved_state(step) }
+}
+
+// Whether a part has kept the saved state that `mark_saved` gave it, if that call came after all
+// the copies were taken.
+spec fn keeps_mark<Value: Owned + Copy + Equal>(
   form: Form<Value, Int, Int>,
   earlier: Form<Value, Int, Int>,
+  part: Part,
   copies: [Form<Value, Int, Int>],
 ) -> Bool {
-  every saved: Form<Value, Int, Int> {
-    every part: Part {
-      if form.has(part)
-          and earlier.is_saved_from_last_mark(saved, part)
-          and every kept in copies { kept.save_count() < saved.save_count() } {
-        form.is_saved_from_last_mark(saved, part)
-      }
+  every marked: Form<Value, Int, Int> {
+    if earlier.is_saved_from_last_mark(marked, part)
+        and every kept in copies { kept.save_count() < marked.save_count() } {
+      form.is_saved_from_last_mark(marked, part)
     }
   }
 }
@@ -180,19 +190,19 @@ spec fn only_revives_from<Value: Owned + Copy + Equal>(
   }
 }
 
-fn active_value(form: AnyForm, field: Field) -> Text? {
+fn active_value(form: TextForm, field: Field) -> Text? {
   if form.is_active(field) { try form.value(field) } else { none }
 }
 
 // Say that some steps change, remove or switch off a field that a ticket's check reads. Then its
 // verdict changes nothing, whatever steps come later, even ones that put the field back.
 pub fn late_verdict_is_ignored(
-  edit form: AnyForm,
+  edit form: TextForm,
   ticket: Ticket<Text, Int>,
   field: Field,
   steps: [Step<Text>],
   later_steps: [Step<Text>],
-  copies: [AnyForm],
+  copies: [TextForm],
   verdict: Verdict<Int>,
 ) -> ProofOnly<Bool> {
   claim result
@@ -209,17 +219,17 @@ pub fn late_verdict_is_ignored(
 }
 
 // A form after the first steps, and after the later ones too.
-pub data Stages { changed: AnyForm, last: AnyForm, was_taken: Bool }
+pub data Stages { changed: TextForm, last: TextForm, was_taken: Bool }
 
 // The same goes for a column whose entries change, as when a row is edited, added or removed. This
 // returns its stages, since the prover can't yet follow `entries_for` inside a `proof_only`.
 pub fn late_verdict_on_column_is_ignored(
-  edit form: AnyForm,
+  edit form: TextForm,
   ticket: Ticket<Text, Int>,
   column: Source,
   steps: [Step<Text>],
   later_steps: [Step<Text>],
-  copies: [AnyForm],
+  copies: [TextForm],
   verdict: Verdict<Int>,
 ) -> Stages {
   spec reads_column = (old form).has_issued(ticket) and (old form).sources_of(ticket).has(column)
@@ -235,49 +245,46 @@ pub fn late_verdict_on_column_is_ignored(
   Stages { changed, last, was_taken: form.settle(ticket, verdict) }
 }
 
+// An undo or a redo, with the steps that come before and after it.
+pub data Undo<Value: Owned + Copy + Equal> {
+  steps: List<Step<Value>>,
+  kept: Form<Value, Int, Int>,
+  later_steps: List<Step<Value>>,
+  copies: List<Form<Value, Int, Int>>,
+}
+
 // No verdict that was asked for before an undo or a redo counts after it, whatever else happens.
-pub fn undone_verdict_is_ignored(
-  edit form: AnyForm,
-  ticket: Ticket<Text, Int>,
-  steps: [Step<Text>],
-  kept: AnyForm,
-  later_steps: [Step<Text>],
-  copies: [AnyForm],
+pub fn undone_verdict_is_ignored<Value: Owned + Copy + Equal>(
+  edit form: Form<Value, Int, Int>,
+  ticket: Ticket<Value, Int>,
+  undo: Undo<Value>,
   verdict: Verdict<Int>,
 ) -> Bool {
   claim if (old form).has_issued(ticket) { not result }
 
-  apply_all(edit form, steps, copies)
-  form.restore(kept)
-  apply_all(edit form, later_steps, copies)
+  apply_all(edit form, undo.steps, undo.copies)
+  form.restore(undo.kept)
+  apply_all(edit form, undo.later_steps, undo.copies)
   form.settle(ticket, verdict)
 }
 
-// The same goes for values that can hold a NaN.
-pub fn undone_verdict_on_nan_is_ignored(
-  edit form: Form<Setting, Int, Int>,
-  ticket: Ticket<Setting, Int>,
-  steps: [Step<Setting>],
-  kept: Form<Setting, Int, Int>,
-  later_steps: [Step<Setting>],
-  copies: [Form<Setting, Int, Int>],
+// This is here so that that law is proved for Text, and for values that can hold a NaN.
+pub fn undo_text_and_setting(
+  take text: (TextForm, Ticket<Text, Int>, Undo<Text>),
+  take setting: (Form<Setting, Int, Int>, Ticket<Setting, Int>, Undo<Setting>),
   verdict: Verdict<Int>,
-) -> Bool {
-  claim if (old form).has_issued(ticket) { not result }
-
-  apply_all(edit form, steps, copies)
-  form.restore(kept)
-  apply_all(edit form, later_steps, copies)
-  form.settle(ticket, verdict)
+) {
+  _ = undone_verdict_is_ignored(edit text.0, text.1, text.2, verdict)
+  _ = undone_verdict_is_ignored(edit setting.0, setting.1, setting.2, verdict)
 }
 
 // After an undo or a redo, nothing is pending until `validate` is called, and then the form only
 // waits for the new tickets that it returns.
 pub fn restore_leaves_nobody_waiting(
-  edit form: AnyForm,
-  kept: AnyForm,
+  edit form: TextForm,
+  kept: TextForm,
   steps: [Step<Text>],
-  copies: [AnyForm],
+  copies: [TextForm],
   outcomes: Map<Int, Outcome<Int>>,
 ) -> (Bool, List<Ticket<Text, Int>>) {
   claim if never_validates(steps) { not result.0 and form.only_waits_for(result.1) }
@@ -291,10 +298,10 @@ pub fn restore_leaves_nobody_waiting(
 
 // Once a part has had a handle, no later part gets it, whatever is removed, undone or redone.
 pub fn handle_is_never_reused(
-  edit form: AnyForm,
+  edit form: TextForm,
   steps: [Step<Text>],
   last_step: Step<Text>,
-  copies: [AnyForm],
+  copies: [TextForm],
 ) -> Part? {
   claim if succeeds and result is some(added) { not (old form).has(added) }
 
@@ -304,11 +311,11 @@ pub fn handle_is_never_reused(
 
 // A part that's undone stays gone, until a copy that has it is restored.
 pub fn undone_handle_finds_nothing(
-  edit form: AnyForm,
+  edit form: TextForm,
   part: Part,
-  kept: AnyForm,
+  kept: TextForm,
   steps: [Step<Text>],
-  copies: [AnyForm],
+  copies: [TextForm],
 ) {
   spec is_undone = (old form).has(part) and not kept.has(part)
 
@@ -323,7 +330,7 @@ pub fn undone_handle_finds_nothing(
 // Whichever form a ticket came from, its verdict only counts if it's about this form's rule and its
 // present values.
 pub fn settle_any_ticket(
-  edit form: AnyForm,
+  edit form: TextForm,
   ticket: Ticket<Text, Int>,
   verdict: Verdict<Int>,
 ) -> Bool {
@@ -334,7 +341,7 @@ pub fn settle_any_ticket(
 
 // A verdict that a row was waiting for still counts after any row of its list has moved.
 pub fn settle_after_move(
-  edit form: AnyForm,
+  edit form: TextForm,
   ticket: Ticket<Text, Int>,
   row: Group,
   to: Int,
@@ -350,7 +357,7 @@ pub fn settle_after_move(
 
 // A result is only built once every active check has passed and no objection stands, and from no
 // inactive field.
-pub fn submit_one_field(form: AnyForm, field: Field) -> Submission<Text?, Int, Int> {
+pub fn submit_one_field(form: TextForm, field: Field) -> Submission<Text?, Int, Int> {
   claim (result is :ready(_)) == (form.has_passed() and not form.has_objections())
   claim if result is :ready(value) { value == active_value(form, field) }
 
@@ -359,7 +366,7 @@ pub fn submit_one_field(form: AnyForm, field: Field) -> Submission<Text?, Int, I
 
 // Switch a section off, and nothing within it is in the way of a submission or shows in the result.
 pub fn submit_without(
-  edit form: AnyForm,
+  edit form: TextForm,
   section: Part,
   field: Field,
   rows: Rows,
@@ -380,7 +387,7 @@ pub fn submit_without(
 
 // Two sends are never out at once. Until the first is answered, another is busy, whatever is
 // undone.
-pub fn second_send_is_busy(edit form: AnyForm, steps: [Step<Text>], copies: [AnyForm]) -> Bool {
+pub fn second_send_is_busy(edit form: TextForm, steps: [Step<Text>], copies: [TextForm]) -> Bool {
   claim if never_answers(steps) { result }
 
   if form.send(_ => 0) is not :sent(_, _) { return true }
@@ -390,11 +397,11 @@ pub fn second_send_is_busy(edit form: AnyForm, steps: [Step<Text>], copies: [Any
 
 // A receipt is only answered once, so it can't end a later send.
 pub fn second_answer_is_ignored(
-  edit form: AnyForm,
+  edit form: TextForm,
   receipt: Receipt<Text>,
   is_accepted: Bool,
   steps: [Step<Text>],
-  copies: [AnyForm],
+  copies: [TextForm],
 ) -> Bool {
   claim result
 
@@ -406,10 +413,10 @@ pub fn second_answer_is_ignored(
 
 // After an acceptance, whatever differs from what was sent is dirty until it's saved again.
 pub fn unsent_change_is_dirty(
-  edit form: AnyForm,
+  edit form: TextForm,
   steps: [Step<Text>],
   later_steps: [Step<Text>],
-  copies: [AnyForm],
+  copies: [TextForm],
   part: Part,
 ) -> ProofOnly<Bool> {
   claim result
@@ -420,7 +427,7 @@ pub fn unsent_change_is_dirty(
   if not form.accept(receipt) { return proof_only(true) }
   prove identical(form.last_accepted(), some(receipt)) and form.is_saved_as_accepted()
   spec is_never_saved = never_saves(later_steps)
-    and every kept in copies { form.has_no_later_save_in(kept) }
+    and every kept in copies { form.acceptance_survives(kept) }
   apply_all(edit form, later_steps, copies)
 
   is_dirty = form.is_dirty(part)
@@ -430,11 +437,11 @@ pub fn unsent_change_is_dirty(
 // Once an edit has been marked saved, no suggestion changes its field, whatever is then reset or
 // undone, so long as the field stays in the form.
 pub fn saved_typing_is_never_replaced(
-  edit form: AnyForm,
+  edit form: TextForm,
   field: Field,
   top: Part,
   steps: [Step<Text>],
-  copies: [AnyForm],
+  copies: [TextForm],
   value: Text,
   from: [(Field, Text)],
 ) -> ProofOnly<Bool> {
@@ -454,11 +461,11 @@ pub fn saved_typing_is_never_replaced(
 
 // The same goes for an edit that was sent and accepted, whatever happened while the send was out.
 pub fn accepted_typing_is_never_replaced(
-  edit form: AnyForm,
+  edit form: TextForm,
   field: Field,
   steps: [Step<Text>],
   later_steps: [Step<Text>],
-  copies: [AnyForm],
+  copies: [TextForm],
   value: Text,
   from: [(Field, Text)],
 ) -> ProofOnly<Bool> {
@@ -478,11 +485,11 @@ pub fn accepted_typing_is_never_replaced(
 // However I go back to copies from before a save, a part that stays in the form keeps that save,
 // and is dirty if it differs from it.
 pub fn undo_keeps_save(
-  edit form: AnyForm,
+  edit form: TextForm,
   top: Part,
   part: Part,
   steps: [Step<Text>],
-  copies: [AnyForm],
+  copies: [TextForm],
 ) -> ProofOnly<Bool> {
   claim if succeeds { result }
 
@@ -490,13 +497,8 @@ pub fn undo_keeps_save(
   spec are_earlier = every kept in copies { kept.save_count() <= form.save_count() }
   form.mark_saved(top)
   spec saved = form
-  spec is_last_save = form.is_within(part, top) and every step in steps { not can_save(step) }
-  for step in steps {
-    invariant if are_earlier and is_last_save { form.is_saved_from_last_mark(saved, part) }
-
-    apply(edit form, step, copies) catch _ {}
-    if not form.has(part) { return proof_only(true) }
-  }
+  spec is_last_save = form.is_within(part, top) and never_changes_saved_state(steps)
+  if not apply_while_present(edit form, part, steps, copies) { return proof_only(true) }
 
   is_dirty = form.is_dirty(part)
   proof_only(
@@ -514,12 +516,12 @@ pub fn reset_and_save(edit form: Form<F64, Int, Int>, part: Part) {
 }
 
 // These two are here so that the claims of the calls that they make are proved for Text.
-pub fn read_status(form: AnyForm, part: Part) -> (List<Int>, Bool) {
+pub fn read_status(form: TextForm, part: Part) -> (List<Int>, Bool) {
   (form.errors(part), form.is_pending(part))
 }
 
 pub fn read_result(
-  form: AnyForm,
+  form: TextForm,
   field: Field,
   parent: Group,
   name: Str,

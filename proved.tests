@@ -5,10 +5,10 @@ import ./forms { root }
 test "no call panics, whatever handles, positions and tickets it's given" (
   steps: List<Step<Text>>,
 ) {
-  var form = AnyForm.new()
+  var form = TextForm.new()
   items = form.add_rows(root, "items")
   for _ in 0..2 { _ = form.add_field(form.add_row(items), "code", "", [0]) }
-  var copies = List<AnyForm>()
+  var copies = List<TextForm>()
   for step in steps {
     copies.push(form)
     apply(edit form, step, copies) catch _ {}

@@ -164,8 +164,9 @@ spec fn saved_from_send<Value: Owned + Copy + Equal>(now: Tree<Value>, sent: Tre
   now.is_saved_from_send(sent)
 }
 
-// Whether a copy is from before the latest acceptance, or still has that for its saved state.
-pub spec fn Form.has_no_later_save_in(self, kept: Form<Value, Rule, Error>) -> Bool {
+// Whether restoring a copy leaves the latest acceptance as the saved state. It does if the copy is
+// from before that, or has saved nothing else since.
+pub spec fn Form.acceptance_survives(self, kept: Form<Value, Rule, Error>) -> Bool {
   if @sends.last_accepted is some(receipt) {
     kept.sends.is_before_acceptance(receipt) or saved_from_send(kept.tree, receipt.tree())
   }
