@@ -1,7 +1,5 @@
-import forms { Form, root }
-import ./sample { Rule, TextForm, only_ticket, send }
-
-type Meter = Form<F64, Rule, Text>
+import forms { root }
+import ./sample { Meter, TextForm, only_ticket, send }
 
 test "what's typed while a send is out isn't saved by its acceptance" {
   var form = Meter.new()

@@ -1,12 +1,5 @@
-import forms { Field, Group, Part, Rows, Source, root }
-import ./sample { TextForm, judge, only_ticket }
-
-data Item { row: Group, code: Field }
-
-fn add_item(edit form: TextForm, items: Rows, code: Str) -> Item {
-  row = form.add_row(items)
-  Item { row, code: form.add_field(row, "code", code) }
-}
+import forms { Part, Source, root }
+import ./sample { TextForm, add_item, judge, only_ticket }
 
 // Returns what a check on the source is given, with a dash for each absent entry.
 fn seen(take form: TextForm, source: Source) -> Text {

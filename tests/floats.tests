@@ -1,15 +1,13 @@
 // The proofs are for Text, where every value equals itself and no other. A float needn't.
 
 import forms { Form, root }
-
-// A rule is a limit, which can be a NaN too.
-type Meter = Form<F64, F64, Text>
+import ./sample { Meter }
 
 const nan = 0.0 / 0.0
 
 test "setting a NaN always counts as a change" {
   var form = Meter.new()
-  gain = form.add_field(root, "gain", nan, [1.0])
+  gain = form.add_field(root, "gain", nan, [:ask_server])
   ticket = form.validate((_, _) => :deferred)[0]
   expect not form.is_edited(gain)
 
@@ -47,7 +45,7 @@ test "an undo past a save leaves the NaN that was saved clean, and any other dir
 
 test "a reset keeps the ticket of a NaN that nobody has edited" {
   var form = Meter.new()
-  _ = form.add_field(root, "gain", nan, [1.0])
+  _ = form.add_field(root, "gain", nan, [:ask_server])
   offset = form.add_field(root, "offset", 0.0)
   ticket = form.validate((_, _) => :deferred)[0]
   form.set(offset, 3.0)
@@ -57,7 +55,7 @@ test "a reset keeps the ticket of a NaN that nobody has edited" {
 
 test "zero doesn't replace minus zero, so its ticket is still good" {
   var form = Meter.new()
-  offset = form.add_field(root, "offset", -0.0, [1.0])
+  offset = form.add_field(root, "offset", -0.0, [:ask_server])
   ticket = form.validate((_, _) => :deferred)[0]
   form.set(offset, 0.0)
   expect form.value(offset) is some(kept) and kept.bits() == (-0.0).bits()
@@ -78,7 +76,7 @@ test "a reset leaves minus zero in place of the zero that was saved" {
 
 test "a suggested NaN is a change that isn't dirty, and a suggested zero leaves minus zero" {
   var form = Meter.new()
-  gain = form.add_field(root, "gain", nan, [1.0])
+  gain = form.add_field(root, "gain", nan, [:ask_server])
   offset = form.add_field(root, "offset", -0.0)
   ticket = form.validate((_, _) => :deferred)[0]
   expect form.suggest(gain, nan) and form.suggest(offset, 0.0)
@@ -95,7 +93,8 @@ test "a look-up from a NaN is never taken, since the field may hold another by n
 }
 
 test "a NaN in a column or a rule doesn't leave a check pending for good" {
-  var form = Meter.new()
+  // Here a rule is a limit, which can be a NaN too.
+  var form = Form<F64, F64, Text>.new()
   steps = form.add_rows(root, "steps")
   for volts in [1.0, each(2.0, nan)] { _ = form.add_field(form.add_row(steps), "volts", volts) }
   form.add_check(steps, each(5.0, nan), [:ordered_column(steps, ["volts"])])
@@ -104,8 +103,8 @@ test "a NaN in a column or a rule doesn't leave a check pending for good" {
 
 test "another form's verdict about a number isn't taken for one about a NaN" {
   var meters = [Meter.new(), Meter.new()]
-  _ = meters[0].add_field(root, "gain", nan, [1.0])
-  _ = meters[1].add_field(root, "gain", 2.0, [1.0])
+  _ = meters[0].add_field(root, "gain", nan, [:ask_server])
+  _ = meters[1].add_field(root, "gain", 2.0, [:ask_server])
   about_nan = meters[0].validate((_, _) => :deferred)[0]
   about_two = meters[1].validate((_, _) => :deferred)[0]
   expect not meters[0].settle(about_two, :passed) and not meters[1].settle(about_nan, :passed)

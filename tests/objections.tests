@@ -1,12 +1,5 @@
-import forms { Field, Group, Handle, Objection, Obstacle, Rows, root }
-import ./sample { Rule, TextForm, judge, only_ticket, send }
-
-data Item { row: Group, quantity: Field }
-
-fn add_item(edit form: TextForm, items: Rows) -> Item {
-  row = form.add_row(items)
-  Item { row, quantity: form.add_field(row, "quantity", "2") }
-}
+import forms { Handle, Objection, Obstacle, root }
+import ./sample { Rule, TextForm, add_item, judge, only_ticket, send }
 
 fn objection(handle: any Handle, error: Str) -> Objection<Rule, Text> {
   Objection { part: handle.part(), rule: :ask_server, error }
@@ -19,29 +12,29 @@ fn obstacle(handle: any Handle, error: Str) -> Obstacle<Rule, Text> {
 test "an objection follows its row, and blocks the form until its own part changes" {
   var form = TextForm.new()
   items = form.add_rows(root, "items")
-  tea = add_item(edit form, items)
-  oats = add_item(edit form, items)
-  jam = add_item(edit form, items)
+  tea = add_item(edit form, items, "tea")
+  oats = add_item(edit form, items, "oats")
+  jam = add_item(edit form, items, "jam")
   form.set_enabled(oats.row, false)
   receipt = send(edit form)
   form.move_row(jam.row, 0)
   row = receipt.find_row(items, 1) else panic("two rows were sent")
-  expect receipt.find_field(row, "quantity") == jam.quantity and receipt.find_row(items, 2) is none
+  expect receipt.find_field(row, "code") == jam.code and receipt.find_row(items, 2) is none
 
-  expect form.reject(receipt, [objection(jam.quantity, "sold out"), objection(items, "too heavy")])
-  sold_out = obstacle(jam.quantity, "sold out")
-  expect form.obstacles(root) == [sold_out] and form.path(sold_out.part) == "items[0].quantity"
+  expect form.reject(receipt, [objection(jam.code, "sold out"), objection(items, "too heavy")])
+  sold_out = obstacle(jam.code, "sold out")
+  expect form.obstacles(root) == [sold_out] and form.path(sold_out.part) == "items[0].code"
 
   form.move_row(jam.row, 2)
-  form.set(tea.quantity, "5")
+  form.set(tea.code, "chai")
   form.mark_saved(root)
   _ = form.validate(judge)
   expect form.send(_ => 1) == :blocked([sold_out])
   expect form.submit(_ => 1) == :blocked([sold_out]) and not form.can_submit()
 
-  form.set(jam.quantity, "1")
-  form.set(jam.quantity, "2")
-  expect form.errors(jam.quantity).is_empty() and form.send(_ => 1) is :sent(_, _)
+  form.set(jam.code, "jelly")
+  form.set(jam.code, "jam")
+  expect form.errors(jam.code).is_empty() and form.send(_ => 1) is :sent(_, _)
   expect form.obstacles(root).is_empty()
 }
 
@@ -86,15 +79,11 @@ test "an undo lifts every objection, even one that's still to come" {
 test "a recheck lifts the objections within its part, before or after they come" {
   var form = TextForm.new()
   items = form.add_rows(root, "items")
-  tea = add_item(edit form, items)
+  tea = add_item(edit form, items, "tea")
   receipt = send(edit form)
   is_early = each(false, true)
   if is_early { form.recheck(tea.row) }
-  form.reject(receipt, [
-    objection(items, "a"),
-    objection(tea.row, "b"),
-    objection(tea.quantity, "c"),
-  ])
+  form.reject(receipt, [objection(items, "a"), objection(tea.row, "b"), objection(tea.code, "c")])
   if not is_early { form.recheck(tea.row) }
   expect form.obstacles(root) == [obstacle(items, "a")]
 }
@@ -102,19 +91,19 @@ test "a recheck lifts the objections within its part, before or after they come"
 test "any change inside a part lifts its objection, even where it's inactive" {
   var form = TextForm.new()
   items = form.add_rows(root, "items")
-  tea = add_item(edit form, items)
-  _ = add_item(edit form, items)
-  form.set(tea.quantity, "3")
+  tea = add_item(edit form, items, "tea")
+  _ = add_item(edit form, items, "jam")
+  form.set(tea.code, "chai")
   form.set_enabled(items, false)
   form.reject(send(edit form), [objection(root, "closed")])
   expect form.errors(root) == ["closed"]
 
   match each(0..7) {
-    0 => form.set(tea.quantity, "4")
+    0 => form.set(tea.code, "mate")
     1 => form.reset_fields(items)
-    2 => form.set_enabled(tea.quantity, false)
+    2 => form.set_enabled(tea.code, false)
     3 => form.move_row(tea.row, 1)
-    4 => form.remove(tea.quantity)
+    4 => form.remove(tea.code)
     5 => form.remove(form.add_row(items))
     else => form.remove(form.add_group(tea.row, "extras"))
   }

@@ -1,9 +1,18 @@
-// The rules that the tests' forms use.
+// The forms, rules and helpers that the example tests share.
 
-import forms { Form, Input, Outcome, Receipt, Ticket, root }
+import forms { Field, Form, Group, Input, Outcome, Receipt, Rows, Ticket, root }
 
 pub type Rule = required | min_size(Int) | equal | one_given | unique | rising | ask_server
 pub type TextForm = Form<Text, Rule, Text>
+pub type Meter = Form<F64, Rule, Text>
+
+// A row with one field.
+pub data Item { row: Group, code: Field }
+
+pub fn add_item(edit form: TextForm, items: Rows, code: Str) -> Item {
+  row = form.add_row(items)
+  Item { row, code: form.add_field(row, "code", code) }
+}
 
 pub fn judge(rule: Rule, inputs: [Input<Text>]) -> Outcome<Text> {
   match rule {

@@ -1,12 +1,5 @@
-import forms { Field, Form, Group, Obstacle, Rows, root }
-import ./sample { TextForm, expect_ignored, judge, only_ticket }
-
-data Item { row: Group, product: Field }
-
-fn add_item(edit form: TextForm, items: Rows, product: Str) -> Item {
-  row = form.add_row(items)
-  Item { row, product: form.add_field(row, "product", product) }
-}
+import forms { Form, Obstacle, root }
+import ./sample { Item, TextForm, add_item, expect_ignored, judge, only_ticket }
 
 test "a removed row comes back under its old handles, with the copy's switches and visits" {
   var form = TextForm.new()
@@ -14,7 +7,7 @@ test "a removed row comes back under its old handles, with the copy's switches a
   tea = add_item(edit form, items, "tea")
   jam = add_item(edit form, items, "jam")
   form.mark_saved(root)
-  form.visit(tea.product)
+  form.visit(tea.code)
   kept = copy form
   form.remove(tea.row)
   form.set_enabled(jam.row, false)
@@ -22,9 +15,9 @@ test "a removed row comes back under its old handles, with the copy's switches a
 
   form.restore(kept)
   expect form.rows(items) == [tea.row, jam.row]
-  expect form.value(tea.product) == "tea" and form.value(jam.product) == "jam"
+  expect form.value(tea.code) == "tea" and form.value(jam.code) == "jam"
   expect form.is_active(tea.row) and form.is_active(jam.row)
-  expect form.is_visited(tea.product) and not form.is_visited(jam.product)
+  expect form.is_visited(tea.code) and not form.is_visited(jam.code)
   expect not form.is_dirty(root) and not form.is_edited(root)
 }
 
@@ -127,13 +120,11 @@ test "restoring one copy twice repeats no ticket's number" {
   expect form.settle(third, :passed)
 }
 
-fn Item.shares_a_handle(self, other: Item) -> Bool {
-  @row == other.row or @product == other.product
-}
+fn share_a_handle(a: Item, b: Item) -> Bool { a.row == b.row or a.code == b.code }
 
 fn expect_gone(edit form: TextForm, item: Item) {
-  expect not form.has(item.row) and not form.has(item.product)
-  expect form.set(item.product, "coffee") fails :no_such_part
+  expect not form.has(item.row) and not form.has(item.code)
+  expect form.set(item.code, "coffee") fails :no_such_part
   expect form.remove(item.row) fails :no_such_part
 }
 
@@ -146,8 +137,8 @@ test "an undone row's handles don't find the row that's added next" {
   form.restore(empty)
   jam = add_item(edit form, items, "jam")
   expect_gone(edit form, tea)
-  expect not jam.shares_a_handle(tea)
-  expect form.rows(items) == [jam.row] and form.value(jam.product) == "jam"
+  expect not share_a_handle(jam, tea)
+  expect form.rows(items) == [jam.row] and form.value(jam.code) == "jam"
 }
 
 test "a redo brings a row back under its old handles, and the next row gets new ones" {
@@ -160,9 +151,9 @@ test "a redo brings a row back under its old handles, and the next row gets new 
   jam = add_item(edit form, items, "jam")
 
   form.restore(with_tea)
-  expect form.rows(items) == [tea.row] and form.value(tea.product) == "tea"
+  expect form.rows(items) == [tea.row] and form.value(tea.code) == "tea"
   expect_gone(edit form, jam)
 
   oats = add_item(edit form, items, "oats")
-  expect not oats.shares_a_handle(tea) and not oats.shares_a_handle(jam)
+  expect not share_a_handle(oats, tea) and not share_a_handle(oats, jam)
 }
