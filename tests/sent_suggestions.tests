@@ -60,37 +60,6 @@ test "a suggestion doesn't hide an edit that was made after the send" {
   expect form.accept(receipt) and form.is_edited(city) and form.is_dirty(city)
 }
 
-test "undoing or redoing a suggestion across an acceptance is dirty, but isn't an edit" {
-  var form = TextForm.new()
-  city = form.add_field(root, "city", "")
-  before = copy form
-  form.suggest(city, "Oslo")
-  after = copy form
-  (sent, other) = if each(false, true) { (before, after) } else { (after, before) }
-  form.restore(sent)
-  form.accept(send(edit form))
-
-  form.restore(other)
-  expect form.is_dirty(city) and not form.is_edited(city)
-  form.restore(sent)
-  expect not form.is_dirty(city) and not form.is_edited(city)
-  expect form.suggest(city, "Bergen") and form.is_dirty(city)
-}
-
-test "typing that an undo brings back in place of an accepted suggestion is safe from others" {
-  var form = TextForm.new()
-  name = form.add_field(root, "name", "Bo")
-  form.set(name, "Bob")
-  form.set(name, "Bo")
-  typed = copy form
-  form.reset_fields(root)
-  expect form.suggest(name, "Ann")
-  form.accept(send(edit form))
-
-  form.restore(typed)
-  expect not form.suggest(name, "Ann") and form.value(name) == "Bo" and form.is_dirty(name)
-}
-
 test "a suggestion is dirty even if both it and the accepted value hold a NaN" {
   var form = Form<(F64, Int), Rule, Text>.new()
   probe = form.add_field(root, "probe", (0.0 / 0.0, 1))

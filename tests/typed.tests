@@ -36,18 +36,6 @@ test "a late suggestion leaves typing that was accepted, but not typing that was
   expect form.value(name) == "Bo" and form.value(city) == "Oslo"
 }
 
-test "a field stays typed through an undo of the typing that was saved" {
-  var form = TextForm.new()
-  name = form.add_field(root, "name", "")
-  before = copy form
-  form.set(name, "Bo")
-  if each(false, true) { form.mark_saved(root) } else { form.accept(send(edit form)) }
-
-  form.restore(before)
-  form.reset_fields(root)
-  expect not form.suggest(name, "Ann")
-}
-
 test "an acceptance only makes a field typed if the edit was in its send" {
   var form = TextForm.new()
   name = form.add_field(root, "name", "")
@@ -60,20 +48,4 @@ test "an acceptance only makes a field typed if the edit was in its send" {
   form.accept(receipt)
   form.reset_fields(root)
   expect not form.suggest(name, "Ann") and form.suggest(city, "Oslo")
-}
-
-test "a field that's brought back is typed if the copy or the latest acceptance knows that it was" {
-  var form = TextForm.new()
-  name = form.add_field(root, "name", "")
-  before = copy form
-  form.set(name, "Bo")
-  form.mark_saved(root)
-  after = copy form
-  (is_after, is_accepted) = (each(false, true), each(false, true))
-  if is_accepted { form.accept(send(edit form)) }
-  form.remove(name)
-
-  if is_after { form.restore(after) } else { form.restore(before) }
-  form.reset_fields(root)
-  expect form.suggest(name, "Ann") == not (is_after or is_accepted)
 }

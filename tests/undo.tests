@@ -1,5 +1,7 @@
+// Undo and redo. Those that cross a save or an acceptance are in undo_across_saves.tests.
+
 import forms { Form, Obstacle, root }
-import ./sample { Item, TextForm, add_item, expect_ignored, judge, only_ticket }
+import ./sample { Item, TextForm, add_item, expect_ignored, only_ticket }
 
 test "a removed row comes back under its old handles, with the copy's switches and visits" {
   var form = TextForm.new()
@@ -19,27 +21,6 @@ test "a removed row comes back under its old handles, with the copy's switches a
   expect form.is_active(tea.row) and form.is_active(jam.row)
   expect form.is_visited(tea.code) and not form.is_visited(jam.code)
   expect not form.is_dirty(root) and not form.is_edited(root)
-}
-
-test "an undo brings back the copy's edits, saved values and checks, but takes back no save" {
-  var form = TextForm.new()
-  user = form.add_field(root, "user", "ann", [:min_size(3)])
-  city = form.add_field(root, "city", "", [:required])
-  form.set(user, "bo")
-  kept = copy form
-  is_saved = each(false, true)
-  if is_saved { form.mark_saved(root) } else { form.reset_fields(root) }
-  form.remove(city)
-  form.add_check(user, :ask_server, [:field(user)])
-
-  form.restore(kept)
-  expect form.is_dirty(user) == not is_saved and form.is_edited(user) == not is_saved
-  expect form.find_field(root, "city") == city
-  expect form.validate(judge).is_empty()
-  expect form.errors(user) == ["too short"] and form.errors(city) == ["required"]
-
-  form.reset_fields(root)
-  expect form.value(user) == if is_saved { "bo" } else { "ann" }
 }
 
 test "a check that was pending in the copy asks again" {
