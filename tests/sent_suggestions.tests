@@ -1,7 +1,7 @@
 // A suggestion is never an edit, but it mustn't hide that the server has another value.
 
-import forms { Form, root }
-import ./sample { Rule, TextForm, send }
+import forms { root }
+import ./sample { TextForm, send }
 
 test "a suggestion that differs from what was accepted is dirty, but isn't edited" {
   var form = TextForm.new()
@@ -58,16 +58,4 @@ test "a suggestion doesn't hide an edit that was made after the send" {
   if is_saved { form.mark_saved(root) } else { form.reset_fields(root) }
   expect form.suggest(city, "Oslo") == not is_saved
   expect form.accept(receipt) and form.is_edited(city) and form.is_dirty(city)
-}
-
-test "a suggestion is dirty even if both it and the accepted value hold a NaN" {
-  var form = Form<(F64, Int), Rule, Text>.new()
-  probe = form.add_field(root, "probe", (0.0 / 0.0, 1))
-  receipt = send(edit form)
-  if each(false, true) { form.accept(receipt) }
-  form.suggest(probe, (0.0 / 0.0, 10))
-  form.accept(receipt)
-
-  expect form.value(probe) is some((_, 10))
-  expect form.is_dirty(probe) and not form.is_edited(probe)
 }

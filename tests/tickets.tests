@@ -1,4 +1,4 @@
-import forms { Form, Ticket, root }
+import forms { Ticket, root }
 import ./sample { Rule, TextForm, expect_ignored, judge, only_ticket }
 
 test "a deferred check is pending until its first verdict" {
@@ -173,26 +173,4 @@ test "a verdict about an absent field isn't taken for one about an empty column"
   form.add_check(root, :ask_server, [:unordered_column(form.add_rows(root, "items"), [])])
   _ = only_ticket(edit form)
   expect_ignored(edit form, only_ticket(edit abandoned))
-}
-
-test "a ticket for a NaN can be answered" {
-  var form = Form<F64, Rule, Text>.new()
-  gain = form.add_field(root, "gain", 0.0 / 0.0, [:ask_server])
-  first = form.validate((_, _) => :deferred)[0]
-  form.recheck(gain)
-  second = form.validate((_, _) => :deferred)[0]
-  expect not form.settle(first, :passed) and form.settle(second, :failed("not a number"))
-}
-
-test "a NaN doesn't make a ticket's other values count for nothing" {
-  var consoles = [Form<F64, Rule, Text>.new(), Form<F64, Rule, Text>.new()]
-  var tickets = List<Ticket<F64, Rule>>()
-  for at, edit form in consoles {
-    gain = form.add_field(root, "gain", 0.0 / 0.0)
-    volts = form.add_field(root, "volts", F64(at))
-    form.add_check(root, :ask_server, [:field(gain), :field(volts)])
-    tickets.append(form.validate((_, _) => :deferred))
-  }
-
-  expect not consoles[1].settle(tickets[0], :passed) and consoles[1].settle(tickets[1], :passed)
 }

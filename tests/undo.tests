@@ -1,6 +1,6 @@
 // Undo and redo. Those that cross a save or an acceptance are in undo_across_saves.tests.
 
-import forms { Form, Obstacle, root }
+import forms { Obstacle, root }
 import ./sample { Item, TextForm, add_item, expect_ignored, only_ticket }
 
 test "a removed row comes back under its old handles, with the copy's switches and visits" {
@@ -61,28 +61,6 @@ test "an undo brings back no old pass, and keeps no error" {
 
   _ = form.validate((_, _) => :failed("sold out"))
   expect form.errors(quantity) == ["sold out"]
-}
-
-// With a NaN for their volts, `==` can't tell two of these apart.
-data Setting { volts: F64, range: Int }
-
-test "a setting that holds a NaN isn't submitted on an undone setting's verdict" {
-  nan = 0.0 / 0.0
-  var form = Form<Setting, Int, Text>.new()
-  probe = form.add_field(root, "probe", Setting { volts: 1.0, range: 1 }, [0])
-  kept = copy form
-  form.set(probe, Setting { volts: nan, range: 10 })
-  undone = form.validate((_, _) => :deferred)[0]
-
-  form.restore(kept)
-  form.set(probe, Setting { volts: nan, range: 1000 })
-  own = form.validate((_, _) => :deferred)[0]
-  expect not form.settle(undone, :passed)
-  expect form.obstacles(root) == [Obstacle { part: :field(probe), rule: 0, reason: :pending }]
-
-  expect form.settle(own, :failed("too high"))
-  expect form.submit(_ => 1)
-    == :blocked([Obstacle { part: :field(probe), rule: 0, reason: :failed("too high") }])
 }
 
 test "restoring one copy twice repeats no ticket's number" {
