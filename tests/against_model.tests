@@ -5,7 +5,7 @@ import forms {
   Values, root,
 }
 import random
-import ./model { Complaint, Kind, Model, Read, State, Test }
+import ./model { Check, Kind, Model, Read, State }
 
 type Action =
   | add_field
@@ -59,7 +59,7 @@ const paths: List<List<Text>> = [["x"], ["y"], [], ["x", "y"], ["y", "x"], ["z",
 
 // Chooses among the parts that are left. tests/rows.tests tries the calls on removed ones.
 fn Pair.pick(self, choice: u8, kind: Kind? = none) -> Int? {
-  fitting = @model.within(0).filter(at => kind is none or kind == @model.items[at].kind)
+  fitting = @model.within(0).filter(at => kind is none or kind == @model.parts[at].kind)
   if fitting.is_empty() { none } else { fitting[Int(choice) % fitting.size] }
 }
 
@@ -84,7 +84,7 @@ fn Pair.add_part(edit self, kind: Kind, parent: Int, name: Str, rule_count: Int 
   @handles.push(match kind {
     :field => {
       rules = List.filled_by(rule_count, index => @model.checks.size + index)
-      for _ in rules { @model.checks.push(Test { owner: at, reads: [:field(at)] }) }
+      for _ in rules { @model.checks.push(Check { owner: at, reads: [:field(at)] }) }
       :field(@form.add_field(group, name, 0, rules))
     }
     :group => :group(@form.add_group(group, name))
@@ -131,7 +131,7 @@ fn Pair.add_check(edit self, step: Step) {
   }
 
   @form.add_check(@handles[owner], @model.checks.size, sources)
-  @model.checks.push(Test { owner, reads })
+  @model.checks.push(Check { owner, reads })
 }
 
 fn outcome(rule: Int, step: Step) -> Outcome<Int> {
@@ -195,7 +195,7 @@ fn Pair.answer(edit self, step: Step) {
 
 fn Pair.move(edit self, step: Step) {
   list = @pick(step.a, some(:rows)) else return
-  edit order = @model.items[list].children
+  edit order = @model.parts[list].children
   if order.is_empty() { return }
   row = order.remove(Int(step.b) % order.size)
   to = Int(step.c) % (order.size + 1)
@@ -220,10 +220,10 @@ fn Pair.look_up(edit self, step: Step) {
   at = @pick(step.a, some(:field)) else return
   var rng = random.new(u64(step.c))
   fields =
-    List.filled_by(@handles.size, part => part).filter(part => @model.items[part].kind == :field)
+    List.filled_by(@handles.size, part => part).filter(part => @model.parts[part].kind == :field)
   sources = List.filled_by(1 + rng.below(2), _ => {
     source = rng.choice(fields) else panic("a field was picked")
-    (source, if rng.below(4) == 0 { rng.below(3) } else { @model.items[source].value })
+    (source, if rng.below(4) == 0 { rng.below(3) } else { @model.parts[source].value })
   })
 
   from = sources.map(((source, used)) => (@field(source), used))
@@ -267,32 +267,29 @@ fn Pair.answer_receipt(edit self, step: Step) {
 
   // These can name a part twice, or one that's inactive or gone.
   var rng = random.new(u64(step.c))
-  complaints = List.filled_by(step.b % 12, error => Complaint {
-    item: rng.below(@handles.size),
+  raised = List.filled_by(step.b % 12, error => model.Objection {
+    part: rng.below(@handles.size),
     rule: -1 - error,
     error,
   })
 
-  objections = complaints.map(made => Objection {
-    part: @handles[made.item],
-    rule: made.rule,
-    error: made.error,
-  })
+  objections =
+    raised.map(made => Objection { part: @handles[made.part], rule: made.rule, error: made.error })
 
   expect @form.reject(@receipts[send], objections) == is_out
   if is_out {
-    @model.complaints.append(complaints.filter(made => @model.unlifted.has(made.item)))
+    @model.objections.append(raised.filter(made => @model.unlifted.has(made.part)))
   }
 }
 
 fn Pair.compare_receipt(self, send: Int) {
   receipt = @receipts[send]
   sent = @model.as_sent(send)
-  for at, item in sent.items {
-    active = item.children.filter(child => sent.is_active(child))
+  for at, part in sent.parts {
+    active = part.children.filter(child => sent.is_active(child))
     match @handles[at] {
       :field(_) => {}
-      :rows(rows) => for position in -1..=item.children.size {
+      :rows(rows) => for position in -1..=part.children.size {
         expect receipt.find_row(rows, position).map(Part.group)
           == active.get(position).map(row => @handles[row])
       }
@@ -301,7 +298,7 @@ fn Pair.compare_receipt(self, send: Int) {
           else receipt.find_group(group, name).map(Part.group)
           else receipt.find_rows(group, name).map(Part.rows)
         expect found == active
-          .first_where(child => sent.items[child].name == name)
+          .first_where(child => sent.parts[child].name == name)
           .map(child => @handles[child])
       }
     }
@@ -317,14 +314,14 @@ fn Pair.apply(edit self, step: Step) {
     :add_row => if @pick(step.a, some(:rows)) is some(list) { _ = @add_row(list) }
     :add_check => @add_check(step)
     :move => @move(step)
-    :remove => if @model.items[at].parent is some(parent) {
+    :remove => if @model.parts[at].parent is some(parent) {
       @form.remove(@handles[at])
-      @model.items[at].is_removed = true
-      @model.items[parent].children.retain(child => child != at)
+      @model.parts[at].is_removed = true
+      @model.parts[parent].children.retain(child => child != at)
     }
     :switch => if at != 0 {
       @form.set_enabled(@handles[at], step.b % 3 > 0)
-      @model.items[at].is_on = step.b % 3 > 0
+      @model.parts[at].is_on = step.b % 3 > 0
     }
     :set => if @pick(step.a, some(:field)) is some(chosen) and @handles[chosen] is :field(field) {
       @form.set(field, step.b % 3)
@@ -334,7 +331,7 @@ fn Pair.apply(edit self, step: Step) {
     :look_up => @look_up(step)
     :visit => {
       @form.visit(@handles[at])
-      for inner in @model.within(at) { @model.items[inner].is_visited = true }
+      for inner in @model.within(at) { @model.parts[inner].is_visited = true }
     }
     :save => {
       @form.mark_saved(@handles[at])
@@ -343,10 +340,10 @@ fn Pair.apply(edit self, step: Step) {
     :reset => {
       @form.reset_fields(@handles[at])
       for inner in @model.within(at) {
-        @model.set(inner, @model.items[inner].saved_value)
-        edit item = @model.items[inner]
-        item.is_edited = false
-        item.is_visited = false
+        @model.set(inner, @model.parts[inner].saved_value)
+        edit part = @model.parts[inner]
+        part.is_edited = false
+        part.is_visited = false
       }
     }
     :validate => @validate(step)
@@ -381,11 +378,11 @@ fn Pair.expected_obstacles(self, top: Int) -> List<Obstacle<Int, Int>> {
       found.push(Obstacle { part: @handles[at], rule, reason })
     }
 
-    for complaint in @model.complaints.filter(made => made.item == at) {
+    for objection in @model.objections.filter(made => made.part == at) {
       found.push(Obstacle {
         part: @handles[at],
-        rule: complaint.rule,
-        reason: :failed(complaint.error),
+        rule: objection.rule,
+        reason: :failed(objection.error),
       })
     }
   }
@@ -410,11 +407,11 @@ fn Pair.compare_view(self, values: Values<Int>, at: Int) {
   match @handles[at] {
     :field(field) => expect values.get(field) == @model.active_value(at)
     :rows(rows) => expect values.rows(rows).map(Part.group)
-      == @model.items[at].children.filter(row => @model.is_active(row)).map(row => @handles[row])
+      == @model.parts[at].children.filter(row => @model.is_active(row)).map(row => @handles[row])
     :group(group) => for name in member_names {
       child = @model.child(at, name) else -1
       is_shown = child >= 0 and @model.is_active(child)
-      shown: Part? = if is_shown and @model.items[child].kind != :field {
+      shown: Part? = if is_shown and @model.parts[child].kind != :field {
         @handles[child]
       } else {
         none
@@ -443,17 +440,17 @@ fn Pair.compare(self) {
     expect @form.has(handle) == @model.exists(at)
       and @form.is_active(handle) == @model.is_active(at)
     expect @form.is_dirty(handle) == inside.any(inner => @model.is_dirty(inner))
-    expect @form.is_edited(handle) == inside.any(inner => @model.items[inner].is_edited)
-    expect @form.is_visited(handle) == inside.any(inner => @model.items[inner].is_visited)
+    expect @form.is_edited(handle) == inside.any(inner => @model.parts[inner].is_edited)
+    expect @form.is_visited(handle) == inside.any(inner => @model.parts[inner].is_visited)
     @compare_checks(at)
     if not @model.exists(at) { continue }
 
-    expect @form.is_enabled(handle) == @model.items[at].is_on
+    expect @form.is_enabled(handle) == @model.parts[at].is_on
     expect @form.path(handle) == @model.path(at)
-    expect @form.parent(handle) == @model.items[at].parent.map(parent => @handles[parent])
-    expect @form.children(handle) == @model.items[at].children.map(child => @handles[child])
+    expect @form.parent(handle) == @model.parts[at].parent.map(parent => @handles[parent])
+    expect @form.children(handle) == @model.parts[at].children.map(child => @handles[child])
     if handle is :field(field) {
-      expect @form.value(field) == @model.items[at].value
+      expect @form.value(field) == @model.parts[at].value
       if @form.submit(values => values.get(field)) is :ready(value) {
         expect value == @model.active_value(at)
       }
@@ -540,7 +537,7 @@ fn with_every_column() -> Pair {
   for names in paths {
     for is_ordered in [false, true] {
       pair.form.add_check(root, pair.model.checks.size, [column(rows, names, is_ordered)])
-      pair.model.checks.push(Test { owner: 0, reads: [:column(list, names, is_ordered)] })
+      pair.model.checks.push(Check { owner: 0, reads: [:column(list, names, is_ordered)] })
     }
   }
 
