@@ -2,10 +2,10 @@
 
 import forms {
   Field, Form, Input, Objection, Obstacle, Outcome, Part, Reason, Receipt, Rows, Source, Ticket,
-  Values, root,
+  Values, Verdict, root,
 }
 import random
-import ./model { Check, Kind, Model, Read, State }
+import ./model { Kind, Model, Read }
 
 type Action =
   | add_field
@@ -44,12 +44,12 @@ const without_undo: List<Action> = without_sends.filter(action => action is not 
 // The numbers choose what the action applies to, and with what.
 data Step { action: Action, a: u8, b: u8, c: u8 }
 
-// A check's rule is its position in the model.
+// Each handle and each receipt is at the position that its part or its send has in the model.
 type Pair {
   form: Form<Int, Int, Int> = Form.new(),
-  model: Model = Model {},
+  model: Model = Model.new(),
   handles: List<Part> = [Part.group(root)],
-  tickets: List<Ticket<Int, Int>> = [],
+  tickets: List<(Ticket<Int, Int>, model.Ticket)> = [],
   receipts: List<Receipt<Int>> = [],
   copies: List<(Form<Int, Int, Int>, Model)> = [],
 }
@@ -79,12 +79,10 @@ fn Pair.add_member(edit self, kind: Kind, step: Step) {
 // Returns the new part's position in the model.
 fn Pair.add_part(edit self, kind: Kind, parent: Int, name: Str, rule_count: Int = 0) -> Int {
   :group(group) = @handles[parent] else panic("only a group has named parts")
-  at = @handles.size
-  @model.add(kind, parent, name)
+  at = @model.add(kind, parent, name)
   @handles.push(match kind {
     :field => {
-      rules = List.filled_by(rule_count, index => @model.checks.size + index)
-      for _ in rules { @model.checks.push(Check { owner: at, reads: [:field(at)] }) }
+      rules = List.filled_by(rule_count, _ => @model.add_check(at, [:field(at)]))
       :field(@form.add_field(group, name, 0, rules))
     }
     :group => :group(@form.add_group(group, name))
@@ -98,7 +96,6 @@ fn Pair.add_row(edit self, list: Int) -> Int {
   :rows(rows) = @handles[list] else panic("only a list has rows")
   @handles.push(:group(@form.add_row(rows)))
   @model.add(:group, list, "")
-  @handles.size - 1
 }
 
 fn column(rows: Rows, names: [Text], is_ordered: Bool) -> Source {
@@ -117,7 +114,7 @@ fn Pair.add_check(edit self, step: Step) {
         reads.push(:field(at))
         sources.push(:field(field))
       }
-      :rows(rows) if is_ordered and @model.within(at)[1..].has(owner) => expect @form.add_check(
+      :rows(rows) if is_ordered and not @model.can_read_order(owner, at) => expect @form.add_check(
         @handles[owner],
         -1,
         sources + [Source.ordered_column(rows, names)],
@@ -130,8 +127,7 @@ fn Pair.add_check(edit self, step: Step) {
     }
   }
 
-  @form.add_check(@handles[owner], @model.checks.size, sources)
-  @model.checks.push(Check { owner, reads })
+  @form.add_check(@handles[owner], @model.add_check(owner, reads), sources)
 }
 
 fn outcome(rule: Int, step: Step) -> Outcome<Int> {
@@ -143,65 +139,41 @@ fn outcome(rule: Int, step: Step) -> Outcome<Int> {
 }
 
 fn Pair.validate(edit self, step: Step) {
-  var seen = Map<Int, List<Input<Int>>>(), expected = Map<Int, List<Input<Int>>>()
+  var seen = Map<Int, List<Input<Int>>>()
   tickets = @form.validate((rule, inputs) => {
     expect not seen.has(rule)
     seen[rule] = inputs
     outcome(rule, step)
   })
 
-  for rule in 0..@model.checks.size {
-    check = @model.checks[rule]
-    if check.is_undone or check.state != :unchecked or not @model.is_active(check.owner) {
-      continue
-    }
-
-    expected[rule] = check.reads.map(source => match source {
-      :field(at) => Input.field(@model.active_value(at))
-      :column(at, names, is_ordered) => Input.column(@model.column(at, names, is_ordered))
-    })
-
-    @model.checks[rule].state = match outcome(rule, step) {
-      :passed => :passed
-      :failed(error) => :failed(error)
-      :deferred => :pending(
-        @tickets.size + (tickets.find_where(ticket => ticket.rule == rule) else panic("no ticket"))
-      )
-    }
-  }
-
+  expected = @model.validate(rule => outcome(rule, step))
   expect seen == expected
-  expect tickets.size == expected.count((rule, _) => outcome(rule, step) == :deferred)
-  expect tickets.all(ticket => ticket.inputs == expected[ticket.rule])
-  @tickets.append(tickets)
+  expect tickets.map(ticket => ticket.rule).sorted()
+    == expected.keys().filter(rule => outcome(rule, step) == :deferred).sorted()
+  for ticket in tickets {
+    expect ticket.inputs == expected[ticket.rule]
+    @tickets.push((ticket, model.Ticket { rule: ticket.rule, round: @model.round }))
+  }
 }
 
 fn Pair.answer(edit self, step: Step) {
   if @tickets.is_empty() { return }
-  at = @tickets.size - 1 - Int(step.a) % min(@tickets.size, 6)
-  ticket = @tickets[at]
-  is_passed = step.b % 3 > 0
-  (was_taken, state) = if step.action == :cancel {
-    (@form.cancel(ticket), State.unchecked)
-  } else if is_passed {
-    (@form.settle(ticket, :passed), State.passed)
+  (ticket, modeled) = @tickets[@tickets.size - 1 - Int(step.a) % min(@tickets.size, 6)]
+  if step.action == :cancel {
+    expect @form.cancel(ticket) == @model.cancel(modeled)
   } else {
-    (@form.settle(ticket, :failed(step.c)), State.failed(step.c))
+    verdict: Verdict<Int> = if step.b % 3 > 0 { :passed } else { :failed(step.c) }
+    expect @form.settle(ticket, verdict) == @model.settle(modeled, verdict)
   }
-
-  expect was_taken == (@model.checks[ticket.rule].state == :pending(at))
-  if was_taken { @model.checks[ticket.rule].state = state }
 }
 
 fn Pair.move(edit self, step: Step) {
-  list = @pick(step.a, some(:rows)) else return
-  edit order = @model.parts[list].children
+  order = @model.parts[@pick(step.a, some(:rows)) else return].children
   if order.is_empty() { return }
-  row = order.remove(Int(step.b) % order.size)
-  to = Int(step.c) % (order.size + 1)
-  order.insert(to, row)
+  (row, to) = (order[Int(step.b) % order.size], Int(step.c) % order.size)
   :group(handle) = @handles[row] else panic("a row is a group")
   @form.move_row(handle, to)
+  @model.move_row(row, to)
 }
 
 fn Pair.suggest(edit self, step: Step) {
@@ -238,14 +210,13 @@ fn Pair.restore(edit self, step: Step) {
 }
 
 fn Pair.send(edit self) {
-  obstacles = @expected_obstacles(0)
+  expected = @model.send()
   match @form.send(_ => 1) {
-    :busy => expect @model.is_sending
-    :blocked(listed) => expect not @model.is_sending and listed == obstacles and listed.size > 0
+    :busy => expect expected == :busy
+    :blocked(listed) => expect expected == :blocked and listed == @expected_obstacles(0)
     :sent(_, receipt) => {
-      expect not @model.is_sending and obstacles.is_empty()
+      expect expected == :sent
       @receipts.push(receipt)
-      @model.send()
     }
   }
 }
@@ -254,14 +225,8 @@ fn Pair.answer_receipt(edit self, step: Step) {
   if @receipts.is_empty() { return }
   send = if step.a % 4 == 0 { Int(step.b) % @receipts.size } else { @receipts.size - 1 }
   @compare_receipt(send)
-  is_out = @model.is_sending and send == @receipts.size - 1
-  if is_out { @model.is_sending = false }
-
   if step.action == :accept {
-    expect @form.accept(@receipts[send]) == is_out
-    if not is_out { return }
-    @model.accepted_sends.push(send)
-    @model.save_accepted()
+    expect @form.accept(@receipts[send]) == @model.accept(send)
     return
   }
 
@@ -276,10 +241,7 @@ fn Pair.answer_receipt(edit self, step: Step) {
   objections =
     raised.map(made => Objection { part: @handles[made.part], rule: made.rule, error: made.error })
 
-  expect @form.reject(@receipts[send], objections) == is_out
-  if is_out {
-    @model.objections.append(raised.filter(made => @model.unlifted.has(made.part)))
-  }
+  expect @form.reject(@receipts[send], objections) == @model.reject(send, raised)
 }
 
 fn Pair.compare_receipt(self, send: Int) {
@@ -314,14 +276,13 @@ fn Pair.apply(edit self, step: Step) {
     :add_row => if @pick(step.a, some(:rows)) is some(list) { _ = @add_row(list) }
     :add_check => @add_check(step)
     :move => @move(step)
-    :remove => if @model.parts[at].parent is some(parent) {
+    :remove => if at != 0 {
       @form.remove(@handles[at])
-      @model.parts[at].is_removed = true
-      @model.parts[parent].children.retain(child => child != at)
+      @model.remove(at)
     }
     :switch => if at != 0 {
       @form.set_enabled(@handles[at], step.b % 3 > 0)
-      @model.parts[at].is_on = step.b % 3 > 0
+      @model.set_enabled(at, step.b % 3 > 0)
     }
     :set => if @pick(step.a, some(:field)) is some(chosen) and @handles[chosen] is :field(field) {
       @form.set(field, step.b % 3)
@@ -331,7 +292,7 @@ fn Pair.apply(edit self, step: Step) {
     :look_up => @look_up(step)
     :visit => {
       @form.visit(@handles[at])
-      for inner in @model.within(at) { @model.parts[inner].is_visited = true }
+      @model.visit(at)
     }
     :save => {
       @form.mark_saved(@handles[at])
@@ -339,22 +300,13 @@ fn Pair.apply(edit self, step: Step) {
     }
     :reset => {
       @form.reset_fields(@handles[at])
-      for inner in @model.within(at) {
-        @model.set(inner, @model.parts[inner].saved_value)
-        edit part = @model.parts[inner]
-        part.is_edited = false
-        part.is_visited = false
-      }
+      @model.reset_fields(at)
     }
     :validate => @validate(step)
     :settle | :cancel => @answer(step)
     :recheck => {
       @form.recheck(@handles[at])
-      inside = @model.within(at)
-      @model.lift(inside)
-      for edit check in @model.checks {
-        if inside.has(check.owner) { check.state = :unchecked }
-      }
+      @model.recheck(at)
     }
     :keep => @copies.push((@form, @model))
     :restore => @restore(step)
@@ -364,30 +316,8 @@ fn Pair.apply(edit self, step: Step) {
 }
 
 fn Pair.expected_obstacles(self, top: Int) -> List<Obstacle<Int, Int>> {
-  var found = List<Obstacle<Int, Int>>()
-  for at in @model.within(top).filter(at => @model.is_active(at)) {
-    for rule, check in @model.checks {
-      if check.is_undone or check.owner != at { continue }
-      reason: Reason<Int> = match check.state {
-        :passed => continue
-        :unchecked => :unchecked
-        :pending(_) => :pending
-        :failed(error) => :failed(error)
-      }
-
-      found.push(Obstacle { part: @handles[at], rule, reason })
-    }
-
-    for objection in @model.objections.filter(made => made.part == at) {
-      found.push(Obstacle {
-        part: @handles[at],
-        rule: objection.rule,
-        reason: :failed(objection.error),
-      })
-    }
-  }
-
-  found
+  @model.obstacles(top)
+    .map(found => Obstacle { part: @handles[found.part], rule: found.rule, reason: found.reason })
 }
 
 fn Pair.compare_checks(self, at: Int) {
@@ -436,12 +366,11 @@ fn Pair.compare_result(self) {
 
 fn Pair.compare(self) {
   for at, handle in @handles {
-    inside = @model.within(at)
     expect @form.has(handle) == @model.exists(at)
       and @form.is_active(handle) == @model.is_active(at)
-    expect @form.is_dirty(handle) == inside.any(inner => @model.is_dirty(inner))
-    expect @form.is_edited(handle) == inside.any(inner => @model.parts[inner].is_edited)
-    expect @form.is_visited(handle) == inside.any(inner => @model.parts[inner].is_visited)
+    expect @form.is_dirty(handle) == @model.is_dirty(at)
+    expect @form.is_edited(handle) == @model.is_edited(at)
+    expect @form.is_visited(handle) == @model.is_visited(at)
     @compare_checks(at)
     if not @model.exists(at) { continue }
 
@@ -457,12 +386,12 @@ fn Pair.compare(self) {
     }
   }
 
-  for at, ticket in @tickets {
-    expect @form.is_waiting_for(ticket) == (@model.checks[ticket.rule].state == :pending(at))
+  for (ticket, modeled) in @tickets {
+    expect @form.is_waiting_for(ticket) == @model.is_waiting_for(modeled)
   }
 
   expect Set.of(@handles).size == @handles.size
-  expect Set.of(@tickets.map(ticket => ticket.number)).size == @tickets.size
+  expect Set.of(@tickets.map(((ticket, _)) => ticket.number)).size == @tickets.size
 
   @compare_result()
   obstacles = @expected_obstacles(0)
@@ -472,19 +401,7 @@ fn Pair.compare(self) {
 
 fn play(steps: [Step], take pair: Pair = Pair {}) {
   for step in steps {
-    before = pair.model.checks.map(check => pair.model.dependencies(check))
-    contents = pair.model.unlifted.map(at => (at, pair.model.contents(at)))
     pair.apply(step)
-    for (at, held) in contents {
-      if not pair.model.is_active(at) or pair.model.contents(at) != held { pair.model.lift([at]) }
-    }
-
-    for rule, dependencies in before {
-      if pair.model.dependencies(pair.model.checks[rule]) != dependencies {
-        pair.model.checks[rule].state = :unchecked
-      }
-    }
-
     pair.compare()
   }
 }
@@ -536,8 +453,8 @@ fn with_every_column() -> Pair {
   :rows(rows) = pair.handles[list] else panic("added a list")
   for names in paths {
     for is_ordered in [false, true] {
-      pair.form.add_check(root, pair.model.checks.size, [column(rows, names, is_ordered)])
-      pair.model.checks.push(Check { owner: 0, reads: [:column(list, names, is_ordered)] })
+      rule = pair.model.add_check(0, [:column(list, names, is_ordered)])
+      pair.form.add_check(root, rule, [column(rows, names, is_ordered)])
     }
   }
 
