@@ -24,8 +24,8 @@
 12. A suggestion is never taken if a field that it names no longer holds the value that I used.
 
 ## Other rules that a user would notice
-- Values are compared with `==`. Setting or suggesting an equal value isn't a change, so 0.0 doesn't
-  replace -0.0, and a Set doesn't replace one with the same items in another order.
+- Setting a field to a value that only equals its own isn't a change, so 0.0 doesn't replace -0.0,
+  and a Set doesn't replace one with the same items in another order.
 - Setting or suggesting a value that holds a NaN is always a change. Setting one leaves the field
   dirty until it's saved or reset, and a suggestion that was looked up from one is never taken.
 - A changed field's errors vanish at once, and its checks are unchecked until the next `validate`.
@@ -50,6 +50,3 @@
   suggestions again once it's reset.
 - The saved value that a restore keeps can be a suggestion that came after the `mark_saved`. A copy
   from before that save is then dirty, even if it holds what was marked saved.
-- Undoing a reset across a save is an edit even if the reset only took back a suggestion. Once
-  that's saved, the field is typed for good.
-- A form only takes another form's receipt if their parts have the same names too.

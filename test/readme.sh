@@ -19,7 +19,7 @@ expect_example() {
 }
 
 expect_example 1 "welcome, ann"
-expect_example 2 false true false Oslo
-expect_example 3 true false Oslo
-expect_example 4 true "sold out" true
+expect_example 2 true "sold out" true
+expect_example 3 false true false Oslo
+expect_example 4 true false Oslo
 expect_example 5 false true 5555 false
