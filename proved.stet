@@ -49,11 +49,7 @@ fn apply<Value: Owned + Copy + Equal>(
   claim if (old form).is_sending() and step is not :accept(_) | :reject(_, _) { form.is_sending() }
   claim if step is not :accept(_) | :mark_saved(_) { keeps_acceptance(form, old form, copies) }
   claim form.keeps_saved_edits(old form) and form.save_count() >= (old form).save_count()
-  claim every part: Part {
-    if form.has(part) and not can_change_saved_state(step) {
-      keeps_mark(form, old form, part, copies)
-    }
-  }
+  claim if not can_change_saved_state(step) { keeps_marks_made_after(copies, form, old form) }
 
   match step {
     :add_field(parent, name, value, rules) =>
@@ -112,10 +108,15 @@ fn apply_while_present(
     form.has_saved_edit(field)
   }
 
-  claim if result and never_changes_saved_state(steps) { keeps_mark(form, old form, part, copies) }
+  claim if result and never_changes_saved_state(steps) {
+    every marked: TextForm { keeps_mark_made_after(copies, form, old form, marked, part) }
+  }
 
   for step in steps {
-    invariant if never_changes_saved_state(steps) { keeps_mark(form, old form, part, copies) }
+    invariant if never_changes_saved_state(steps) {
+      every marked: TextForm { keeps_mark_made_after(copies, form, old form, marked, part) }
+    }
+
     invariant if part is :field(field) and (old form).has_saved_edit(field) {
       form.has_saved_edit(field)
     }
@@ -161,19 +162,30 @@ spec fn never_changes_saved_state<Value: Owned + Copy + Equal>(steps: [Step<Valu
   every step in steps { not can_change_saved_state(step) }
 }
 
-// Whether a part has kept the saved state that `mark_saved` gave it, if that call came after all
-// the copies were taken.
-spec fn keeps_mark<Value: Owned + Copy + Equal>(
+// Whether each part that's still there has kept the saved state that `mark_saved` gave it, if that
+// call came after all the copies were taken.
+spec fn keeps_marks_made_after<Value: Owned + Copy + Equal>(
+  copies: [Form<Value, Int, Int>],
   form: Form<Value, Int, Int>,
   earlier: Form<Value, Int, Int>,
-  part: Part,
-  copies: [Form<Value, Int, Int>],
 ) -> Bool {
   every marked: Form<Value, Int, Int> {
-    if earlier.is_saved_from_last_mark(marked, part)
-        and every kept in copies { kept.save_count() < marked.save_count() } {
-      form.is_saved_from_last_mark(marked, part)
+    every part: Part {
+      if form.has(part) { keeps_mark_made_after(copies, form, earlier, marked, part) }
     }
+  }
+}
+
+spec fn keeps_mark_made_after<Value: Owned + Copy + Equal>(
+  copies: [Form<Value, Int, Int>],
+  form: Form<Value, Int, Int>,
+  earlier: Form<Value, Int, Int>,
+  marked: Form<Value, Int, Int>,
+  part: Part,
+) -> Bool {
+  if earlier.is_saved_from_last_mark(marked, part)
+      and every kept in copies { kept.save_count() < marked.save_count() } {
+    form.is_saved_from_last_mark(marked, part)
   }
 }
 

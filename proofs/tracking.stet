@@ -63,3 +63,13 @@ pub proof fn catching_up_keeps_acceptance<Value: Owned + Copy + Equal>(
     }
   }
 }
+
+// If no node is disturbed, nothing that a check could depend on is touched.
+proof fn nothing_is_touched<Value: Owned + Copy + Equal>(earlier: Tree<Value>, later: Tree<Value>) {
+  require every part: Part { later.nodes.has(part) == earlier.nodes.has(part) }
+  require every part, node in later.nodes {
+    earlier.nodes.get(part) is some(was) and node.is_undisturbed(was)
+  }
+
+  claim every aspect: Aspect { not later.has_touched(earlier, aspect) }
+}

@@ -3,6 +3,8 @@
 part of tree
 
 pub fn Tree.mark_saved(edit self, top: Part) fails Refusal {
+  claim succeeds == (old self).has(top)
+  claim if fails { identical(self, old self) } else { @save_count == old @save_count + 1 }
   claim every aspect: Aspect { not @has_touched(old self, aspect) }
   claim every part, node in @nodes {
     if succeeds and @is_within(part, top) {
@@ -25,6 +27,8 @@ pub fn Tree.mark_saved(edit self, top: Part) fails Refusal {
 
     @nodes[part].mark_saved(@save_count)
   }
+
+  proof nothing_is_touched(old self, self)
 }
 
 fn Node.mark_saved(edit self, number: Int) {
